@@ -1,0 +1,104 @@
+// The heat in a wall. Other modules can only change a Wall through these methods, so its rules hold
+// whatever they do.
+import ./grid { Cell, Spot, cell_count, columns, layers, rows, spot_count }
+import ./heat { Heat, Material, Share, Warmth, flow, lamp_warmth, whole }
+
+pub const ticks_per_second = 30
+
+// In each tick, a cell on either face gives the air one part in this many of its heat.
+const loss_divisor = 220
+const first_back_cell = cell_count - spot_count
+
+pub type Materials = List<Material> where it.size == cell_count
+
+// The warmth of each spot on the wall's face.
+pub type Surface = List<Warmth> where it.size == spot_count
+
+pub type Wall {
+  pub readonly materials: Materials,
+  pub readonly heat: List<Heat>,
+  pub readonly supplied: Int = 0,
+  pub readonly lost: Int = 0,
+} where heat.size == cell_count
+  // Every unit that the lamp supplied is in the wall, or has been lost through a face.
+  claim @heat.sum() + @lost == @supplied
+  // Nothing ever gets hotter than the lamp.
+  claim every cell in 0..cell_count { @heat[cell] <= @materials[cell].capacity * lamp_warmth }
+
+pub fn Wall.new(take materials: Materials) -> Wall {
+  claim result.supplied == 0 and result.lost == 0
+
+  Wall { materials, heat: List.filled(cell_count, 0) }
+}
+
+// This is all that the thermal camera is given.
+pub fn Wall.surface(self) -> Surface {
+  claim every spot in 0..spot_count { result[spot] == @heat[spot] / @materials[spot].capacity }
+
+  List.filled_by(spot_count, spot => @heat[spot] / @materials[spot].capacity)
+}
+
+// Takes one spot a share of the way to the lamp's own warmth.
+pub fn Wall.warm(edit self, spot: Spot, share: Share) {
+  claim @heat[spot] >= old @heat[spot] and @lost == old @lost
+  claim every cell in 0..cell_count { cell == spot or @heat[cell] == (old @heat)[cell] }
+
+  gain = (@materials[spot].capacity * lamp_warmth - @heat[spot]) * share / whole
+  @heat[spot] += gain
+  @supplied += gain
+}
+
+pub fn Wall.tick(edit self) {
+  // Without the lamp, a wall never gains heat.
+  claim @supplied == old @supplied and @heat.sum() <= (old @heat).sum()
+
+  @conduct()
+  @cool_faces()
+}
+
+// Every cell trades with each of its neighbors once. In a layer, the pairs that begin at an even
+// column or row go before the odd ones, so that heat doesn't drift the way that the loops run.
+fn Wall.conduct(edit self) {
+  claim @supplied == old @supplied and @lost == old @lost
+
+  for parity in 0..2 {
+    for cell in parity..cell_count - 1 by 2 {
+      if cell % columns < columns - 1 { @trade(cell, cell + 1) }
+    }
+  }
+
+  for parity in 0..2 {
+    for line in parity..layers * rows by 2 {
+      if line % rows == rows - 1 { continue }
+      for cell in line * columns..(line + 1) * columns { @trade(cell, cell + columns) }
+    }
+  }
+
+  for cell in 0..first_back_cell { @trade(cell, cell + spot_count) }
+}
+
+fn Wall.trade(edit self, a: Cell, b: Cell) {
+  require a != b
+  claim @supplied == old @supplied and @lost == old @lost
+
+  moved = flow(@heat[a], @materials[a], @heat[b], @materials[b])
+  @heat[a] -= moved
+  @heat[b] += moved
+}
+
+fn Wall.cool_faces(edit self) {
+  claim @supplied == old @supplied and @lost >= old @lost
+  claim every cell in spot_count..first_back_cell { @heat[cell] == (old @heat)[cell] }
+
+  for spot in 0..spot_count {
+    @cool(spot)
+    @cool(first_back_cell + spot)
+  }
+}
+
+// The loss is rounded up, so that a face goes on cooling until it has nothing left.
+fn Wall.cool(edit self, cell: Cell) {
+  loss = @heat[cell].ceil_div(loss_divisor)
+  @heat[cell] -= loss
+  @lost += loss
+}

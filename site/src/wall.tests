@@ -1,0 +1,57 @@
+import ./grid { cell_at, spot_at }
+
+fn plain_wall() -> Wall { Wall(List.filled(cell_count, Material.plaster)) }
+
+fn after_a_touch(spot: Spot, ticks: Int) -> Wall {
+  var wall = plain_wall()
+  wall.warm(spot, whole)
+  for _ in 0..ticks { wall.tick() }
+  wall
+}
+
+test "the lamp takes a spot part of the way to its own warmth" {
+  var wall = plain_wall()
+  wall.warm(7, 128)
+  expect wall.surface()[6..9] == [0, 30_000, 0]
+  wall.warm(7, 128)
+  expect wall.surface()[7] == 45_000
+  expect wall.supplied == 360_000
+}
+
+// Cells trade in pairs, so it takes a patch of two by two for the spread to be an exact mirror
+// image.
+test "heat spreads alike in all four directions, and inward" {
+  var wall = plain_wall()
+  for (x, y) in [(40, 30), (41, 30), (40, 31), (41, 31)] { wall.warm(spot_at(x, y), whole) }
+  for _ in 0..30 { wall.tick() }
+  (left, right) = (wall.heat[spot_at(38, 30)], wall.heat[spot_at(43, 30)])
+  (above, below) = (wall.heat[spot_at(40, 28)], wall.heat[spot_at(40, 33)])
+  expect left > 5000 and left == right and above == below
+  expect (left - above).abs() * 100 < left
+  expect wall.heat[cell_at(spot_at(40, 30), 2)] > 5000
+}
+
+test "heat doesn't wrap around the wall's edges" {
+  wall = after_a_touch(spot_at(columns - 1, each(30, rows - 1)), 10)
+  for layer in 0..layers {
+    for row in 0..rows { expect wall.heat[cell_at(spot_at(0, row), layer)] == 0 }
+    for column in 0..columns { expect wall.heat[cell_at(spot_at(column, 0), layer)] == 0 }
+  }
+}
+
+test "an evenly warmed wall cools evenly, since its edges lose nothing" {
+  var wall = plain_wall()
+  for spot in 0..spot_count { wall.warm(spot, whole) }
+  for _ in 0..30 { wall.tick() }
+  surface = wall.surface()
+  expect 0 < surface[0] < lamp_warmth
+  expect surface.all(warmth => warmth == surface[0])
+}
+
+test "both faces lose heat" {
+  before = after_a_touch(0, 90)
+  var wall = copy before
+  wall.cool_faces()
+  expect wall.heat[0] < before.heat[0]
+  expect wall.heat[first_back_cell] < before.heat[first_back_cell]
+}

@@ -1,0 +1,58 @@
+import ./grid { center_of, spot_count, spot_under }
+import ./lamp
+import ./things { Kind, wall_with }
+import ./wall { ticks_per_second }
+
+test "a wall has what its room promises, all under plaster, and nothing hides the phone" {
+  set_time_limit(120s)
+  room = Room.all[each(0..6)]
+  things = Puzzle(each(1, 2, 999_999), room).things
+  for kind in Kind.all {
+    expect things.count(thing => thing.kind == kind) == room.count(kind)
+  }
+
+  expect wall_with(things).materials[..spot_count].all(material => material == :plaster)
+
+  phone = things.first_where(thing => thing.kind == :phone) else panic("there's no phone")
+  expect phone.depth == room.deepest
+  for spot in phone.footprint() {
+    expect things.count(thing => thing.distance(center_of(spot)) < 2) == 1
+  }
+}
+
+test "a house's number decides its walls" {
+  expect Puzzle(5, :hallway) == Puzzle(5, :hallway)
+  expect Puzzle(5, :hallway) != Puzzle(6, :hallway)
+}
+
+test "even the most crowded room is soon laid out" (seed: u32) {
+  var rng = random.new(seed), tries = 1
+  while layout.scatter(:attic, edit rng) is none { tries += 1 }
+  expect tries < 30
+}
+
+// This asks what a player would, and shares no code with the survey: does the plaster over a target
+// ever differ from a wall with nothing in it, and in the way that its kind should?
+test "under the standard sweep, each hollow shows warm, and each pipe and phone shows cool" {
+  set_time_limit(120s)
+  things = Puzzle(3, each(Room.kitchen, Room.attic)).things
+  targets = things.filter(thing => thing.kind.is_target)
+  var wall = wall_with(things), bare = wall_with([]), ticks_seen = List.filled(targets.size, 0)
+  for tick in 0..15 * ticks_per_second {
+    if tick < lamp.sweep_ticks {
+      lamp.sweep(edit wall, tick)
+      lamp.sweep(edit bare, tick)
+    }
+
+    wall.tick()
+    bare.tick()
+    (face, bare_face) = (wall.surface(), bare.surface())
+    for index, target in targets {
+      spot = spot_under(target.middle()) else panic("a target is off the wall")
+      lead = face[spot] - bare_face[spot]
+      if (if target.kind == :hollow { lead } else { -lead }) >= 500 { ticks_seen[index] += 1 }
+    }
+  }
+
+  expect ticks_seen.all(ticks => ticks >= ticks_per_second)
+}

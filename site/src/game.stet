@@ -1,0 +1,46 @@
+// One wall, as it's being surveyed. Nothing here is on the GPU, so a game outlasts losing it.
+import shading { Vec2 }
+import ./lamp
+import ./puzzle { Puzzle }
+import ./things { wall_with }
+import ./wall { Wall }
+
+// A held lamp has moved from one place to the other since the last tick.
+pub type Lamp = off | held(from: Vec2, to: Vec2) | sweeping(tick: Int)
+
+pub type Game {
+  pub readonly puzzle: Puzzle,
+  pub readonly wall: Wall,
+  pub readonly lamp: Lamp = :off,
+}
+
+pub fn Game.new(take puzzle: Puzzle) -> Game { Game { wall: wall_with(puzzle.things), puzzle } }
+
+pub fn Game.hold_lamp(edit self, at: Vec2) {
+  @lamp = if @lamp is :held(from, _) { :held(from, at) } else { :held(at, at) }
+}
+
+pub fn Game.put_lamp_down(edit self) {
+  if @lamp is :held(_, _) { @lamp = :off }
+}
+
+pub fn Game.start_sweep(edit self) { @lamp = :sweeping(0) }
+
+pub fn Game.tick(edit self) {
+  @shine()
+  @wall.tick()
+}
+
+fn Game.shine(edit self) {
+  match @lamp {
+    :off => {}
+    :held(from, to) => {
+      lamp.shine(edit @wall, from, to)
+      @lamp = :held(to, to)
+    }
+    :sweeping(tick) => {
+      lamp.sweep(edit @wall, tick)
+      @lamp = if tick + 1 < lamp.sweep_ticks { :sweeping(tick + 1) } else { :off }
+    }
+  }
+}

@@ -1,0 +1,33 @@
+import shading { vec2 }
+import ./grid { spot_at }
+
+fn new_game() -> Game { Game(Puzzle(1, :hallway)) }
+
+fn run(edit game: Game, ticks: Int) {
+  for _ in 0..ticks { game.tick() }
+}
+
+test "the lamp warms all of its stroke, until it's put down" {
+  var game = new_game()
+  game.hold_lamp(vec2(10, 30))
+  game.hold_lamp(vec2(80, 30))
+  game.tick()
+  expect game.wall.surface()[spot_at(45, 30)] > 0
+  supplied = game.wall.supplied
+  game.put_lamp_down()
+  run(edit game, 5)
+  expect game.wall.supplied == supplied
+}
+
+test "the player's sweep is the standard one that the wall was checked with" {
+  var game = new_game(), wall = wall_with(game.puzzle.things)
+  game.start_sweep()
+  game.put_lamp_down()
+  for tick in 0..lamp.sweep_ticks {
+    lamp.sweep(edit wall, tick)
+    wall.tick()
+    game.tick()
+  }
+
+  expect game.wall == wall and game.lamp == :off
+}

@@ -1,0 +1,42 @@
+// The game that's on the screen, and the player's hand in it.
+import shading { Vec2 }
+import ./game { Game }
+import ./puzzle { Puzzle }
+import ./wall { ticks_per_second }
+
+const tick_seconds = 1.0 / F64(ticks_per_second)
+
+pub var game: Game? = none
+pub var pointer: Vec2? = none
+
+// How long this wall has been up, and how much of that its ticks haven't yet covered.
+pub var seconds = 0.0
+var unspent = 0.0
+
+pub fn begin(take puzzle: Puzzle) {
+  @game = Game(puzzle)
+  @seconds = 0.0
+}
+
+pub fn press(at: Vec2) {
+  @pointer = at
+  if edit @game is some(game) { game.hold_lamp(at) }
+}
+
+pub fn move_to(at: Vec2) {
+  @pointer = at
+  if edit @game is some(game) and game.lamp is :held(_, _) { game.hold_lamp(at) }
+}
+
+pub fn release() {
+  if edit @game is some(game) { game.put_lamp_down() }
+}
+
+pub fn advance(elapsed: F64) {
+  @seconds += elapsed
+  @unspent += elapsed
+  while @unspent >= tick_seconds {
+    @unspent -= tick_seconds
+    if edit @game is some(game) { game.tick() }
+  }
+}

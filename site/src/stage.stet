@@ -1,0 +1,59 @@
+// The canvas: it passes the pointer to the game, moves the game on, and draws it on each frame.
+import browser
+import gpu
+import graphics
+import shading { Vec2, vec2 }
+import ./draw/scene
+import ./framing
+import ./play
+
+// A hidden tab gets no frames, so the gap between two is limited to this.
+const longest_frame_seconds = 0.25
+
+var screen: HTMLCanvasElement? = none
+var has_gpu: Bool? = none
+
+// A browser may take its GPU away, as after a long sleep, and then have none for a while.
+task find_gpu {
+  loop {
+    @has_gpu = await gpu.start()
+    if @has_gpu == true {
+      await gpu.lost()
+      @has_gpu = none
+    }
+
+    await sleep(2s)
+  }
+}
+
+task animate {
+  run while @has_gpu == true and @screen is some(canvas)
+
+  var last_frame = await Window.next_frame()
+  loop {
+    now = await Window.next_frame()
+    play.advance(min((now - last_frame) / 1000.0, longest_frame_seconds))
+    last_frame = now
+    graphics.resize_to_display(canvas, most_pixels: 2_500_000)
+    if play.game is some(game) { scene.draw(canvas, game, F32(play.seconds)) }
+  }
+}
+
+fn place_of(event: PointerEvent) -> Vec2 {
+  framing.place_of(vec2(F32(event.x), F32(event.y)), vec2(F32(event.width), F32(event.height)))
+}
+
+pub view Stage() {
+  <div class="stage">
+    <canvas
+      role="img"
+      aria-label="A patch of fresh plaster. Drag across it to warm it."
+      on.mount={@screen = element}
+      on.pointerdown={if event.button == 0 { play.press(place_of(event)) }}
+      on.pointermove={play.move_to(place_of(event))}
+      on.pointerup={play.release()}
+      on.pointercancel={play.release()}
+    ></canvas>
+    if @has_gpu == false { <p class="notice" role="alert">"This page needs WebGPU."</p> }
+  </div>
+}

@@ -3,4 +3,4 @@
 
 :root { --font-heading: "Iowan Old Style", Palatino, Georgia, serif; }
 body { margin: 0; }
-main { display: grid; height: 100dvh; }
+main { display: grid; grid-template-rows: 1fr auto; height: 100dvh; }

@@ -1,4 +1,5 @@
 // The page.
+import ./camera_bar { CameraBar }
 import ./play
 import ./puzzle { Puzzle }
 import ./stage { Stage }
@@ -6,5 +7,5 @@ import ./stage { Stage }
 task first_wall { play.begin(Puzzle(1, :hallway)) }
 
 view Page() {
-  <main class="dark"><Stage/></main>
+  <main class="dark"><Stage/><CameraBar/></main>
 }

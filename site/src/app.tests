@@ -1,6 +1,6 @@
 import shading { vec2 }
-import test_tabs { wait }
-import ./player { color, look, open_house, point }
+import test_tabs { TestColor, css, wait }
+import ./player { brightness, color, hold_at, look, open_house, point }
 
 with test_tabs
 
@@ -26,4 +26,35 @@ test "the lamp is drawn where it's held, and lights the plaster around it" {
   shade = color(tab, vec2(73.4, 20))
   expect shade.r > 2 * shade.g
   expect color(tab, vec2(78, 20)).r > color(tab, vec2(78, 55)).r + 50
+}
+
+test "a cold wall's thermal view is all one color, whatever is hidden in it" {
+  set_time_limit(120s)
+  tab = open_house()
+  tab.click("Thermal")
+  wait(1s)
+  look(tab)
+  for x in 1..96 by 7 {
+    for y in 1..60 by 8 {
+      expect color(tab, vec2(F32(x), F32(y))) == TestColor { r: 0x06, g: 0x05, b: 0x1c, a: 255 }
+    }
+  }
+
+  expect tab.texts(css(".legend span")) == ["18.0 °C", "20.0 °C"]
+}
+
+test "the camera comes up when the lamp is put down, and shows a warm patch that fades" {
+  set_time_limit(120s)
+  tab = open_house()
+  hold_at(tab, vec2(72, 15), 1s)
+  wait(1s)
+  look(tab)
+  expect brightness(tab, vec2(72, 15)) > 350
+  expect brightness(tab, vec2(72, 45)) < 50 and brightness(tab, vec2(24, 15)) < 50
+
+  // The camera on the floor shows the same.
+  expect brightness(tab, vec2(90.4, 67.3)) > 350 and brightness(tab, vec2(83.6, 67.3)) < 50
+  wait(100s)
+  look(tab)
+  expect brightness(tab, vec2(72, 15)) < 100
 }

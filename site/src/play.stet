@@ -32,6 +32,10 @@ pub fn release() {
   if edit @game is some(game) { game.put_lamp_down() }
 }
 
+pub fn sweep() {
+  if edit @game is some(game) { game.start_sweep() }
+}
+
 pub fn advance(elapsed: F64) {
   @seconds += elapsed
   @unspent += elapsed

@@ -35,3 +35,15 @@ pub fn color(tab: BrowserTab, at: Vec2) -> TestColor {
   (x, y) = pixel_of(tab, at)
   tab.color_at(css("canvas"), x, y)
 }
+
+pub fn brightness(tab: BrowserTab, at: Vec2) -> Int {
+  seen = color(tab, at)
+  seen.r + seen.g + seen.b
+}
+
+pub fn hold_at(tab: BrowserTab, at: Vec2, time: Duration) {
+  point(tab, at)
+  tab.pointer_down()
+  wait(time)
+  tab.pointer_up()
+}

@@ -3,6 +3,7 @@ import browser
 import gpu
 import graphics
 import shading { Vec2, vec2 }
+import ./camera
 import ./draw/scene
 import ./framing
 import ./play
@@ -32,10 +33,12 @@ task animate {
   var last_frame = await Window.next_frame()
   loop {
     now = await Window.next_frame()
-    play.advance(min((now - last_frame) / 1000.0, longest_frame_seconds))
+    elapsed = min((now - last_frame) / 1000.0, longest_frame_seconds)
+    play.advance(elapsed)
+    camera.advance(elapsed)
     last_frame = now
     graphics.resize_to_display(canvas, most_pixels: 2_500_000)
-    if play.game is some(game) { scene.draw(canvas, game, F32(play.seconds)) }
+    if play.game is some(game) { scene.draw(canvas, game, camera.screen(), F32(play.seconds)) }
   }
 }
 

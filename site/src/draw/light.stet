@@ -10,8 +10,8 @@ pub data Light { time: F32, top: Vec2 = Vec2.zero(), bottom: Vec2 = Vec2.zero(),
 
 pub fn Light.falling_on(self, at: Vec2) -> Rgb {
   from_middle = (at - vec2(44, 30)) / vec2(78, 64)
-  dusk = rgb(0.5, 0.5, 0.6) * (0.16 + exp(-from_middle.length_squared() * 1.3))
-  dusk + rgb(0.62, 0.43, 0.22) * @through_window(at) + lamp_color * (@lamp_on(at) * 3.4)
+  dusk = rgb(0.47, 0.48, 0.52) * (0.16 + exp(-from_middle.length_squared() * 1.3))
+  dusk + rgb(0.8, 0.56, 0.27) * @through_window(at) + lamp_color * (@lamp_on(at) * 3.4)
 }
 
 pub fn Light.lamp_on(self, at: Vec2) -> F32 {
@@ -26,9 +26,9 @@ fn Light.through_window(self, at: Vec2) -> F32 {
   panes = to_box(slanted.abs() - vec2(11, 12), vec2(9.8, 10.8), 0.5)
   if panes > 1.2 { return 0 }
   sway = vec2(sin(@time * 0.7 + at.y * 0.07), sin(@time * 0.45 + at.x * 0.1)) * 0.3
-  leaves =
-    noise(at * 0.11 + sway * 0.4) * 0.55 + noise(slanted.rotate(vec2(0.8, 0.6)) * 0.4 + sway) * 0.45
-  smoothstep(1.2, -0.9, panes) * smoothstep(0.3, 0.5, leaves + (slanted.x + slanted.y) * 0.007)
+  leaves = noise(slanted.rotate(vec2(0.8, 0.6)) * 0.55 + sway) + noise(at * 0.17 + sway * 0.4)
+  clearing = (slanted - vec2(24, -24)).length() / 27
+  smoothstep(1.2, -0.9, panes) * smoothstep(1.5, 1.95, leaves + clearing)
 }
 
 // Lets bright colors fade gently toward white, as they do on film.

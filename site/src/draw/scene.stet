@@ -9,22 +9,26 @@ import ../lamp { hand_reach, tube_reach, tube_x }
 import ./decor
 import ./lamps
 import ./light { Light, develop }
+import ./thermal { Screen }
 
-pub fn draw(canvas: HTMLCanvasElement, game: Game, time: F32) {
+pub fn draw(canvas: HTMLCanvasElement, game: Game, screen: Screen, time: F32) {
   frame = Frame.new(canvas)
   camera = framing.fit(vec2(F32(frame.width), F32(frame.height)))
   light = light_of(game.lamp, time)
   paper = decor.paper_in(game.puzzle.room)
+  dimming = 1 - screen.raised * 0.6
   frame.render_to_screen(black, (edit pass) => {
     pass.camera = camera
     pass.fill(pixel => {
       at = pixel.position_2d()
-      develop(decor.color_at(at, paper) * light.falling_on(at))
+      develop(decor.color_at(at, paper) * light.falling_on(at) * dimming)
     })
 
     if light.reach > 0 {
       pass.fill_with_alpha(:premultiplied, pixel => lamps.color_at(pixel.position_2d(), light))
     }
+
+    thermal.draw(edit pass, screen)
   })
 }
 

@@ -1,0 +1,56 @@
+// The thermal camera's settings, and what it's showing.
+import shading { smoothstep }
+import ./draw/thermal { Screen }
+import ./grid { spot_count, spot_under, spots_near }
+import ./palettes { Palette }
+import ./play
+import ./scale { Scale }
+import ./wall { Surface }
+
+const seconds_to_raise = 0.45
+pub const close_reach: F32 = 12
+
+pub var is_up = false
+pub var is_close = false
+pub var palette = Palette.iron
+
+// The camera comes up by itself once the wall has been warmed, unless the player has already
+// chosen.
+var is_waiting = true
+var raised = 0.0
+
+live surface: Surface = play.game?.wall.surface() else List.filled(spot_count, 0)
+pub live probed_spot = if play.pointer is some(at) { spot_under(at) } else { none }
+pub live reading = @probed_spot.map(spot => @surface[spot])
+
+pub live scale = if @is_close and @probed_spot is not none and play.pointer is some(at) {
+  Scale.close_on(@surface, spots_near(at, close_reach))
+} else {
+  Scale.fitting(@surface)
+}
+
+pub fn set_up(is_up: Bool) { (@is_up, @is_waiting) = (is_up, false) }
+
+pub fn set_palette(palette: Palette) { @palette = palette }
+
+pub fn toggle_close() {
+  @is_close = not @is_close
+  if @is_close { set_up(true) }
+}
+
+pub fn advance(elapsed: F64) {
+  if @is_waiting and play.game is some(game) and game.wall.supplied > 0 and game.lamp == :off {
+    set_up(true)
+  }
+
+  change = elapsed / seconds_to_raise
+  @raised = (@raised + (if @is_up { change } else { -change })).clamp(0.0, 1.0)
+}
+
+pub fn screen() -> Screen {
+  Screen {
+    shades: @scale.picture(@surface),
+    palette: @palette,
+    raised: smoothstep(0, 1, F32(@raised)),
+  }
+}

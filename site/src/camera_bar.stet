@@ -1,0 +1,44 @@
+// The thermal camera's controls and readings, under the wall.
+import icons { Icon }
+import ./camera
+import ./palettes { Palette, pick }
+import ./scale { celsius }
+
+const legend_steps = 64
+
+pub view CameraBar() {
+  <section class="camera" aria-label="Thermal camera">
+    <div class="row">
+      <div class="segmented" role="group" aria-label="View">
+        <button aria-pressed={not camera.is_up} on.click={camera.set_up(false)}>
+          <Icon name={icons.eye}/>"Eye"
+        </button>
+        <button aria-pressed={camera.is_up} on.click={camera.set_up(true)}>
+          <Icon name={icons.thermometer}/>"Thermal"
+        </button>
+      </div>
+      <button aria-pressed={camera.is_close} on.click={camera.toggle_close()}>
+        <Icon name={icons.scan_search}/>"Close look"
+      </button>
+      <select aria-label="Palette" value={camera.palette} on.change={camera.set_palette(value)}>
+        for palette in Palette.all { <option value={palette.name}>{palette.label}</option> }
+      </select>
+      <Legend/>
+    </div>
+  </section>
+}
+
+view Legend() {
+  live colors = camera.palette.colors()
+
+  <div class="legend">
+    <span class="coolest">{celsius(camera.scale.low)}</span>
+    <svg viewBox="0 0 {legend_steps} 1" preserveAspectRatio="none" aria-hidden="true">
+      for step in 0..legend_steps {
+        color = pick(@colors, F32(step) / F32(legend_steps - 1)).to_srgb() * 255
+        <rect x={step} width="2" height="1" fill="rgb({color.r} {color.g} {color.b})"/>
+      }
+    </svg>
+    <span class="warmest">{celsius(camera.scale.low + camera.scale.span)}</span>
+  </div>
+}

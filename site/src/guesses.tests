@@ -1,0 +1,65 @@
+import shading { vec2 }
+
+const deep_pipe = Thing { ..Thing.centered(:pipe, 3, vec2(-5, 50)), end: vec2(100, 50) }
+const shallow_pipe = Thing { ..Thing.centered(:pipe, 1, vec2(20, -5)), end: vec2(20, 65) }
+
+const hidden = [
+  deep_pipe,
+  shallow_pipe,
+  Thing.centered(:phone, 2, vec2(50, 20)),
+  Thing.centered(:hollow, 4, vec2(70, 20)),
+  Thing.centered(:cover, 1, vec2(85, 35)),
+]
+
+fn marked(marks: [(Kind, F32, F32)]) -> Guesses {
+  var guesses = Guesses(:kitchen)
+  for (kind, x, y) in marks { guesses.toggle_mark(kind, vec2(x, y)) }
+  guesses
+}
+
+fn score_of_marks(marks: [(Kind, F32, F32)]) -> Int { marked(marks).score(hidden) }
+
+test score_of_marks {
+  []                                    => 0
+  [(:phone, 50, 20), (:hollow, 70, 20)] => 60
+  [(:hollow, 50, 20), (:phone, 85, 35)] => 0
+  [(:pipe, 23.6, 10), (:pipe, 80, 50)]  => 40
+  [(:pipe, 23.8, 10)]                   => 0
+  [(:pipe, 60, 50), (:pipe, 80, 50)]    => 30
+  [(:pipe, 20, 50)]                     => 10
+}
+
+fn score_of_hole(x: F32, y: F32) -> Int {
+  var guesses = Guesses(:kitchen)
+  guesses.drill(vec2(x, y))
+  guesses.score(hidden)
+}
+
+test score_of_hole {
+  50, 26   => 100
+  54, 20   => 100
+  54.2, 20 => 0
+  20, 50   => -50
+  70, 20   => 0
+  85, 35   => 0
+}
+
+test "a second click takes a mark away, and one too many moves the oldest" {
+  expect marked([(:pipe, 9, 9), (:pipe, 10, 9)]).marks == []
+  moved = marked([(:phone, 5, 9), (:pipe, 10, 9), (:pipe, 20, 9), (:pipe, 30, 9)])
+  expect moved.marks.map(mark => mark.at.x) == [5, 20, 30]
+}
+
+test "a click off the wall neither marks it nor uses up the hole" {
+  var guesses = marked([(:pipe, -1, 9)])
+  guesses.drill(vec2(50, 61))
+  expect guesses == Guesses(:kitchen)
+}
+
+test "the drill meets the front one of two pipes, and then nothing can be changed" {
+  var guesses = Guesses(:kitchen)
+  guesses.drill(vec2(20, 50))
+  guesses.drill(vec2(50, 20))
+  guesses.toggle_mark(:phone, vec2(50, 20))
+  expect guesses.struck(hidden) == shallow_pipe and guesses.marks == []
+}

@@ -35,7 +35,7 @@ view Legend() {
     <span class="coolest">{celsius(camera.scale.low)}</span>
     <svg viewBox="0 0 {legend_steps} 1" preserveAspectRatio="none" aria-hidden="true">
       for step in 0..legend_steps {
-        color = pick(@colors, F32(step) / F32(legend_steps - 1)).to_srgb() * 255
+        color = pick(@colors, F32(step) / F32(legend_steps - 1)) * 255
         <rect x={step} width="2" height="1" fill="rgb({color.r} {color.g} {color.b})"/>
       }
     </svg>

@@ -1,8 +1,9 @@
 // One wall, as it's being surveyed. Nothing here is on the GPU, so a game outlasts losing it.
 import shading { Vec2 }
+import ./guesses { Guesses }
 import ./lamp
 import ./puzzle { Puzzle }
-import ./things { wall_with }
+import ./things { Kind, wall_with }
 import ./wall { Wall }
 
 // A held lamp has moved from one place to the other since the last tick.
@@ -11,10 +12,13 @@ pub type Lamp = off | held(from: Vec2, to: Vec2) | sweeping(tick: Int)
 pub type Game {
   pub readonly puzzle: Puzzle,
   pub readonly wall: Wall,
+  pub readonly guesses: Guesses,
   pub readonly lamp: Lamp = :off,
 }
 
-pub fn Game.new(take puzzle: Puzzle) -> Game { Game { wall: wall_with(puzzle.things), puzzle } }
+pub fn Game.new(take puzzle: Puzzle) -> Game {
+  Game { wall: wall_with(puzzle.things), guesses: Guesses(puzzle.room), puzzle }
+}
 
 pub fn Game.hold_lamp(edit self, at: Vec2) {
   @lamp = if @lamp is :held(from, _) { :held(from, at) } else { :held(at, at) }
@@ -25,6 +29,8 @@ pub fn Game.put_lamp_down(edit self) {
 }
 
 pub fn Game.start_sweep(edit self) { @lamp = :sweeping(0) }
+
+pub fn Game.toggle_mark(edit self, kind: Kind, at: Vec2) { @guesses.toggle_mark(kind, at) }
 
 pub fn Game.tick(edit self) {
   @shine()

@@ -8,7 +8,8 @@ pub table Palette | label: Str | hex_colors: [u32; 8] {
   gray            | "Gray"     | [0x050505, 0x282828, 0x4c4c4c, 0x707070, 0x949494, 0xb8b8b8, 0xdcdcdc, 0xffffff]
 }
 
-pub fn Palette.colors(self) -> List<Rgb> { @hex_colors.map(srgb) }
+// These are sRGB values and not amounts of light, so that equal steps between them look equal.
+pub fn Palette.colors(self) -> List<Rgb> { @hex_colors.map(hex => srgb(hex).to_srgb()) }
 
 // `level` goes from 0 for the first color to 1 for the last.
 pub fn pick(colors: [Rgb], level: F32) -> Rgb {
@@ -17,5 +18,5 @@ pub fn pick(colors: [Rgb], level: F32) -> Rgb {
   colors[below].mix(colors[below + 1], along - F32(below))
 }
 
-expect pick(Palette.iron.colors(), 0) == srgb(0x06051c)
+expect (pick(Palette.gray.colors(), 0.5).g * 255).round() == 0x82
 expect pick(Palette.gray.colors(), 2).g > 0.99

@@ -2,11 +2,15 @@
 import shading { Vec2 }
 import ./game { Game }
 import ./puzzle { Puzzle }
+import ./things { Kind }
 import ./wall { ticks_per_second }
 
 const tick_seconds = 1.0 / F64(ticks_per_second)
 
+pub type Tool = lamp | marker(Kind)
+
 pub var game: Game? = none
+pub var tool = Tool.lamp
 pub var pointer: Vec2? = none
 
 // How long this wall has been up, and how much of that its ticks haven't yet covered.
@@ -15,12 +19,23 @@ var unspent = 0.0
 
 pub fn begin(take puzzle: Puzzle) {
   @game = Game(puzzle)
+  @tool = :lamp
   @seconds = 0.0
+}
+
+pub fn pick_up(tool: Tool) {
+  release()
+  @tool = tool
 }
 
 pub fn press(at: Vec2) {
   @pointer = at
-  if edit @game is some(game) { game.hold_lamp(at) }
+  if edit @game is some(game) {
+    match @tool {
+      :lamp => game.hold_lamp(at)
+      :marker(kind) => game.toggle_mark(kind, at)
+    }
+  }
 }
 
 pub fn move_to(at: Vec2) {

@@ -1,6 +1,9 @@
 // What the page tests do as a player. Their GPU is slow, so nothing is drawn until they `look`.
 import shading { Vec2 }
 import test_tabs { BrowserTab, TestColor, css, open_blank_tab, wait }
+import ./puzzle { Puzzle }
+import ./rooms { Room }
+import ./things { Kind }
 
 pub fn open_house() -> BrowserTab {
   tab = open_blank_tab()
@@ -46,4 +49,12 @@ pub fn hold_at(tab: BrowserTab, at: Vec2, time: Duration) {
   tab.pointer_down()
   wait(time)
   tab.pointer_up()
+}
+
+pub fn click_at(tab: BrowserTab, at: Vec2) { hold_at(tab, at, 0s) }
+
+// The middle of the first thing of this kind in a room of house 1.
+pub fn middle_of(kind: Kind, room: Room = :hallway) -> Vec2 {
+  thing = Puzzle(1, room).things.first_where(it => it.kind == kind) else panic("there's none")
+  thing.middle()
 }

@@ -6,6 +6,7 @@ import shading { Vec2, vec2 }
 import ./camera
 import ./draw/scene
 import ./framing
+import ./overlay { Overlay }
 import ./play
 
 // A hidden tab gets no frames, so the gap between two is limited to this.
@@ -57,6 +58,7 @@ pub view Stage() {
       on.pointerup={play.release()}
       on.pointercancel={play.release()}
     ></canvas>
+    <Overlay/>
     if @has_gpu == false { <p class="notice" role="alert">"This page needs WebGPU."</p> }
   </div>
 }

@@ -36,8 +36,13 @@ pub fn draw(edit pass: RenderPass, screen: Screen) {
       small_size.mix(wall_size, raised),
       0,
     ),
-    (pixel, _) => pick(colors, picture.sample(pixel.uv, mix)).opaque(),
+    (pixel, _) => pick(colors, picture.sample(pixel.uv, mix)).map(light_of).opaque(),
   )
+}
+
+// The amount of light that a screen gives for an sRGB value.
+fn light_of(value: F32) -> F32 {
+  if value <= 0.04045 { value / 12.92 } else { ((value + 0.055) / 1.055).pow(2.4) }
 }
 
 // `at` is measured from the middle of its screen.

@@ -1,0 +1,52 @@
+import shading { Vec2, vec2 }
+import test_tabs { BrowserTab, css, wait }
+import ./player { color, look, middle_of, open_house, point }
+
+with test_tabs
+
+const bare_place = vec2(20, 30)
+
+fn degrees(tab: BrowserTab, selector: Str) -> F64 {
+  tab.texts(css(selector))[0].replace(" °C", "").to_float() else panic("that's no temperature")
+}
+
+fn swept_in_gray() -> BrowserTab {
+  tab = open_house()
+  tab.type("Palette", "Gray")
+  tab.click("Even sweep")
+  wait(6s)
+  tab
+}
+
+test "after a sweep, the hollow is bright, and the pipe and the phone are dark" {
+  set_time_limit(120s)
+  tab = swept_in_gray()
+  look(tab)
+  bare = color(tab, bare_place).g
+  expect color(tab, middle_of(:hollow)).g > bare + 100
+  expect color(tab, middle_of(:pipe)).g < bare - 30
+  expect color(tab, middle_of(:phone)).g < bare - 30
+}
+
+test "a spot's color, read against the legend, is the temperature that the probe gives" {
+  set_time_limit(120s)
+  tab = swept_in_gray()
+  for place in [bare_place, middle_of(:hollow) + vec2(3, 0), middle_of(:phone)] {
+    at = place.map(F32.floor) + 0.5
+    point(tab, at)
+    look(tab)
+    (low, high) = (degrees(tab, ".coolest"), degrees(tab, ".warmest"))
+    shown = low + (high - low) * F64(color(tab, at).g) / 255.0
+    expect high > low + 5.0
+    expect (shown - degrees(tab, ".probe text")).abs() < 0.5
+  }
+}
+
+test "a close look spends the whole palette on what's near the pointer" {
+  set_time_limit(120s)
+  tab = swept_in_gray()
+  wide = degrees(tab, ".warmest") - degrees(tab, ".coolest")
+  tab.click("Close look")
+  point(tab, bare_place)
+  expect degrees(tab, ".warmest") - degrees(tab, ".coolest") < wide / 5.0
+}

@@ -1,0 +1,10 @@
+aside { grid-area: notebook; display: flex; flex-direction: column; gap: 1rem; padding: 1.1rem 1.2rem; overflow-y: auto; border-left: 1px solid var(--border); }
+header, section { display: grid; gap: 0.4rem; }
+h1, h3 { font: 600 0.72rem var(--font-sans); letter-spacing: 0.12em; text-transform: uppercase; color: var(--muted-foreground); }
+h1 { color: var(--primary-text); }
+h2 { font-size: 1.8rem; font-weight: 500; }
+.pair { display: grid; grid-template-columns: 1fr 1fr; gap: 0.4rem; }
+section button, .decoy { display: flex; align-items: center; gap: 0.6rem; height: auto; min-height: 2.6rem; padding: 0.35rem 0.7rem; }
+section button[aria-pressed="true"] { background: #f08a3c26; box-shadow: inset 0 0 0 1.5px var(--primary); }
+.entry { flex: 1; display: grid; text-align: start; line-height: 1.25; }
+small { font-weight: 400; color: var(--muted-foreground); }

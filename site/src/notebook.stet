@@ -1,0 +1,62 @@
+// The surveyor's notebook, beside the wall: the job, and the tools for it.
+import icons { Icon }
+import ./badges { Badge }
+import ./guesses { Guesses }
+import ./play { Tool }
+import ./rooms { Room, story }
+import ./things { Kind }
+
+table how_it_shows(kind: Kind) -> Str {
+  :pipe   => "A long, cool line"
+  :hollow => "A patch that stays warm"
+  :phone  => "A small, cool oblong"
+  :cover  => "Cool too, but round"
+}
+
+pub view Notebook() {
+  live room = play.game?.puzzle.room else Room.hallway
+  live guesses = play.game?.guesses else Guesses(@room)
+
+  <aside>
+    <header>
+      <h1>"Something in the Wall"</h1>
+      <h2>"The {@room.name}"</h2>
+      <p class="muted">{story(@room)}</p>
+    </header>
+    <Tools room={@room} guesses={@guesses}/>
+  </aside>
+}
+
+view Tools(room: Room, guesses: Guesses) {
+  <section>
+    <h3>"Warm the wall"</h3>
+    <div class="pair">
+      <ToolButton tool={:lamp} label="Lamp"><Icon name={icons.sun}/>"Lamp"</ToolButton>
+      <button on.click={play.sweep()}><Icon name={icons.move_right}/>"Even sweep"</button>
+    </div>
+  </section>
+  <section>
+    <h3>"Mark what you see"</h3>
+    for kind in Kind.all {
+      if kind.is_target {
+        <ToolButton tool={:marker(kind)} label="Mark a {kind.name}">
+          <Entry kind={kind} count="{guesses.used(kind)} of {room.count(kind)}"/>
+        </ToolButton>
+      } else if room.count(kind) > 0 {
+        <p class="decoy"><Entry kind={kind} count="{room.count(kind)} to ignore"/></p>
+      }
+    }
+  </section>
+}
+
+view Entry(kind: Kind, count: Str) {
+  <Badge kind={kind}/>
+  <span class="entry">{kind.label}<small>{how_it_shows(kind)}</small></span>
+  <small class="count">{count}</small>
+}
+
+view ToolButton(tool: Tool, label: Str, children: view()) {
+  <button aria-label={label} aria-pressed={play.tool == tool} on.click={play.pick_up(tool)}>
+    children()
+  </button>
+}

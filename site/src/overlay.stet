@@ -1,0 +1,34 @@
+// What the player puts over the picture. It's kept out of the canvas, so that the thermal view has
+// only temperatures in it.
+import shading { Vec2 }
+import ./badges { BadgeShape }
+import ./camera
+import ./framing { always_seen }
+import ./lamp { hand_reach }
+import ./play
+import ./scale { celsius }
+
+pub view Overlay() {
+  live marks = play.game?.guesses.marks else []
+
+  (corner, size) = (always_seen.top_left, always_seen.size)
+
+  <svg viewBox="{corner.x} {corner.y} {size.x} {size.y}" aria-hidden="true">
+    for index, mark in @marks key index {
+      <g class="mark {mark.kind.name}" transform="translate({mark.at.x} {mark.at.y}) scale(0.19)">
+        <BadgeShape kind={mark.kind}/>
+      </g>
+    }
+    if camera.is_up and play.pointer is some(at) and camera.reading is some(warmth) {
+      <Probe at={at} warmth={warmth}/>
+    }
+  </svg>
+}
+
+view Probe(at: Vec2, warmth: Int) {
+  <g class="probe" transform="translate({at.x} {at.y})">
+    if play.game?.lamp is some(:held(_, _)) { <circle r={hand_reach}/> }
+    if camera.is_close { <circle r={camera.close_reach} stroke-dasharray="0.8"/> }
+    <text y="-3.2">{celsius(warmth)}</text>
+  </g>
+}

@@ -29,6 +29,12 @@ pub live scale = if @is_close and @probed_spot is not none and play.pointer is s
   Scale.fitting(@surface)
 }
 
+task make_way_for_the_drill {
+  run while play.peel is not none
+
+  set_up(false)
+}
+
 pub fn set_up(is_up: Bool) { (@is_up, @is_waiting) = (is_up, false) }
 
 pub fn set_palette(palette: Palette) { @palette = palette }

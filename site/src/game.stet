@@ -21,6 +21,7 @@ pub fn Game.new(take puzzle: Puzzle) -> Game {
 }
 
 pub fn Game.hold_lamp(edit self, at: Vec2) {
+  if @is_drilled() { return }
   @lamp = if @lamp is :held(from, _) { :held(from, at) } else { :held(at, at) }
 }
 
@@ -28,11 +29,22 @@ pub fn Game.put_lamp_down(edit self) {
   if @lamp is :held(_, _) { @lamp = :off }
 }
 
-pub fn Game.start_sweep(edit self) { @lamp = :sweeping(0) }
+pub fn Game.start_sweep(edit self) {
+  if not @is_drilled() { @lamp = :sweeping(0) }
+}
 
 pub fn Game.toggle_mark(edit self, kind: Kind, at: Vec2) { @guesses.toggle_mark(kind, at) }
 
+pub fn Game.drill(edit self, at: Vec2) {
+  @guesses.drill(at)
+  if @is_drilled() { @lamp = :off }
+}
+
+pub fn Game.is_drilled(self) -> Bool { @guesses.hole is not none }
+
+// Drilling ends the survey, and the wall's heat stays as it was then.
 pub fn Game.tick(edit self) {
+  if @is_drilled() { return }
   @shine()
   @wall.tick()
 }

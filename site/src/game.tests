@@ -31,3 +31,15 @@ test "the player's sweep is the standard one that the wall was checked with" {
 
   expect game.wall == wall and game.lamp == :off
 }
+
+test "drilling puts the lamp out for good" {
+  var game = new_game()
+  game.start_sweep()
+  run(edit game, 20)
+  game.drill(vec2(5, 5))
+  drilled = copy game
+  game.hold_lamp(vec2(9, 9))
+  game.start_sweep()
+  run(edit game, 5)
+  expect game == drilled and game.lamp == :off
+}

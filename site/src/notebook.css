@@ -1,4 +1,5 @@
 aside { grid-area: notebook; display: flex; flex-direction: column; gap: 1rem; padding: 1.1rem 1.2rem; overflow-y: auto; border-left: 1px solid var(--border); }
+h1, h2, h3, p { margin: 0; }
 header, section { display: grid; gap: 0.4rem; }
 h1, h3 { font: 600 0.72rem var(--font-sans); letter-spacing: 0.12em; text-transform: uppercase; color: var(--muted-foreground); }
 h1 { color: var(--primary-text); }

@@ -47,6 +47,10 @@ view Tools(room: Room, guesses: Guesses) {
       }
     }
   </section>
+  <section>
+    <h3>"Drill once, for the phone"</h3>
+    <ToolButton tool={:drill} label="Drill"><Icon name={icons.drill}/>"Drill"</ToolButton>
+  </section>
 }
 
 view Entry(kind: Kind, count: Str) {

@@ -1,13 +1,14 @@
 // The game that's on the screen, and the player's hand in it.
 import shading { Vec2 }
 import ./game { Game }
+import ./peel { Peel }
 import ./puzzle { Puzzle }
 import ./things { Kind }
 import ./wall { ticks_per_second }
 
 const tick_seconds = 1.0 / F64(ticks_per_second)
 
-pub type Tool = lamp | marker(Kind)
+pub type Tool = lamp | marker(Kind) | drill
 
 pub var game: Game? = none
 pub var tool = Tool.lamp
@@ -16,11 +17,14 @@ pub var pointer: Vec2? = none
 // How long this wall has been up, and how much of that its ticks haven't yet covered.
 pub var seconds = 0.0
 var unspent = 0.0
+var seconds_drilled = 0.0
+
+pub live peel = (@game?.guesses.hole).map(hole => Peel { hole, seconds: F32(@seconds_drilled) })
 
 pub fn begin(take puzzle: Puzzle) {
   @game = Game(puzzle)
   @tool = :lamp
-  @seconds = 0.0
+  (@seconds, @seconds_drilled) = (0.0, 0.0)
 }
 
 pub fn pick_up(tool: Tool) {
@@ -34,6 +38,7 @@ pub fn press(at: Vec2) {
     match @tool {
       :lamp => game.hold_lamp(at)
       :marker(kind) => game.toggle_mark(kind, at)
+      :drill => game.drill(at)
     }
   }
 }
@@ -53,6 +58,7 @@ pub fn sweep() {
 
 pub fn advance(elapsed: F64) {
   @seconds += elapsed
+  if @peel is not none { @seconds_drilled += elapsed }
   @unspent += elapsed
   while @unspent >= tick_seconds {
     @unspent -= tick_seconds

@@ -58,3 +58,8 @@ pub fn middle_of(kind: Kind, room: Room = :hallway) -> Vec2 {
   thing = Puzzle(1, room).things.first_where(it => it.kind == kind) else panic("there's none")
   thing.middle()
 }
+
+pub fn drill_at(tab: BrowserTab, at: Vec2) {
+  tab.click("Drill")
+  click_at(tab, at)
+}

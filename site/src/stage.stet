@@ -39,7 +39,9 @@ task animate {
     camera.advance(elapsed)
     last_frame = now
     graphics.resize_to_display(canvas, most_pixels: 2_500_000)
-    if play.game is some(game) { scene.draw(canvas, game, camera.screen(), F32(play.seconds)) }
+    if play.game is some(game) {
+      scene.draw(canvas, game, camera.screen(), play.peel, F32(play.seconds))
+    }
   }
 }
 

@@ -6,15 +6,26 @@ pub const lamp_color = rgb(1, 0.42, 0.13)
 
 // The lamp shines from a line, whose ends are at one place for the hand lamp. It's off if `reach`
 // is 0.
-pub data Light { time: F32, top: Vec2 = Vec2.zero(), bottom: Vec2 = Vec2.zero(), reach: F32 = 0 }
+pub data Light {
+  time: F32,
+  exposure: F32,
+  top: Vec2 = Vec2.zero(),
+  bottom: Vec2 = Vec2.zero(),
+  reach: F32 = 0,
+}
 
-pub fn Light.falling_on(self, at: Vec2) -> Rgb {
+// How a color looks in this light. Bright ones fade gently toward white, as they do on film.
+pub fn Light.show(self, color: Rgb, at: Vec2) -> Rgb {
+  (color * @falling_on(at)).map(amount => 1 - exp(-amount * @exposure))
+}
+
+fn Light.falling_on(self, at: Vec2) -> Rgb {
   from_middle = (at - vec2(44, 30)) / vec2(78, 64)
   dusk = rgb(0.47, 0.48, 0.52) * (0.16 + exp(-from_middle.length_squared() * 1.3))
   dusk + rgb(0.8, 0.56, 0.27) * @through_window(at) + lamp_color * (@lamp_on(at) * 3.4)
 }
 
-pub fn Light.lamp_on(self, at: Vec2) -> F32 {
+fn Light.lamp_on(self, at: Vec2) -> F32 {
   if @reach == 0 { return 0 }
   reaches = to_segment(at, @top, @bottom) / @reach
   smoothstep(1.05, 0.1, reaches) + 0.16 / (1 + reaches * reaches)
@@ -30,6 +41,3 @@ fn Light.through_window(self, at: Vec2) -> F32 {
   clearing = (slanted - vec2(24, -24)).length() / 27
   smoothstep(1.2, -0.9, panes) * smoothstep(1.5, 1.95, leaves + clearing)
 }
-
-// Lets bright colors fade gently toward white, as they do on film.
-pub fn develop(color: Rgb) -> Rgb { color.map(amount => 1 - exp(-amount * 1.35)) }

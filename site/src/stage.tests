@@ -1,0 +1,26 @@
+import shading { vec2 }
+import test_tabs { wait }
+import ./player { brightness, color, drill_at, look, middle_of, open_house }
+
+with test_tabs
+
+test "the plaster peels outward from the hole, and uncovers each thing where it was hidden" {
+  set_time_limit(180s)
+  tab = open_house()
+  tab.click("Thermal")
+  drill_at(tab, vec2(88, 4))
+  wait(3200ms)
+  look(tab)
+  expect brightness(tab, vec2(88, 4)) < 370
+  expect brightness(tab, vec2(40, 56)) > 380
+
+  wait(7s)
+  look(tab)
+  (pipe, phone) = (color(tab, vec2(50.3, 20)), color(tab, middle_of(:phone) + vec2(2, 0.5)))
+  expect pipe.r > 140 and pipe.r > pipe.b + 70
+  expect phone.b > phone.r + 70
+  expect brightness(tab, middle_of(:hollow) + vec2(1, 1)) < 130
+  (brick, rubble) = (color(tab, vec2(64, 15.5)), color(tab, vec2(48, 71.7)))
+  expect 140 > brick.r > brick.g + 20
+  expect rubble.r > 45
+}

@@ -1,5 +1,5 @@
 // What the page tests do as a player. Their GPU is slow, so nothing is drawn until they `look`.
-import shading { Vec2 }
+import shading { Vec2, direction }
 import test_tabs { BrowserTab, TestColor, css, open_blank_tab, wait }
 import ./puzzle { Puzzle }
 import ./rooms { Room }
@@ -62,4 +62,20 @@ pub fn middle_of(kind: Kind, room: Room = :hallway) -> Vec2 {
 pub fn drill_at(tab: BrowserTab, at: Vec2) {
   tab.click("Drill")
   click_at(tab, at)
+}
+
+// Looks along a spiral for something that's small or moving.
+pub fn any_color_near(
+  tab: BrowserTab,
+  at: Vec2,
+  reach: F32,
+  is_wanted: fn(TestColor) -> Bool,
+) -> Bool {
+  for step in 0..150 {
+    if is_wanted(color(tab, at + direction(F32(step) * 2.4) * (reach * F32(step) / 150))) {
+      return true
+    }
+  }
+
+  false
 }

@@ -1,6 +1,6 @@
 import shading { vec2 }
 import test_tabs { wait }
-import ./player { brightness, color, drill_at, look, middle_of, open_house }
+import ./player { any_color_near, brightness, color, drill_at, look, middle_of, open_house }
 
 with test_tabs
 
@@ -23,4 +23,35 @@ test "the plaster peels outward from the hole, and uncovers each thing where it 
   (brick, rubble) = (color(tab, vec2(64, 15.5)), color(tab, vec2(48, 71.7)))
   expect 140 > brick.r > brick.g + 20
   expect rubble.r > 45
+}
+
+test "the drill is drawn at the hole, and a pipe that it strikes sprays water" {
+  set_time_limit(180s)
+  tab = open_house()
+  drill_at(tab, vec2(50, 10))
+  wait(300ms)
+  look(tab)
+  body = color(tab, vec2(66, 15.5))
+  expect body.g > body.r + 60
+  wait(4s)
+  look(tab)
+  expect any_color_near(tab, vec2(47, 8), 2, seen => seen.b > seen.r + 40)
+}
+
+test "a phone that's struck sends out green rings" {
+  set_time_limit(180s)
+  tab = open_house()
+  drill_at(tab, middle_of(:phone))
+  wait(2s)
+  look(tab)
+  expect any_color_near(tab, middle_of(:phone), 9, seen => seen.g > max(seen.r, seen.b) + 30)
+}
+
+test "moths fly out of a hollow that's struck" {
+  set_time_limit(180s)
+  tab = open_house()
+  drill_at(tab, middle_of(:hollow))
+  wait(3500ms)
+  look(tab)
+  expect any_color_near(tab, middle_of(:hollow), 2, seen => seen.r > 235 and seen.g > 220)
 }

@@ -8,9 +8,11 @@ import ../grid { wall_size }
 import ../lamp { hand_reach, tube_reach, tube_x }
 import ../peel { Peel }
 import ./decor
+import ./drill
 import ./lamps
 import ./light { Light }
 import ./opening
+import ./spills
 import ./thermal { Screen }
 
 pub fn draw(canvas: HTMLCanvasElement, game: Game, screen: Screen, peel: Peel?, time: F32) {
@@ -23,7 +25,12 @@ pub fn draw(canvas: HTMLCanvasElement, game: Game, screen: Screen, peel: Peel?, 
   frame.render_to_screen(black, (edit pass) => {
     pass.camera = camera
     pass.fill(pixel => light.show(decor.color_at(pixel.position_2d(), paper), pixel.position_2d()))
-    if peel is some(begun) { opening.draw(edit pass, begun, game.puzzle.things, light) }
+    if peel is some(begun) {
+      opening.draw(edit pass, begun, game.puzzle.things, light)
+      drill.draw(edit pass, begun)
+      spills.draw(edit pass, begun, game.guesses.struck(game.puzzle.things)?.kind)
+    }
+
     if light.reach > 0 {
       pass.fill_with_alpha(:premultiplied, pixel => lamps.color_at(pixel.position_2d(), light))
     }

@@ -35,6 +35,8 @@ task make_way_for_the_drill {
   set_up(false)
 }
 
+pub fn reset() { (@is_up, @is_close, @is_waiting) = (false, false, true) }
+
 pub fn set_up(is_up: Bool) { (@is_up, @is_waiting) = (is_up, false) }
 
 pub fn set_palette(palette: Palette) { @palette = palette }

@@ -2,7 +2,9 @@
 import icons { Icon }
 import ./badges { Badge }
 import ./guesses { Guesses }
+import ./house
 import ./play { Tool }
+import ./report { Report }
 import ./rooms { Room, story }
 import ./things { Kind }
 
@@ -14,16 +16,24 @@ table how_it_shows(kind: Kind) -> Str {
 }
 
 pub view Notebook() {
-  live room = play.game?.puzzle.room else Room.hallway
+  live room = house.job.room
+  live things = play.game?.puzzle.things else []
   live guesses = play.game?.guesses else Guesses(@room)
 
   <aside>
     <header>
       <h1>"Something in the Wall"</h1>
       <h2>"The {@room.name}"</h2>
-      <p class="muted">{story(@room)}</p>
+      <small class="job">"House {house.job.house}, room {Int(@room) + 1} of {Room.all.size}"</small>
+      <p>{story(@room)}</p>
     </header>
-    <Tools room={@room} guesses={@guesses}/>
+    if play.is_uncovered {
+      <Report guesses={@guesses} things={@things}/>
+    } else if play.peel is not none {
+      <p role="status" class="muted">"Stand back…"</p>
+    } else {
+      <Tools room={@room} guesses={@guesses}/>
+    }
   </aside>
 }
 

@@ -1,6 +1,6 @@
 import shading { Vec2, vec2 }
 import test_tabs { css, wait }
-import ./player { click_at, open_house, pixel_of }
+import ./player { click_at, drill_at, middle_of, open_house, pixel_of }
 
 with test_tabs
 
@@ -17,4 +17,47 @@ test "a mark goes where the wall is clicked, is counted, and is taken away by an
   expect (box.x + box.width / 2.0 - x).abs() < 2.0 and (box.y + box.height / 2.0 - y).abs() < 2.0
   click_at(tab, vec2(21, 45))
   expect tab.count(css(".mark")) == 0
+}
+
+test "the report scores the marks and the hole, and leads on to the next room" {
+  set_time_limit(120s)
+  tab = open_house()
+  tab.click("Mark a pipe")
+  click_at(tab, middle_of(:pipe))
+  tab.click("Mark a hollow")
+  click_at(tab, middle_of(:phone))
+  expect tab.count(css(".wrong, .depth")) == 0
+  drill_at(tab, middle_of(:phone))
+  wait(8s)
+  expect tab.texts(css(".line span"))
+    == ["You found the phone.", "Pipe, 20 mm deep", "Hollow, 10 mm deep", "Phone, 20 mm deep"]
+  expect tab.texts(css(".line b")) == ["+100", "+20", "missed", "missed"]
+  expect tab.texts(css(".depth")) == ["20 mm", "10 mm", "20 mm"]
+  expect tab.count(css(".hollow .wrong")) == 1 and tab.count(css(".pipe .wrong")) == 0
+
+  tab.click("Next room")
+  expect tab.texts(css("h2, .job")) == ["The kitchen", "House 1, room 2 of 6"]
+  expect tab.texts(css(".count")) == ["0 of 2", "0 of 1", "0 of 1", "1 to ignore"]
+  drill_at(tab, middle_of(:pipe, room: :kitchen))
+  wait(9s)
+  expect tab.texts(css(".verdict > *")) == ["You burst a pipe.", "−50"]
+  expect tab.texts(css("dd")) == ["-50", "70"]
+}
+
+test "reloading gives no second try at a wall" {
+  set_time_limit(120s)
+  tab = open_house()
+  drill_at(tab, vec2(5, 5))
+  tab.reload()
+  expect tab.texts(css("h2")) == ["The kitchen"]
+}
+
+test "the attic ends a house, and the next one begins in its hallway" {
+  set_time_limit(120s)
+  tab = open_house(rooms_done: 5)
+  drill_at(tab, middle_of(:phone, room: :attic))
+  wait(9s)
+  expect tab.texts(css("dd")) == ["100", "150", "150"]
+  tab.click("Next house")
+  expect tab.texts(css("h2, .job")) == ["The hallway", "House 2, room 1 of 6"]
 }

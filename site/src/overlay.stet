@@ -7,6 +7,9 @@ import ./framing { always_seen }
 import ./lamp { hand_reach }
 import ./play
 import ./scale { celsius }
+import ./things { layer_millimeters }
+
+live things = play.game?.puzzle.things else []
 
 pub view Overlay() {
   live marks = play.game?.guesses.marks else []
@@ -17,12 +20,26 @@ pub view Overlay() {
     for index, mark in @marks key index {
       <g class="mark {mark.kind.name}" transform="translate({mark.at.x} {mark.at.y}) scale(0.19)">
         <BadgeShape kind={mark.kind}/>
+        if play.is_uncovered and mark.points_to(@things) is none {
+          <path class="wrong" d="M-10-10l20 20m0-20l-20 20"/>
+        }
       </g>
     }
+    if play.is_uncovered and not camera.is_up { <Depths/> }
     if camera.is_up and play.pointer is some(at) and camera.reading is some(warmth) {
       <Probe at={at} warmth={warmth}/>
     }
   </svg>
+}
+
+// A label goes below its thing's middle, where it won't cover the thing or a mark on it.
+view Depths() {
+  for index, thing in @things key index {
+    below: F32 = if thing.kind == :pipe { 4.2 } else { 7.8 }
+    <text class="depth" x={thing.middle().x} y={thing.middle().y + below}>
+      "{thing.depth * layer_millimeters} mm"
+    </text>
+  }
 }
 
 view Probe(at: Vec2, warmth: Int) {

@@ -20,6 +20,7 @@ var unspent = 0.0
 var seconds_drilled = 0.0
 
 pub live peel = (@game?.guesses.hole).map(hole => Peel { hole, seconds: F32(@seconds_drilled) })
+pub live is_uncovered = @peel?.is_over() == true
 
 pub fn begin(take puzzle: Puzzle) {
   @game = Game(puzzle)

@@ -1,15 +1,19 @@
 // What the page tests do as a player. Their GPU is slow, so nothing is drawn until they `look`.
+import json
 import shading { Vec2, direction }
 import test_tabs { BrowserTab, TestColor, css, open_blank_tab, wait }
+import ./progress { Progress }
 import ./puzzle { Puzzle }
 import ./rooms { Room }
 import ./things { Kind }
 
-pub fn open_house() -> BrowserTab {
+// Each room that's done has earned 10 points.
+pub fn open_house(rooms_done: Int = 0) -> BrowserTab {
   tab = open_blank_tab()
   tab.add_gpu()
   tab.resize(960, 600)
   tab.set_frame_rate(10)
+  tab.store(:local, "progress", json.encode(Progress { scores: List.filled(rooms_done, 10) }))
   tab.visit("/")
   tab.set_gpu_drawing(false)
   wait(300ms)

@@ -20,8 +20,7 @@ pub fn Room.count(self, kind: Kind) -> Int {
   }
 }
 
-// This is none after the last room of the house.
-pub fn Room.next(self) -> Room? { Room.all.get(Int(self) + 1) }
+pub fn Room.is_last(self) -> Bool { Int(self) == Room.all.size - 1 }
 
 pub table story(room: Room) -> Str {
   :hallway  => "The plasterer has gone home without his phone, and the wall has started ringing."

@@ -61,6 +61,10 @@ pub view Stage() {
       on.pointercancel={play.release()}
     ></canvas>
     <Overlay/>
-    if @has_gpu == false { <p class="notice" role="alert">"This page needs WebGPU."</p> }
+    if @has_gpu == false {
+      <p class="notice" role="alert">"This page needs WebGPU."</p>
+    } else if play.game is none {
+      <p class="notice" role="status">"The plaster is drying…"</p>
+    }
   </div>
 }

@@ -55,3 +55,17 @@ test "moths fly out of a hollow that's struck" {
   look(tab)
   expect any_color_near(tab, middle_of(:hollow), 2, seen => seen.r > 235 and seen.g > 220)
 }
+
+test "a steel cover throws sparks, and is uncovered gray" {
+  set_time_limit(180s)
+  tab = open_house(rooms_done: 1)
+  cover = middle_of(:cover, room: :kitchen)
+  drill_at(tab, cover)
+  wait(1200ms)
+  look(tab)
+  expect any_color_near(tab, cover, 4, seen => seen.r > 245 and seen.b < 110)
+  wait(8s)
+  look(tab)
+  lid = color(tab, cover + vec2(0, 3.3))
+  expect lid.b > 90 and lid.g > lid.r - 15
+}

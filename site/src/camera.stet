@@ -1,6 +1,7 @@
 // The thermal camera's settings, and what it's showing.
 import shading { smoothstep }
 import ./draw/thermal { Screen }
+import ./film { Film, shots_per_second }
 import ./grid { spot_count, spot_under, spots_near }
 import ./palettes { Palette }
 import ./play
@@ -19,7 +20,26 @@ pub var palette = Palette.iron
 var is_waiting = true
 var raised = 0.0
 
-live surface: Surface = play.game?.wall.surface() else List.filled(spot_count, 0)
+// A replay's place on the film is counted in shots, and may be between two.
+type Playback = present | paused(number: Int) | replaying(place: F64)
+
+var playback = Playback.present
+
+pub live film = play.game?.film else Film()
+
+// This is none while the camera shows the wall as it is now.
+pub live shot_number: Int? = match @playback {
+  :present => none
+  :paused(number) => number
+  :replaying(place) => place.to_int_clamped()
+}
+
+live surface: Surface = if @shot_number is some(number) and @film.shot(number) is some(shot) {
+  shot.surface.value
+} else {
+  play.game?.wall.surface() else List.filled(spot_count, 0)
+}
+
 pub live probed_spot = if play.pointer is some(at) { spot_under(at) } else { none }
 pub live reading = @probed_spot.map(spot => @surface[spot])
 
@@ -35,7 +55,10 @@ task make_way_for_the_drill {
   set_up(false)
 }
 
-pub fn reset() { (@is_up, @is_close, @is_waiting) = (false, false, true) }
+pub fn reset() {
+  (@is_up, @is_close, @is_waiting) = (false, false, true)
+  go_live()
+}
 
 pub fn set_up(is_up: Bool) { (@is_up, @is_waiting) = (is_up, false) }
 
@@ -46,7 +69,25 @@ pub fn toggle_close() {
   if @is_close { set_up(true) }
 }
 
+pub fn go_live() { @playback = :present }
+
+pub fn rewind(number: Int) {
+  @playback = if number < @film.last() { :paused(number) } else { :present }
+  set_up(true)
+}
+
+pub fn replay() {
+  @playback = :replaying(F64(@film.first))
+  set_up(true)
+}
+
 pub fn advance(elapsed: F64) {
+  if play.game is some(game) and game.lamp != :off { go_live() }
+  if @playback is :replaying(place) {
+    next = place + elapsed * F64(shots_per_second)
+    @playback = if next < F64(@film.last()) { :replaying(next) } else { :present }
+  }
+
   if @is_waiting and play.game is some(game) and game.wall.supplied > 0 and game.lamp == :off {
     set_up(true)
   }

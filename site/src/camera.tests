@@ -50,3 +50,20 @@ test "a close look spends the whole palette on what's near the pointer" {
   point(tab, bare_place)
   expect degrees(tab, ".warmest") - degrees(tab, ".coolest") < wide / 5.0
 }
+
+test "rewinding shows the wall as it was, a replay moves on from there, and the lamp ends it" {
+  set_time_limit(120s)
+  tab = swept_in_gray()
+  tab.type("Rewind", "8")
+  wait(1s)
+  look(tab)
+  expect tab.texts(css(".clock")) == ["0.8 s"]
+  expect color(tab, vec2(28, 10)).g > 200 and color(tab, middle_of(:hollow)).g < 10
+
+  tab.click("Replay")
+  wait(2s)
+  expect tab.texts(css(".clock"))[0] is "1.9 s" | "2.0 s"
+  tab.click("Even sweep")
+  wait(200ms)
+  expect tab.texts(css(".clock")) == ["Live"]
+}

@@ -3,6 +3,7 @@ import icons { Icon }
 import ./camera
 import ./palettes { Palette, pick }
 import ./scale { celsius }
+import ./timeline { Timeline }
 
 const legend_steps = 64
 
@@ -25,6 +26,7 @@ pub view CameraBar() {
       </select>
       <Legend/>
     </div>
+    <Timeline/>
   </section>
 }
 

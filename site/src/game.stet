@@ -1,5 +1,6 @@
 // One wall, as it's being surveyed. Nothing here is on the GPU, so a game outlasts losing it.
 import shading { Vec2 }
+import ./film { Film }
 import ./guesses { Guesses }
 import ./lamp
 import ./puzzle { Puzzle }
@@ -13,6 +14,7 @@ pub type Game {
   pub readonly puzzle: Puzzle,
   pub readonly wall: Wall,
   pub readonly guesses: Guesses,
+  pub readonly film: Film = Film(),
   pub readonly lamp: Lamp = :off,
 }
 
@@ -47,6 +49,7 @@ pub fn Game.tick(edit self) {
   if @is_drilled() { return }
   @shine()
   @wall.tick()
+  @film.record(@wall, @lamp != :off)
 }
 
 fn Game.shine(edit self) {

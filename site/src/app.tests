@@ -1,6 +1,6 @@
 import shading { vec2 }
 import test_tabs { TestColor, css, wait }
-import ./player { brightness, color, hold_at, look, open_house, point }
+import ./player { any_color_near, brightness, color, hold_at, look, middle_of, open_house, point }
 
 with test_tabs
 
@@ -57,4 +57,24 @@ test "the camera comes up when the lamp is put down, and shows a warm patch that
   wait(100s)
   look(tab)
   expect brightness(tab, vec2(72, 15)) < 100
+}
+
+test "a newcomer who waits is shown how to warm the wall" {
+  set_time_limit(120s)
+  tab = open_house()
+  expect tab.texts(css(".hint")) == ["Drag across the plaster to warm it."]
+  wait(9s)
+  look(tab)
+  expect tab.texts(css(".hint")) == ["Watch it cool. Deeper things come later."]
+  expect brightness(tab, middle_of(:hollow)) > 600
+}
+
+test "the tube lamp is drawn halfway across the wall, halfway through its sweep" {
+  set_time_limit(120s)
+  tab = open_house()
+  tab.click("Even sweep")
+  wait(800ms)
+  look(tab)
+  expect any_color_near(tab, vec2(48, 30), 4, seen => seen.r > 2 * seen.g)
+  expect color(tab, vec2(54, 57)).r > color(tab, vec2(80, 57)).r + 50
 }

@@ -22,6 +22,8 @@ pub type Film {
 
 pub fn Film.new() -> Film { Film {} }
 
+pub fn Film.is_running(self) -> Bool { @ticks_left > 0 }
+
 pub fn Film.last(self) -> Int { @first + max(@shots.size - 1, 0) }
 
 // The nearest shot that's still on the film.
@@ -29,9 +31,9 @@ pub fn Film.shot(self, number: Int) -> Shot? { @shots.get(number.clamp(@first, @
 
 // This is called at each tick. Lighting the lamp after the film has stopped begins a new one.
 pub fn Film.record(edit self, wall: Wall, is_lit: Bool) {
-  if is_lit and @ticks_left == 0 { self = Film() }
+  if is_lit and not @is_running() { self = Film() }
   @ticks_left = if is_lit { run_on_ticks } else { max(@ticks_left - 1, 0) }
-  if @ticks_left == 0 { return }
+  if not @is_running() { return }
   if @ticks % ticks_per_shot == 0 { @add(wall.surface()) }
   @ticks += 1
 }

@@ -8,7 +8,16 @@ import ./things { Kind, wall_with }
 import ./wall { Wall }
 
 // A held lamp has moved from one place to the other since the last tick.
-pub type Lamp = off | held(from: Vec2, to: Vec2) | sweeping(tick: Int)
+pub type Lamp = off | held(from: Vec2, to: Vec2) | sweeping(tick: Int) | demonstrating(tick: Int)
+
+// Where the hand lamp is, if it's lit.
+pub fn Lamp.place(self) -> Vec2? {
+  match self {
+    :held(_, at) => at
+    :demonstrating(tick) => lamp.demonstration_place(tick)
+    else => none
+  }
+}
 
 pub type Game {
   pub readonly puzzle: Puzzle,
@@ -35,6 +44,11 @@ pub fn Game.start_sweep(edit self) {
   if not @is_drilled() { @lamp = :sweeping(0) }
 }
 
+// This does nothing once the player has made a start of their own.
+pub fn Game.demonstrate(edit self) {
+  if @lamp == :off and @wall.supplied == 0 and not @is_drilled() { @lamp = :demonstrating(0) }
+}
+
 pub fn Game.toggle_mark(edit self, kind: Kind, at: Vec2) { @guesses.toggle_mark(kind, at) }
 
 pub fn Game.drill(edit self, at: Vec2) {
@@ -58,6 +72,10 @@ fn Game.shine(edit self) {
     :held(from, to) => {
       lamp.shine(edit @wall, from, to)
       @lamp = :held(to, to)
+    }
+    :demonstrating(tick) => {
+      lamp.shine(edit @wall, lamp.demonstration_place(tick), lamp.demonstration_place(tick + 1))
+      @lamp = if tick + 1 < lamp.demonstration_ticks { :demonstrating(tick + 1) } else { :off }
     }
     :sweeping(tick) => {
       lamp.sweep(edit @wall, tick)

@@ -35,6 +35,12 @@ task keep_score {
   @saved.change(it => it.record(done, score))
 }
 
+task welcome {
+  run while @started == Progress {}.next_job() and play.seconds > 2.5
+
+  play.demonstrate()
+}
+
 pub fn move_on() {
   (next, puzzle) = @prepared.take() else return
   @started = next

@@ -1,6 +1,7 @@
 // The two ways to warm a wall: a lamp that's moved by hand, and the standard sweep of a tube lamp
 // that's as tall as the wall. Places are measured in cells from the wall's top left corner.
-import shading { Vec2, smoothstep }
+import math { pi }
+import shading { Vec2, cos, smoothstep, vec2 }
 import ./grid { center_of, columns, rows, spot_at, spots_near }
 import ./heat { Share, whole }
 import ./wall { Wall, ticks_per_second }
@@ -8,6 +9,7 @@ import ./wall { Wall, ticks_per_second }
 pub const hand_reach: F32 = 17
 pub const tube_reach: F32 = 12
 pub const sweep_ticks = 2 * ticks_per_second
+pub const demonstration_ticks = 5 * ticks_per_second
 
 // These are the shares of its warmth that each lamp gives, in a tick, to the spot right under it.
 const hand_power: F32 = 36
@@ -40,6 +42,12 @@ pub fn sweep(edit wall: Wall, tick: Int) {
 // The tube starts and ends out of reach of the wall, so that every spot gets the same from it.
 pub fn tube_x(tick: F32) -> F32 {
   (F32(columns) + 2 * tube_reach) * tick / F32(sweep_ticks) - tube_reach
+}
+
+// Where the hand lamp is as it shows a newcomer what to do, by winding down the wall.
+pub fn demonstration_place(tick: Int) -> Vec2 {
+  done = F32(tick) / F32(demonstration_ticks)
+  vec2(F32(columns) * (0.5 - 0.42 * cos(done * 5 * pi)), F32(rows) * (0.05 + 0.9 * done))
 }
 
 fn share_at(distance: F32, reach: F32, power: F32) -> Share {

@@ -57,6 +57,10 @@ pub fn sweep() {
   if edit @game is some(game) { game.start_sweep() }
 }
 
+pub fn demonstrate() {
+  if edit @game is some(game) { game.demonstrate() }
+}
+
 pub fn advance(elapsed: F64) {
   @seconds += elapsed
   if @peel is not none { @seconds_drilled += elapsed }

@@ -6,6 +6,7 @@ import shading { Vec2, vec2 }
 import ./camera
 import ./draw/scene
 import ./framing
+import ./hint { Hint }
 import ./overlay { Overlay }
 import ./play
 
@@ -61,6 +62,7 @@ pub view Stage() {
       on.pointercancel={play.release()}
     ></canvas>
     <Overlay/>
+    <Hint/>
     if @has_gpu == false {
       <p class="notice" role="alert">"This page needs WebGPU."</p>
     } else if play.game is none {

@@ -40,12 +40,11 @@ pub fn draw(canvas: HTMLCanvasElement, game: Game, screen: Screen, peel: Peel?, 
 }
 
 fn lit_by(lamp: Lamp, dusk: Light) -> Light {
-  match lamp {
-    :off => dusk
-    :held(_, at) => Light { ..dusk, top: at, bottom: at, reach: hand_reach }
-    :sweeping(tick) => {
-      x = tube_x(F32(tick))
-      Light { ..dusk, top: vec2(x, 0), bottom: vec2(x, wall_size.y), reach: tube_reach }
-    }
+  if lamp.place() is some(at) {
+    return Light { ..dusk, top: at, bottom: at, reach: hand_reach }
   }
+
+  :sweeping(tick) = lamp else return dusk
+  x = tube_x(F32(tick))
+  Light { ..dusk, top: vec2(x, 0), bottom: vec2(x, wall_size.y), reach: tube_reach }
 }

@@ -62,9 +62,15 @@ fn water(hole: Vec2, seconds: F32) -> List<Speck> {
     Speck { quad, color: rgba(0.45, 0.75, 1, 0.6 * smoothstep(floor_y + 4, floor_y + 2, at.y)) }
   })
 
-  spread = sqrt(smoothstep(flight, flight + 25, seconds))
-  puddle = Quad.rectangle(vec2(hole.x + side * 17 * flight, floor_y + 3.5), vec2(70, 6) * spread, 0)
-  [Speck { quad: puddle, color: rgba(0.1, 0.28, 0.45, 0.7), core: 0.9 }] + drops
+  puddle(vec2(hole.x + side * 17 * flight, floor_y + 3.5), seconds - flight) + drops
+}
+
+fn puddle(center: Vec2, seconds: F32) -> List<Speck> {
+  stream(16, 0.8, seconds, (number, age) => {
+    at = center + direction(F32(number) * 2.4) * vec2(2, 0.15) * F32(number)
+    size = vec2(24, 2.8) * sqrt(smoothstep(0, 6, age))
+    Speck { quad: Quad.rectangle(at, size, 0), color: rgba(0.08, 0.24, 0.42, 0.35) }
+  })
 }
 
 // A moth is a pair of wings, so the specks go two by two.

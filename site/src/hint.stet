@@ -1,0 +1,26 @@
+// One line at the foot of the wall, which says what to do next.
+import ./game { Game }
+import ./play { Tool }
+
+fn advice(game: Game, tool: Tool, is_uncovered: Bool) -> Text? {
+  if is_uncovered and game.wall.supplied > 0 {
+    return "Replay the film to see what each thing did."
+  }
+
+  if game.is_drilled() { return none }
+  match tool {
+    :marker(kind) => "Click where you think a {kind.name} is."
+    :drill => "Click where the phone is. You get one hole."
+    :lamp if game.wall.supplied == 0 or game.lamp is :demonstrating(_) =>
+      "Drag across the plaster to warm it."
+    :lamp if game.lamp != :off => none
+    :lamp if game.film.is_running() => "Watch it cool. Deeper things come later."
+    :lamp => "Rewind the film, or warm the wall again."
+  }
+}
+
+pub view Hint() {
+  if play.game is some(game) and advice(game, play.tool, play.is_uncovered) is some(words) {
+    <p class="hint">{words}</p>
+  }
+}

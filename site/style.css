@@ -3,6 +3,7 @@
 
 :root { --font-heading: "Iowan Old Style", Palatino, Georgia, serif; }
 main { display: grid; grid-template: "stage notebook" minmax(0, 1fr) "camera notebook" auto / minmax(0, 1fr) 20rem; height: 100dvh; }
+.help { margin-top: auto; }
 .kind-badge { flex: none; width: 1.8rem; height: 1.8rem; }
 
 @media (width < 52rem), (height < 28rem) {

@@ -1,5 +1,5 @@
 import shading { vec2 }
-import test_tabs { TestColor, css, wait }
+import test_tabs { TestColor, css, open_tab, wait }
 import ./player { any_color_near, brightness, color, hold_at, look, middle_of, open_house, point }
 
 with test_tabs
@@ -77,4 +77,29 @@ test "the tube lamp is drawn halfway across the wall, halfway through its sweep"
   look(tab)
   expect any_color_near(tab, vec2(48, 30), 4, seen => seen.r > 2 * seen.g)
   expect color(tab, vec2(54, 57)).r > color(tab, vec2(80, 57)).r + 50
+}
+
+test "the wall keeps its heat while the GPU is away" {
+  set_time_limit(120s)
+  tab = open_house()
+  hold_at(tab, vec2(20, 45), 1s)
+  tab.lose_gpu(missing_for: 1s)
+  wait(5s)
+  look(tab)
+  expect brightness(tab, vec2(20, 45)) > 600 and brightness(tab, vec2(70, 15)) < 50
+}
+
+test "a browser with no GPU is told so" {
+  set_time_limit(120s)
+  tab = open_tab("/")
+  wait(100ms)
+  expect tab.is_visible("This page needs WebGPU.")
+}
+
+test "the page fits a phone" {
+  set_time_limit(120s)
+  tab = open_house()
+  tab.resize(360, 740)
+  expect not tab.overflows_horizontally(css("html"))
+  expect tab.bounding_box(css("canvas")).width > 340.0
 }

@@ -66,7 +66,12 @@ pub fn set_palette(palette: Palette) { @palette = palette }
 
 pub fn toggle_close() {
   @is_close = not @is_close
-  if @is_close { set_up(true) }
+  if @is_close {
+    set_up(true)
+    play.pick_up(:probe)
+  } else if play.tool == :probe {
+    play.pick_up(:lamp)
+  }
 }
 
 pub fn go_live() { @playback = :present }

@@ -10,6 +10,7 @@ fn advice(game: Game, tool: Tool, is_uncovered: Bool) -> Text? {
   if game.is_drilled() { return none }
   match tool {
     :marker(kind) => "Click where you think a {kind.name} is."
+    :probe => "Point at the wall to bring out faint things."
     :drill => "Click where the phone is. You get one hole."
     :lamp if game.wall.supplied == 0 or game.lamp is :demonstrating(_) =>
       "Drag across the plaster to warm it."

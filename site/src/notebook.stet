@@ -3,6 +3,7 @@ import icons { Icon }
 import ./badges { Badge }
 import ./guesses { Guesses }
 import ./house
+import ./keys { Help }
 import ./play { Tool }
 import ./report { Report }
 import ./rooms { Room, story }
@@ -34,6 +35,7 @@ pub view Notebook() {
     } else {
       <Tools room={@room} guesses={@guesses}/>
     }
+    <Help/>
   </aside>
 }
 

@@ -4,6 +4,7 @@ import shading { Vec2 }
 import ./badges { BadgeShape }
 import ./camera
 import ./framing { always_seen }
+import ./guesses { bit_radius }
 import ./lamp { hand_reach }
 import ./play
 import ./scale { celsius }
@@ -26,7 +27,10 @@ pub view Overlay() {
       </g>
     }
     if play.is_uncovered and not camera.is_up { <Depths/> }
-    if camera.is_up and play.pointer is some(at) and camera.reading is some(warmth) {
+    if camera.is_up and play.game?.lamp.place() is some(at) {
+      <circle cx={at.x} cy={at.y} r={hand_reach}/>
+    }
+    if play.pointer is some(at) and camera.reading is some(warmth) {
       <Probe at={at} warmth={warmth}/>
     }
   </svg>
@@ -44,8 +48,8 @@ view Depths() {
 
 view Probe(at: Vec2, warmth: Int) {
   <g class="probe" transform="translate({at.x} {at.y})">
-    if play.game?.lamp is some(:held(_, _)) { <circle r={hand_reach}/> }
-    if camera.is_close { <circle r={camera.close_reach} stroke-dasharray="0.8"/> }
-    <text y="-3.2">{celsius(warmth)}</text>
+    <circle class="aim" r={bit_radius}/>
+    if camera.is_up and camera.is_close { <circle r={camera.close_reach} stroke-dasharray="0.8"/> }
+    if camera.is_up { <text y="-3.2">{celsius(warmth)}</text> }
   </g>
 }

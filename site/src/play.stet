@@ -8,7 +8,8 @@ import ./wall { ticks_per_second }
 
 const tick_seconds = 1.0 / F64(ticks_per_second)
 
-pub type Tool = lamp | marker(Kind) | drill
+// The probe does nothing to the wall, so that a finger can point without warming or marking it.
+pub type Tool = lamp | probe | marker(Kind) | drill
 
 pub var game: Game? = none
 pub var tool = Tool.lamp
@@ -38,6 +39,7 @@ pub fn press(at: Vec2) {
   if edit @game is some(game) {
     match @tool {
       :lamp => game.hold_lamp(at)
+      :probe => {}
       :marker(kind) => game.toggle_mark(kind, at)
       :drill => game.drill(at)
     }
@@ -47,6 +49,11 @@ pub fn press(at: Vec2) {
 pub fn move_to(at: Vec2) {
   @pointer = at
   if edit @game is some(game) and game.lamp is :held(_, _) { game.hold_lamp(at) }
+}
+
+pub fn leave() {
+  release()
+  @pointer = none
 }
 
 pub fn release() {

@@ -6,12 +6,14 @@ import shading { Vec2, vec2 }
 import ./camera
 import ./draw/scene
 import ./framing
+import ./grid { wall_size }
 import ./hint { Hint }
 import ./overlay { Overlay }
 import ./play
 
 // A hidden tab gets no frames, so the gap between two is limited to this.
 const longest_frame_seconds = 0.25
+const cells_per_key: F32 = 2
 
 var screen: HTMLCanvasElement? = none
 var has_gpu: Bool? = none
@@ -50,16 +52,40 @@ fn place_of(event: PointerEvent) -> Vec2 {
   framing.place_of(vec2(F32(event.x), F32(event.y)), vec2(F32(event.width), F32(event.height)))
 }
 
+table heading_of(key: Str) -> Vec2? {
+  "ArrowLeft"  => vec2(-1, 0)
+  "ArrowRight" => vec2(1, 0)
+  "ArrowUp"    => vec2(0, -1)
+  "ArrowDown"  => vec2(0, 1)
+  else         => none
+}
+
+fn steer(event: KeyEvent) {
+  at = play.pointer else (wall_size / 2)
+  if heading_of(event.key) is some(heading) {
+    event.prevent_default()
+    play.move_to((at + heading * cells_per_key).max(vec2(1, 1)).min(wall_size - 1))
+  } else if event.key == " " {
+    event.prevent_default()
+    if not event.repeat { play.press(at) }
+  }
+}
+
 pub view Stage() {
   <div class="stage">
     <canvas
-      role="img"
-      aria-label="A patch of fresh plaster. Drag across it to warm it."
+      role="application"
+      aria-label="A patch of fresh plaster. Drag across it to warm it, or hold Space and use the arrow keys."
       on.mount={@screen = element}
       on.pointerdown={if event.button == 0 { play.press(place_of(event)) }}
       on.pointermove={play.move_to(place_of(event))}
       on.pointerup={play.release()}
       on.pointercancel={play.release()}
+      on.pointerleave={if not event.touch { play.leave() }}
+      tabindex="0"
+      on.keydown={steer(event)}
+      on.keyup={if event.key == " " { play.release() }}
+      on.blur={play.release()}
     ></canvas>
     <Overlay/>
     <Hint/>

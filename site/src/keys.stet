@@ -1,0 +1,62 @@
+// The keyboard's shortcuts, and the help that lists them.
+import icons { Icon }
+import widgets/dialog
+import widgets/shortcuts { Command }
+import ./camera
+import ./play { Tool }
+
+type Order = pick_up(Tool) | sweep | switch_view | look_closely | replay
+
+const commands: List<Command<Order>> = [
+  Command { id: :pick_up(:lamp), label: "Lamp", keys: "l" },
+  Command { id: :sweep, label: "Even sweep", keys: "s" },
+  Command { id: :switch_view, label: "Eye or thermal", keys: "t" },
+  Command { id: :look_closely, label: "Close look", keys: "c" },
+  Command { id: :replay, label: "Replay", keys: "r" },
+  Command { id: :pick_up(:marker(:pipe)), label: "Mark a pipe", keys: "1" },
+  Command { id: :pick_up(:marker(:hollow)), label: "Mark a hollow", keys: "2" },
+  Command { id: :pick_up(:marker(:phone)), label: "Mark the phone", keys: "3" },
+  Command { id: :pick_up(:drill), label: "Drill", keys: "d" },
+]
+
+var listener = shortcuts.Listener()
+
+pub fn press(event: KeyEvent) {
+  order = @listener.press(event, commands) else return
+  match order {
+    :pick_up(tool) => play.pick_up(tool)
+    :sweep => play.sweep()
+    :switch_view => camera.set_up(not camera.is_up)
+    :look_closely => camera.toggle_close()
+    :replay => camera.replay()
+  }
+}
+
+pub view Help() {
+  var is_open = false
+
+  <button class="ghost help" on.click={@is_open = true}>
+    <Icon name={icons.book_open}/>"How to read a wall"
+  </button>
+  if @is_open {
+    <dialog.Dialog aria-label="Help" on.close={@is_open = false}>
+      <h2>"How to read a wall"</h2>
+      <p>
+        "The lamp's heat soaks inward. A hollow blocks it, so the plaster in front stays warm. "
+        "Metal drinks it, and leaves a cool shadow. The deeper a thing is, the later and softer it shows."
+      </p>
+      <p>
+        "The colors always run from the coolest spot to the warmest. "
+        "A close look spends them all on what's near the pointer."
+      </p>
+      <p>
+        "A right mark earns a point for each millimeter of depth. Drilling to the phone earns 100, and a pipe costs 50."
+      </p>
+      <shortcuts.Sheet commands={commands}/>
+      <p class="muted">"With the focus on the wall, the arrow keys aim and Space presses."</p>
+      <footer>
+        <button class="primary" on.click={@is_open = false}>"Back to the wall"</button>
+      </footer>
+    </dialog.Dialog>
+  }
+}

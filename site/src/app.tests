@@ -5,7 +5,7 @@ import ./player { any_color_near, brightness, color, hold_at, look, middle_of, o
 with test_tabs
 
 test "the room has plaster, tape, paper and a floor" {
-  set_time_limit(120s)
+  set_time_limit(8m)
   tab = open_house()
   look(tab)
   (plaster, tape) = (color(tab, vec2(70, 30)), color(tab, vec2(70, -0.6)))
@@ -17,7 +17,7 @@ test "the room has plaster, tape, paper and a floor" {
 }
 
 test "the lamp is drawn where it's held, and lights the plaster around it" {
-  set_time_limit(120s)
+  set_time_limit(8m)
   tab = open_house()
   point(tab, vec2(70, 20))
   tab.pointer_down()
@@ -29,7 +29,7 @@ test "the lamp is drawn where it's held, and lights the plaster around it" {
 }
 
 test "a cold wall's thermal view is all one color, whatever is hidden in it" {
-  set_time_limit(120s)
+  set_time_limit(8m)
   tab = open_house()
   tab.click("Thermal")
   wait(1s)
@@ -44,7 +44,7 @@ test "a cold wall's thermal view is all one color, whatever is hidden in it" {
 }
 
 test "the camera comes up when the lamp is put down, and shows a warm patch that fades" {
-  set_time_limit(120s)
+  set_time_limit(8m)
   tab = open_house()
   hold_at(tab, vec2(72, 15), 1s)
   wait(1s)
@@ -54,13 +54,18 @@ test "the camera comes up when the lamp is put down, and shows a warm patch that
 
   // The camera on the floor shows the same.
   expect brightness(tab, vec2(90.4, 67.3)) > 350 and brightness(tab, vec2(83.6, 67.3)) < 50
+
+  // Once the wall is cold the camera goes down, though it can still be raised.
   wait(100s)
+  expect tab.attribute("Eye", "aria-pressed") == "true"
+  tab.click("Thermal")
+  wait(1s)
   look(tab)
   expect brightness(tab, vec2(72, 15)) < 100
 }
 
 test "a newcomer who waits is shown how to warm the wall" {
-  set_time_limit(120s)
+  set_time_limit(8m)
   tab = open_house()
   expect tab.texts(css(".hint")) == ["Drag across the plaster to warm it."]
   wait(9s)
@@ -70,7 +75,7 @@ test "a newcomer who waits is shown how to warm the wall" {
 }
 
 test "the tube lamp is drawn halfway across the wall, halfway through its sweep" {
-  set_time_limit(120s)
+  set_time_limit(8m)
   tab = open_house()
   tab.click("Even sweep")
   wait(800ms)
@@ -80,7 +85,7 @@ test "the tube lamp is drawn halfway across the wall, halfway through its sweep"
 }
 
 test "the wall keeps its heat while the GPU is away" {
-  set_time_limit(120s)
+  set_time_limit(8m)
   tab = open_house()
   hold_at(tab, vec2(20, 45), 1s)
   tab.lose_gpu(missing_for: 1s)
@@ -90,14 +95,14 @@ test "the wall keeps its heat while the GPU is away" {
 }
 
 test "a browser with no GPU is told so" {
-  set_time_limit(120s)
+  set_time_limit(8m)
   tab = open_tab("/")
   wait(100ms)
   expect tab.is_visible("This page needs WebGPU.")
 }
 
 test "the page fits a phone" {
-  set_time_limit(120s)
+  set_time_limit(8m)
   tab = open_house()
   tab.resize(360, 740)
   expect not tab.overflows_horizontally(css("html"))

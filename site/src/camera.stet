@@ -55,6 +55,13 @@ task make_way_for_the_drill {
   set_up(false)
 }
 
+// There's nothing to see on a wall that has gone cold, so the camera waits for the lamp again.
+task rest_when_cold {
+  run while play.game?.has_gone_cold() == true
+
+  if @shot_number is none { (@is_up, @is_waiting) = (false, true) }
+}
+
 pub fn reset() {
   (@is_up, @is_close, @is_waiting) = (false, false, true)
   go_live()
@@ -93,7 +100,7 @@ pub fn advance(elapsed: F64) {
     @playback = if next < F64(@film.last()) { :replaying(next) } else { :present }
   }
 
-  if @is_waiting and play.game is some(game) and game.wall.supplied > 0 and game.lamp == :off {
+  if @is_waiting and play.game is some(game) and game.film.is_running() and game.lamp == :off {
     set_up(true)
   }
 

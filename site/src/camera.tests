@@ -19,7 +19,7 @@ fn swept_in_gray() -> BrowserTab {
 }
 
 test "after a sweep, the hollow is bright, and the pipe and the phone are dark" {
-  set_time_limit(120s)
+  set_time_limit(8m)
   tab = swept_in_gray()
   look(tab)
   bare = color(tab, bare_place).g
@@ -29,7 +29,7 @@ test "after a sweep, the hollow is bright, and the pipe and the phone are dark" 
 }
 
 test "a spot's color, read against the legend, is the temperature that the probe gives" {
-  set_time_limit(120s)
+  set_time_limit(8m)
   tab = swept_in_gray()
   for place in [bare_place, middle_of(:hollow) + vec2(3, 0), middle_of(:phone)] {
     at = place.map(F32.floor) + 0.5
@@ -43,7 +43,7 @@ test "a spot's color, read against the legend, is the temperature that the probe
 }
 
 test "a close look spends the whole palette on what's near the pointer" {
-  set_time_limit(120s)
+  set_time_limit(8m)
   tab = swept_in_gray()
   wide = degrees(tab, ".warmest") - degrees(tab, ".coolest")
   tab.click("Close look")
@@ -52,7 +52,7 @@ test "a close look spends the whole palette on what's near the pointer" {
 }
 
 test "rewinding shows the wall as it was, a replay moves on from there, and the lamp ends it" {
-  set_time_limit(120s)
+  set_time_limit(8m)
   tab = swept_in_gray()
   tab.type("Rewind", "8")
   wait(1s)

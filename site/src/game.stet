@@ -2,6 +2,7 @@
 import shading { Vec2 }
 import ./film { Film }
 import ./guesses { Guesses }
+import ./heat { degree }
 import ./lamp
 import ./puzzle { Puzzle }
 import ./things { Kind, wall_with }
@@ -57,6 +58,12 @@ pub fn Game.drill(edit self, at: Vec2) {
 }
 
 pub fn Game.is_drilled(self) -> Bool { @guesses.hole is not none }
+
+pub fn Game.has_gone_cold(self) -> Bool {
+  @wall.supplied > 0
+    and not @film.is_running()
+    and @wall.surface().all(warmth => warmth < degree / 4)
+}
 
 // Drilling ends the survey, and the wall's heat stays as it was then.
 pub fn Game.tick(edit self) {

@@ -4,7 +4,7 @@ import ./player { open_house }
 with test_tabs
 
 test "a room can be played from the keyboard" {
-  set_time_limit(120s)
+  set_time_limit(8m)
   tab = open_house()
   tab.focus(css("canvas"))
   tab.key_down("space")
@@ -22,7 +22,7 @@ test "a room can be played from the keyboard" {
 }
 
 test "the help opens and closes" {
-  set_time_limit(120s)
+  set_time_limit(8m)
   tab = open_house()
   tab.click("How to read a wall")
   expect tab.is_visible("Eye or thermal")

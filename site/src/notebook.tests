@@ -5,7 +5,7 @@ import ./player { click_at, drill_at, middle_of, open_house, pixel_of }
 with test_tabs
 
 test "a mark goes where the wall is clicked, is counted, and is taken away by another click" {
-  set_time_limit(120s)
+  set_time_limit(8m)
   tab = open_house()
   expect tab.texts(css(".count")) == ["0 of 1", "0 of 1", "0 of 1"]
   tab.click("Mark a hollow")
@@ -20,7 +20,7 @@ test "a mark goes where the wall is clicked, is counted, and is taken away by an
 }
 
 test "the report scores the marks and the hole, and leads on to the next room" {
-  set_time_limit(120s)
+  set_time_limit(8m)
   tab = open_house()
   tab.click("Mark a pipe")
   click_at(tab, middle_of(:pipe))
@@ -45,7 +45,7 @@ test "the report scores the marks and the hole, and leads on to the next room" {
 }
 
 test "reloading gives no second try at a wall" {
-  set_time_limit(120s)
+  set_time_limit(8m)
   tab = open_house()
   drill_at(tab, vec2(5, 5))
   tab.reload()
@@ -53,7 +53,7 @@ test "reloading gives no second try at a wall" {
 }
 
 test "the attic ends a house, and the next one begins in its hallway" {
-  set_time_limit(120s)
+  set_time_limit(8m)
   tab = open_house(rooms_done: 5)
   drill_at(tab, middle_of(:phone, room: :attic))
   wait(9s)

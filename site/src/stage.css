@@ -2,3 +2,8 @@
 canvas { position: absolute; inset: 0; width: 100%; height: 100%; touch-action: none; cursor: crosshair; }
 canvas:focus-visible { outline-offset: -2px; }
 .notice { position: absolute; inset: 0; display: grid; place-content: center; margin: 0; }
+
+/* On a phone, the wall stays in view while the notebook scrolls under it. */
+@media (width < 52rem) and (orientation: portrait) {
+  .stage { position: sticky; top: 0; z-index: 1; }
+}

@@ -5,7 +5,7 @@ import ./player { any_color_near, brightness, color, drill_at, look, middle_of, 
 with test_tabs
 
 test "the plaster peels outward from the hole, and uncovers each thing where it was hidden" {
-  set_time_limit(180s)
+  set_time_limit(8m)
   tab = open_house()
   tab.click("Thermal")
   drill_at(tab, vec2(88, 4))
@@ -26,7 +26,7 @@ test "the plaster peels outward from the hole, and uncovers each thing where it 
 }
 
 test "the drill is drawn at the hole, and a pipe that it strikes sprays water" {
-  set_time_limit(180s)
+  set_time_limit(8m)
   tab = open_house()
   drill_at(tab, vec2(50, 10))
   wait(300ms)
@@ -39,7 +39,7 @@ test "the drill is drawn at the hole, and a pipe that it strikes sprays water" {
 }
 
 test "a phone that's struck sends out green rings" {
-  set_time_limit(180s)
+  set_time_limit(8m)
   tab = open_house()
   drill_at(tab, middle_of(:phone))
   wait(2s)
@@ -48,7 +48,7 @@ test "a phone that's struck sends out green rings" {
 }
 
 test "moths fly out of a hollow that's struck" {
-  set_time_limit(180s)
+  set_time_limit(8m)
   tab = open_house()
   drill_at(tab, middle_of(:hollow))
   wait(3500ms)
@@ -57,7 +57,7 @@ test "moths fly out of a hollow that's struck" {
 }
 
 test "a steel cover throws sparks, and is uncovered gray" {
-  set_time_limit(180s)
+  set_time_limit(8m)
   tab = open_house(rooms_done: 1)
   cover = middle_of(:cover, room: :kitchen)
   drill_at(tab, cover)

@@ -11,3 +11,7 @@ input::-webkit-slider-runnable-track { height: 100%; background: none; }
 input::-webkit-slider-thumb { appearance: none; width: 6px; height: 3rem; margin: 0; border: 0; border-radius: 3px; background: white; }
 input::-moz-range-thumb { width: 6px; height: 3rem; border: 0; border-radius: 3px; background: white; }
 input:disabled { opacity: 0; cursor: default; }
+
+@media (width < 40rem) {
+  small { display: none; }
+}

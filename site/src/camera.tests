@@ -67,3 +67,25 @@ test "rewinding shows the wall as it was, a replay moves on from there, and the 
   wait(200ms)
   expect tab.texts(css(".clock")) == ["Live"]
 }
+
+// How far down the chart the probe's curve ends, from 0 to 100.
+fn end_of_curve(tab: BrowserTab, at: Vec2) -> F64 {
+  point(tab, at)
+  points = tab.attribute(css(".reel polyline"), "points") else panic("there's no curve")
+  points.trim().cut_last(',').1?.to_float() else panic("the curve is empty")
+}
+
+fn red_of(tab: BrowserTab, selector: Str) -> F64 {
+  fill = tab.attribute(css(selector), "fill") else panic("it has no fill")
+  fill.replace("rgb(", "").cut(' ').0.to_float() else panic("that's no color")
+}
+
+test "the chart follows the spot under the pointer, and the legend runs from dark to light" {
+  set_time_limit(8m)
+  tab = swept_in_gray()
+  bare = end_of_curve(tab, bare_place)
+  expect end_of_curve(tab, middle_of(:hollow)) < bare - 10.0
+  expect end_of_curve(tab, middle_of(:pipe)) > bare + 10.0
+  expect red_of(tab, ".legend rect:first-child") < 6.0
+  expect red_of(tab, ".legend rect:last-child") > 254.0
+}

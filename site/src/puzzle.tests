@@ -31,7 +31,7 @@ test "even the most crowded room is soon laid out" (seed: u32) {
   expect tries < 30
 }
 
-// This asks what a player would, and shares no code with the survey: does the plaster over a target
+// This asks what a player would, and doesn't use the survey's check: does the plaster over a target
 // ever differ from a wall with nothing in it, and in the way that its kind should?
 test "under the standard sweep, each hollow shows warm, and each pipe and phone shows cool" {
   set_time_limit(120s)

@@ -23,6 +23,7 @@ test "the plaster peels outward from the hole, and uncovers each thing where it 
   (brick, rubble) = (color(tab, vec2(64, 15.5)), color(tab, vec2(48, 71.7)))
   expect 140 > brick.r > brick.g + 20
   expect rubble.r > 45
+  expect brightness(tab, vec2(88, 4)) < 30
 }
 
 test "the drill is drawn at the hole, and a pipe that it strikes sprays water" {

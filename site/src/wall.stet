@@ -98,6 +98,9 @@ fn Wall.cool_faces(edit self) {
 
 // The loss is rounded up, so that a face goes on cooling until it has nothing left.
 fn Wall.cool(edit self, cell: Cell) {
+  // Only a cell on a face may lose heat.
+  proved require cell < spot_count or cell >= first_back_cell
+
   loss = @heat[cell].ceil_div(loss_divisor)
   @heat[cell] -= loss
   @lost += loss

@@ -36,6 +36,9 @@ pub fn flow(heat_a: Heat, a: Material, heat_b: Heat, b: Material) -> Int {
   claim if lead_before >= 0 { result >= 0 and lead_after >= 0 }
   claim if lead_before <= 0 { result <= 0 and lead_after <= 0 }
 
+  // Some always goes, if one is warmer by a fifth of a degree.
+  claim if lead_before.abs() >= degree / 5 * a.capacity * b.capacity { result != 0 }
+
   to_level = (heat_a * b.capacity - heat_b * a.capacity) / (a.capacity + b.capacity)
   to_level * min(a.pace, b.pace) / whole
 }

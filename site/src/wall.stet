@@ -2,6 +2,9 @@
 // whatever they do.
 import ./grid { Cell, Spot, cell_count, columns, layers, rows, spot_count }
 import ./heat { Heat, Material, Share, Warmth, flow, lamp_warmth, whole }
+import ./laws {
+  are_touching, conducts_and_cools, gives, is_one_trade, no_trades, only_conducts, only_faces_lose,
+}
 
 pub const ticks_per_second = 30
 
@@ -24,9 +27,14 @@ pub type Wall {
   claim @heat.sum() + @lost == @supplied
   // Nothing ever gets hotter than the lamp.
   claim every cell in 0..cell_count { @heat[cell] <= @materials[cell].capacity * lamp_warmth }
+  claim every method { @materials == old @materials }
+  // Apart from the lamp, nothing happens to a wall but conduction and the cooling of its faces.
+  claim every pub method except [warm] {
+    @supplied == old @supplied and conducts_and_cools(@materials, old @heat, @heat)
+  }
 
 pub fn Wall.new(take materials: Materials) -> Wall {
-  claim result.supplied == 0 and result.lost == 0
+  claim result.materials == materials and result.supplied == 0 and result.lost == 0
 
   Wall { materials, heat: List.filled(cell_count, 0) }
 }
@@ -52,15 +60,30 @@ pub fn Wall.tick(edit self) {
   // Without the lamp, a wall never gains heat.
   claim @supplied == old @supplied and @heat.sum() <= (old @heat).sum()
 
+  // Nor does it grow a hot spot: no cell ends up warmer than the warmest one was.
+  claim grows_no_hot_spot(old self, self)
+
   @conduct()
   @cool_faces()
+}
+
+spec fn Wall.is_no_warmer_than(self, limit: Int) -> Bool {
+  every cell in 0..cell_count { @heat[cell] <= @materials[cell].capacity * limit }
+}
+
+spec fn grows_no_hot_spot(before: Wall, after: Wall) -> Bool {
+  every limit: Warmth {
+    if before.is_no_warmer_than(limit) { after.is_no_warmer_than(limit) }
+  }
 }
 
 // Every cell trades with each of its neighbors once. In a layer, the pairs that begin at an even
 // column or row go before the odd ones, so that heat doesn't drift the way that the loops run.
 fn Wall.conduct(edit self) {
   claim @supplied == old @supplied and @lost == old @lost
+  claim only_conducts(@materials, old @heat, @heat) and grows_no_hot_spot(old self, self)
 
+  proof no_trades(@materials, @heat)
   for parity in 0..2 {
     for cell in parity..cell_count - 1 by 2 {
       if cell % columns < columns - 1 { @trade(cell, cell + 1) }
@@ -79,16 +102,20 @@ fn Wall.conduct(edit self) {
 
 fn Wall.trade(edit self, a: Cell, b: Cell) {
   require a != b
+  proved require are_touching(a, b)
   claim @supplied == old @supplied and @lost == old @lost
+  claim is_one_trade(@materials, old @heat, @heat) and grows_no_hot_spot(old self, self)
 
   moved = flow(@heat[a], @materials[a], @heat[b], @materials[b])
   @heat[a] -= moved
   @heat[b] += moved
+  prove gives(@materials, old @heat, @heat, a, b) or gives(@materials, old @heat, @heat, b, a)
 }
 
 fn Wall.cool_faces(edit self) {
   claim @supplied == old @supplied and @lost >= old @lost
   claim every cell in spot_count..first_back_cell { @heat[cell] == (old @heat)[cell] }
+  claim only_faces_lose(old @heat, @heat)
 
   for spot in 0..spot_count {
     @cool(spot)

@@ -1,3 +1,4 @@
+import random
 import ./grid { cell_at, spot_at }
 
 fn plain_wall() -> Wall { Wall(List.filled(cell_count, Material.plaster)) }
@@ -54,4 +55,50 @@ test "both faces lose heat" {
   wall.cool_faces()
   expect wall.heat[0] < before.heat[0]
   expect wall.heat[first_back_cell] < before.heat[first_back_cell]
+}
+
+// The pairs of cells that touch in one direction, whose first is at a place that's wanted.
+fn pairs(across: Int, down: Int, inward: Int, is_wanted: fn(Int, Int) -> Bool) -> List<(Int, Int)> {
+  var found = List<(Int, Int)>()
+  for z in 0..7 - inward {
+    for y in 0..60 - down {
+      for x in 0..96 - across {
+        first = (z * 60 + y) * 96 + x
+        second = ((z + inward) * 60 + y + down) * 96 + x + across
+        if is_wanted(x, y) { found.push((first, second)) }
+      }
+    }
+  }
+
+  found
+}
+
+fn plainly_ticked(wall: Wall) -> List<Int> {
+  sideways = pairs(1, 0, 0, (x, _) => x % 2 == 0) + pairs(1, 0, 0, (x, _) => x % 2 == 1)
+  upright = pairs(0, 1, 0, (_, y) => y % 2 == 0) + pairs(0, 1, 0, (_, y) => y % 2 == 1)
+  var heat = wall.heat.map(units => Int(units))
+  for (a, b) in sideways + upright + pairs(0, 0, 1, (_, _) => true) {
+    moved = flow(heat[a], wall.materials[a], heat[b], wall.materials[b])
+    (heat[a], heat[b]) = (heat[a] - moved, heat[b] + moved)
+  }
+
+  for cell, edit units in heat {
+    if cell / (96 * 60) is 0 | 6 { units = units * 219 / 220 }
+  }
+
+  heat
+}
+
+// The claims would allow two cells that never trade, or a part of a face that never cools.
+test "every two cells that touch trade once in a tick, and all of both faces cools" (seed: u32) {
+  var rng = random.new(seed)
+  var wall = Wall(List.filled_by(cell_count, _ => Material.all[rng.below(Material.all.size)]))
+  for _ in 0..20 {
+    for spot in 0..spot_count { wall.warm(spot, rng.below(whole + 1)) }
+    wall.tick()
+  }
+
+  expected = plainly_ticked(wall)
+  wall.tick()
+  for cell, units in expected { expect wall.heat[cell] == units }
 }

@@ -59,7 +59,7 @@ pub spec fn swept(cold: Wall, ticks: Int) -> Wall? {
 }
 
 // The sweep lasts two seconds. To a proof, this is none if it would panic.
-fn one_tick_on(before: Wall, tick: Int) -> Wall? {
+pub fn one_tick_on(before: Wall, tick: Int) -> Wall? {
   var wall = copy before
   if tick < 2 * ticks_per_second { lamp.sweep(edit wall, tick) }
   wall.tick()

@@ -1,12 +1,14 @@
 // One wall, as it's being surveyed. Nothing here is on the GPU, so a game outlasts losing it.
 import shading { Vec2 }
+import ./fairness { one_tick_on }
 import ./film { Film }
 import ./guesses { Guesses }
-import ./heat { degree }
+import ./heat { Heat, degree }
 import ./lamp
+import ./laws { conducts_and_cools, only_front_gains }
 import ./puzzle { Puzzle }
 import ./things { Kind, wall_with }
-import ./wall { Wall }
+import ./wall { Wall, ticks_per_second }
 
 // A held lamp has moved from one place to the other since the last tick.
 pub type Lamp = off | held(from: Vec2, to: Vec2) | sweeping(tick: Int) | demonstrating(tick: Int)
@@ -27,8 +29,22 @@ pub type Game {
   pub readonly film: Film = Film(),
   pub readonly lamp: Lamp = :off,
 }
+  // The wall that's played is the one that was checked, and the marks are those of its room.
+  claim @wall.materials == wall_with(@puzzle.things).materials and @guesses.room == @puzzle.room
+  claim if @guesses.hole is not none { @lamp is :off }
+  claim every method { identical(@puzzle, old @puzzle) }
+  // Drilling ends the game: there's no second hole, no late mark and no more heat.
+  claim every pub method {
+    if old @guesses.hole is not none { identical(self, old self) }
+  }
+  // Only time changes the wall or the film.
+  claim every pub method except [tick] {
+    identical(@wall, old @wall) and identical(@film, old @film)
+  }
 
 pub fn Game.new(take puzzle: Puzzle) -> Game {
+  claim identical(result.puzzle, puzzle) and result.wall == wall_with(puzzle.things)
+
   Game { wall: wall_with(puzzle.things), guesses: Guesses(puzzle.room), puzzle }
 }
 
@@ -42,6 +58,8 @@ pub fn Game.put_lamp_down(edit self) {
 }
 
 pub fn Game.start_sweep(edit self) {
+  claim @is_drilled() or @lamp is :sweeping(0)
+
   if not @is_drilled() { @lamp = :sweeping(0) }
 }
 
@@ -54,7 +72,7 @@ pub fn Game.toggle_mark(edit self, kind: Kind, at: Vec2) { @guesses.toggle_mark(
 
 pub fn Game.drill(edit self, at: Vec2) {
   @guesses.drill(at)
-  if @is_drilled() { @lamp = :off }
+  if @guesses.hole is not none { @lamp = :off }
 }
 
 pub fn Game.is_drilled(self) -> Bool { @guesses.hole is not none }
@@ -67,6 +85,22 @@ pub fn Game.has_gone_cold(self) -> Bool {
 
 // Drilling ends the survey, and the wall's heat stays as it was then.
 pub fn Game.tick(edit self) {
+  claim identical(@guesses, old @guesses)
+
+  // Whatever the player does, a lamp only adds heat to the front, and the laws do the rest.
+  claim @is_drilled() or any warmed: List<Heat> {
+    only_front_gains(old @wall.heat, warmed)
+      and conducts_and_cools(@wall.materials, warmed, @wall.heat)
+  }
+
+  claim if old @lamp is :off { @lamp is :off and @wall.supplied == old @wall.supplied }
+
+  // The player's sweep is the standard one, which the wall was checked with.
+  claim if old @lamp is :sweeping(tick) and tick < 2 * ticks_per_second {
+    @wall == one_tick_on(old @wall, tick)
+      and @lamp == if tick + 1 < 2 * ticks_per_second { Lamp.sweeping(tick + 1) } else { Lamp.off }
+  }
+
   if @is_drilled() { return }
   @shine()
   @wall.tick()
@@ -74,6 +108,8 @@ pub fn Game.tick(edit self) {
 }
 
 fn Game.shine(edit self) {
+  claim only_front_gains(old @wall.heat, @wall.heat)
+
   match @lamp {
     :off => {}
     :held(from, to) => {

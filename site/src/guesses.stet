@@ -17,12 +17,17 @@ pub const burst_pipe_points = -50
 pub data Mark { kind: Kind, at: Vec2 }
 
 pub type Guesses {
-  room: Room,
+  pub readonly room: Room,
   pub readonly marks: List<Mark> = [],
   pub readonly hole: Vec2? = none,
 }
   // Nobody can find things by covering the wall with marks.
   claim every kind: Kind { @marks.count(mark => mark.kind == kind) <= @room.count(kind) }
+  claim every method { @room == old @room }
+  // Nothing changes once the hole is drilled.
+  claim every method {
+    if old @hole is not none { identical(self, old self) }
+  }
 
 pub fn Guesses.new(room: Room) -> Guesses { Guesses { room } }
 
@@ -32,7 +37,6 @@ pub fn Guesses.used(self, kind: Kind) -> Int { @marks.count(mark => mark.kind ==
 // the oldest is moved.
 pub fn Guesses.toggle_mark(edit self, kind: Kind, at: Vec2) {
   claim identical(@hole, old @hole)
-  claim if old @hole is not none { identical(self, old self) }
 
   if @hole is not none or spot_under(at) is none { return }
   if @marks.find_where(mark => mark.kind == kind and (mark.at - at).length() < mark_radius)

@@ -4,6 +4,7 @@ import math { pi }
 import shading { Vec2, cos, smoothstep, vec2 }
 import ./grid { center_of, columns, rows, spot_at, spots_near }
 import ./heat { Share, whole }
+import ./laws { only_front_gains }
 import ./wall { Wall, ticks_per_second }
 
 pub const hand_reach: F32 = 17
@@ -20,6 +21,8 @@ const stop_spacing: F32 = 6
 
 // Shines the hand lamp for one tick, in which it has moved in a straight line.
 pub fn shine(edit wall: Wall, from: Vec2, to: Vec2) {
+  claim wall.materials == old wall.materials and only_front_gains(old wall.heat, wall.heat)
+
   stops = ((to - from).length() / stop_spacing).ceil().to_int_clamped(1, 12)
   for stop in 1..=stops {
     center = from.mix(to, F32(stop) / F32(stops))
@@ -32,6 +35,8 @@ pub fn shine(edit wall: Wall, from: Vec2, to: Vec2) {
 
 // Shines the tube for one tick of the standard sweep.
 pub fn sweep(edit wall: Wall, tick: Int) {
+  claim wall.materials == old wall.materials and only_front_gains(old wall.heat, wall.heat)
+
   for column in 0..columns {
     share = share_at((F32(column) + 0.5 - tube_x(F32(tick))).abs(), tube_reach, tube_power)
     if share == 0 { continue }

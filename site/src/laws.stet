@@ -62,6 +62,13 @@ pub spec fn only_faces_lose(before: [Int], after: [Int]) -> Bool {
   }
 }
 
+// All that a lamp may do.
+pub spec fn only_front_gains(before: [Int], after: [Int]) -> Bool {
+  before.size == cell_count and after.size == cell_count and every cell in 0..cell_count {
+    if place_of(cell).2 == 0 { after[cell] >= before[cell] } else { after[cell] == before[cell] }
+  }
+}
+
 // All that may happen to a wall in a tick without the lamp.
 pub spec fn conducts_and_cools(materials: [Material], before: [Int], after: [Int]) -> Bool {
   any conducted: List<Heat> {

@@ -17,6 +17,8 @@ const most_crossing_spots = 50
 
 // This is none if the things that came first left no room for a later one.
 pub fn scatter(room: Room, edit rng: Rng) -> List<Thing>? {
+  claim if result is some(things) { room.is_stocked_with(things) }
+
   var things = List<Thing>()
   for kind in Kind.all {
     for _ in 0..room.count(kind) { things.push(try find_place(kind, room, things, edit rng)) }
@@ -26,6 +28,8 @@ pub fn scatter(room: Room, edit rng: Rng) -> List<Thing>? {
 }
 
 fn find_place(kind: Kind, room: Room, placed: [Thing], edit rng: Rng) -> Thing? {
+  claim if result is some(thing) { thing.kind == kind }
+
   for _ in 0..tries_for_each {
     depth: Depth = rng.between(room.shallowest, room.deepest)
     thing = match kind {

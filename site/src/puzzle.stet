@@ -9,6 +9,7 @@ import ./things { Thing }
 
 pub type Puzzle { pub readonly room: Room, pub readonly things: List<Thing> }
   claim is_fair(@things)
+  claim @room.is_stocked_with(@things)
 
 // The same room of the same house always hides the same things.
 pub fn Puzzle.new(house: Int, room: Room) -> Puzzle {

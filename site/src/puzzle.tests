@@ -1,4 +1,5 @@
-import ./grid { center_of, spot_count, spot_under }
+import ./grid { cell_at, center_of, spot_count, spot_under }
+import ./guesses { Guesses }
 import ./lamp
 import ./things { Kind, wall_with }
 import ./wall { ticks_per_second }
@@ -55,4 +56,54 @@ test "under the standard sweep, each hollow shows warm, and each pipe and phone 
   }
 
   expect ticks_seen.all(ticks => ticks >= ticks_per_second)
+}
+
+// Any layout might be proposed, so these two skip the survey, and can try far more of them.
+fn any_layout(room: Room, seed: u32) -> List<Thing> {
+  var rng = random.new(seed)
+  loop {
+    if layout.scatter(room, edit rng) is some(things) { return things }
+  }
+}
+
+test "each thing is in the wall's cells just where the drill would find it" (
+  room: Room,
+  seed: u32,
+) {
+  things = any_layout(room, seed)
+  var expected = copy wall_with([]).materials
+  for spot in 0..spot_count {
+    for thing in things.filter(thing => thing.distance(center_of(spot)) <= 0) {
+      for layer in thing.depth..=thing.depth + 1 {
+        // No two things share a cell.
+        expect expected[cell_at(spot, layer)] is :plaster | :brick | :mortar
+        expected[cell_at(spot, layer)] = thing.kind.material
+      }
+    }
+  }
+
+  materials = wall_with(things).materials
+  for cell, material in expected { expect materials[cell] == material }
+}
+
+test "a player who knows the wall can mark every target, and drill anywhere on the phone" (
+  room: Room,
+  seed: u32,
+) {
+  things = any_layout(room, seed)
+  var guesses = Guesses(room), full_marks = 100
+  for thing in things.filter(thing => thing.kind != :cover) {
+    others = things.filter(other => other != thing)
+    places = thing.footprint().map(center_of)
+    clear = places.first_where(at => others.all(other => other.distance(at) > 2))
+    guesses.toggle_mark(thing.kind, clear else panic("a target is covered from end to end"))
+    full_marks += thing.depth * 10
+  }
+
+  phone = things.first_where(thing => thing.kind == :phone) else panic("there's no phone")
+  for spot in phone.footprint() {
+    var drilled = copy guesses
+    drilled.drill(center_of(spot))
+    expect drilled.score(things) == full_marks
+  }
 }

@@ -1,5 +1,5 @@
 // The rooms of a house, in the order that they're surveyed. Each has one wall, and one phone in it.
-import ./things { Depth, Kind }
+import ./things { Depth, Kind, Thing }
 
 // The phone is always at the room's greatest depth.
 pub table Room | pipes: Int | hollows: Int | covers: Int | shallowest: Depth | deepest: Depth {
@@ -18,6 +18,11 @@ pub fn Room.count(self, kind: Kind) -> Int {
     :phone => 1
     :cover => @covers
   }
+}
+
+// There are just as many of each kind as the notebook says.
+pub spec fn Room.is_stocked_with(self, things: [Thing]) -> Bool {
+  every kind: Kind { things.count(thing => thing.kind == kind) == @count(kind) }
 }
 
 pub fn Room.is_last(self) -> Bool { Int(self) == Room.all.size - 1 }

@@ -96,6 +96,11 @@ fn masonry_at(spot: Spot) -> Material {
 
 // A cold wall of plaster over brick, with these things set into it.
 pub fn wall_with(things: [Thing]) -> Wall {
+  claim result.supplied == 0
+
+  // The face is all plaster, so a thing can only show by how it moves heat.
+  claim every spot in 0..spot_count { result.materials[spot] == :plaster }
+
   var materials = List.filled(cell_count, Material.plaster)
   for cell in plaster_layers * spot_count..cell_count {
     materials[cell] = masonry_at(cell % spot_count)

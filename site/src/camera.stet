@@ -2,7 +2,9 @@
 import shading { smoothstep }
 import ./draw/thermal { Screen }
 import ./film { Film, shots_per_second }
-import ./grid { spot_count, spot_under, spots_near }
+import ./game { Game }
+import ./grid { Spot, spot_count, spot_under, spots_near }
+import ./heat { Warmth }
 import ./palettes { Palette }
 import ./play
 import ./scale { Scale }
@@ -27,11 +29,12 @@ var playback = Playback.present
 
 pub live film = play.game?.film else Film()
 
-// This is none while the camera shows the wall as it is now.
+// This is none while the camera shows the wall as it is now. A running film may drop the shot that
+// was chosen, and the clock then moves on with the picture.
 pub live shot_number: Int? = match @playback {
   :present => none
-  :paused(number) => number
-  :replaying(place) => place.to_int_clamped()
+  :paused(number) => @film.nearest(number)
+  :replaying(place) => @film.nearest(place.to_int_clamped())
 }
 
 live surface: Surface = if @shot_number is some(number) and @film.shot(number) is some(shot) {
@@ -41,7 +44,7 @@ live surface: Surface = if @shot_number is some(number) and @film.shot(number) i
 }
 
 pub live probed_spot = if play.pointer is some(at) { spot_under(at) } else { none }
-pub live reading = @probed_spot.map(spot => @surface[spot])
+pub live reading = @probed_spot.map(spot => reading_at(spot))
 
 pub live scale = if @is_close and @probed_spot is not none and play.pointer is some(at) {
   Scale.close_on(@surface, spots_near(at, close_reach))
@@ -109,9 +112,34 @@ pub fn advance(elapsed: F64) {
 }
 
 pub fn screen() -> Screen {
+  claim result.palette == @palette and result.shades.size == spot_count
+  claim if play.game is some(game) and true_readings(game, @shot_number) is some(readings) {
+    // The picture and the legend's scale both come from the same true readings.
+    (every spot in 0..spot_count { result.shades[spot] == @scale.shade(readings[spot]) })
+      and (@is_close or @scale.is_fitted_to(readings))
+  }
+
+  // The clock never names a shot that has gone from the film.
+  claim if play.game is some(game) and not game.film.shots.is_empty() {
+    true_readings(game, @shot_number) is not none
+  }
+
   Screen {
     shades: @scale.picture(@surface),
     palette: @palette,
     raised: smoothstep(0, 1, F32(@raised)),
   }
+}
+
+fn reading_at(spot: Spot) -> Warmth {
+  claim if play.game is some(game) and true_readings(game, @shot_number) is some(readings) {
+    result == readings[spot]
+  }
+
+  @surface[spot]
+}
+
+// The wall's own face as it is now, or as it was filmed in just this shot.
+spec fn true_readings(game: Game, shot_number: Int?) -> Surface? {
+  if shot_number is some(number) { game.film.readings(number) } else { game.wall.surface() }
 }

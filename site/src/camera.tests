@@ -1,6 +1,6 @@
 import shading { Vec2, vec2 }
 import test_tabs { BrowserTab, css, wait }
-import ./player { color, look, middle_of, open_house, point }
+import ./player { color, hold_at, look, middle_of, open_house, point }
 
 with test_tabs
 
@@ -66,6 +66,20 @@ test "rewinding shows the wall as it was, a replay moves on from there, and the 
   tab.click("Even sweep")
   wait(200ms)
   expect tab.texts(css(".clock")) == ["Live"]
+}
+
+test "when a paused shot drops off the film, the clock moves on with the picture" {
+  set_time_limit(8m)
+  tab = open_house()
+  tab.set_frame_rate(4)
+  hold_at(tab, bare_place, 18s)
+  wait(500ms)
+  tab.type("Rewind", "8")
+  expect tab.texts(css(".clock")) == ["0.8 s"]
+  wait(31s)
+
+  // The film ran for 48 seconds, and keeps the last 45.
+  expect tab.texts(css(".clock")) == ["3.0 s"]
 }
 
 // How far down the chart the probe's curve ends, from 0 to 100.

@@ -19,18 +19,48 @@ pub type Film {
   ticks: Int = 0,
   ticks_left: Int = 0,
 }
+  claim @shots.size <= most_shots and @first >= 0
+  claim every shot in @shots { shot.average == shot.surface.sum() / spot_count }
 
-pub fn Film.new() -> Film { Film {} }
+// The readings in the shot that has just this number.
+pub spec fn Film.readings(self, number: Int) -> Surface? {
+  if 0 <= number - @first < @shots.size { @shots[number - @first].surface.value } else { none }
+}
+
+// Each shot is one that the earlier film had under the same number, or else has these readings.
+pub spec fn Film.only_adds(self, earlier: Film, surface: Surface) -> Bool {
+  every number: Int {
+    if @readings(number) is some(shown) { shown == earlier.readings(number) or shown == surface }
+  }
+}
+
+pub fn Film.new() -> Film {
+  claim result.shots.is_empty()
+
+  Film {}
+}
 
 pub fn Film.is_running(self) -> Bool { @ticks_left > 0 }
 
 pub fn Film.last(self) -> Int { @first + max(@shots.size - 1, 0) }
 
-// The nearest shot that's still on the film.
-pub fn Film.shot(self, number: Int) -> Shot? { @shots.get(number.clamp(@first, @last()) - @first) }
+// The number of the nearest shot that's still on the film.
+pub fn Film.nearest(self, number: Int) -> Int {
+  claim if @readings(number) is not none { result == number }
+
+  number.clamp(@first, @last())
+}
+
+pub fn Film.shot(self, number: Int) -> Shot? { @shots.get(@nearest(number) - @first) }
 
 // This is called at each tick. Lighting the lamp after the film has stopped begins a new one.
 pub fn Film.record(edit self, wall: Wall, is_lit: Bool) {
+  claim @only_adds(old self, wall.surface())
+
+  // The film does run, and takes the wall as it is.
+  claim if is_lit { @is_running() }
+  claim if @is_running() and @ticks % ticks_per_shot == 1 { @readings(@last()) == wall.surface() }
+
   if is_lit and not @is_running() { self = Film() }
   @ticks_left = if is_lit { run_on_ticks } else { max(@ticks_left - 1, 0) }
   if not @is_running() { return }

@@ -44,6 +44,7 @@ pub type Game {
 
 pub fn Game.new(take puzzle: Puzzle) -> Game {
   claim identical(result.puzzle, puzzle) and result.wall == wall_with(puzzle.things)
+  claim result.film.shots.is_empty()
 
   Game { wall: wall_with(puzzle.things), guesses: Guesses(puzzle.room), puzzle }
 }
@@ -94,6 +95,9 @@ pub fn Game.tick(edit self) {
   }
 
   claim if old @lamp is :off { @lamp is :off and @wall.supplied == old @wall.supplied }
+
+  // Nothing gets onto the film but this wall's own face.
+  claim @film.only_adds(old @film, @wall.surface())
 
   // The player's sweep is the standard one, which the wall was checked with.
   claim if old @lamp is :sweeping(tick) and tick < 2 * ticks_per_second {

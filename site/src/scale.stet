@@ -15,15 +15,26 @@ const least_close_span = degree / 2
 
 pub data Scale { low: Warmth, span: Span }
 
+// The scale takes in every reading. It starts at the coolest, and ends at the warmest unless that
+// would span less than two degrees.
+pub spec fn Scale.is_fitted_to(self, readings: [Warmth]) -> Bool {
+  (every warmth in readings { @low <= warmth <= @low + @span })
+    and readings.has(@low)
+    and @span >= 2000
+    and (@span == 2000 or any warmth in readings { warmth == @low + @span })
+}
+
 // The scale that takes in the whole wall.
 pub fn Scale.fitting(surface: Surface) -> Scale {
-  claim every warmth in surface { result.low <= warmth <= result.low + result.span }
+  claim result.is_fitted_to(surface)
 
   covering(surface, least_span)
 }
 
 // A scale for just these spots, which brings out faint differences among them.
 pub fn Scale.close_on(surface: Surface, spots: [Spot]) -> Scale {
+  claim every spot in spots { result.low <= surface[spot] <= result.low + result.span }
+
   covering(spots.map(spot => surface[spot]), least_close_span)
 }
 
@@ -35,6 +46,11 @@ fn covering(readings: [Warmth], least: Span) -> Scale {
 pub fn Scale.shade(self, warmth: Warmth) -> Shade {
   claim if warmth <= @low { result == 0 }
   claim if warmth >= @low + @span { result == brightest }
+
+  // In between, the legend is linear, to within one shade.
+  claim if @low <= warmth <= @low + @span {
+    result * @span <= (warmth - @low) * brightest < (result + 1) * @span
+  }
 
   (warmth - @low).clamp(0, @span) * brightest / @span
 }

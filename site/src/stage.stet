@@ -5,6 +5,7 @@ import graphics
 import shading { Vec2, vec2 }
 import ./camera
 import ./draw/scene
+import ./draw/thermal
 import ./framing
 import ./grid { wall_size }
 import ./hint { Hint }
@@ -42,9 +43,18 @@ task animate {
     camera.advance(elapsed)
     last_frame = now
     graphics.resize_to_display(canvas, most_pixels: 2_500_000)
-    if play.game is some(game) {
-      scene.draw(canvas, game, camera.screen(), play.peel, F32(play.seconds))
-    }
+    draw_frame(canvas)
+  }
+}
+
+pub fn draw_frame(canvas: HTMLCanvasElement) {
+  // The thermal view is drawn from what the camera has just given, and from nothing else.
+  claim before thermal.draw(_, drawn) {
+    last camera.screen returned given and identical(given, drawn)
+  }
+
+  if play.game is some(game) {
+    scene.draw(canvas, game, camera.screen(), play.peel, F32(play.seconds))
   }
 }
 

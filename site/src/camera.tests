@@ -1,14 +1,10 @@
 import shading { Vec2, vec2 }
 import test_tabs { BrowserTab, css, wait }
-import ./player { color, hold_at, look, middle_of, open_house, point }
+import ./player { color, degrees, hold_at, look, middle_of, open_house, point }
 
 with test_tabs
 
 const bare_place = vec2(20, 30)
-
-fn degrees(tab: BrowserTab, selector: Str) -> F64 {
-  tab.texts(css(selector))[0].replace(" °C", "").to_float() else panic("that's no temperature")
-}
 
 fn swept_in_gray() -> BrowserTab {
   tab = open_house()

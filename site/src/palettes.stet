@@ -20,3 +20,13 @@ pub fn pick(colors: [Rgb], level: F32) -> Rgb {
 
 expect (pick(Palette.gray.colors(), 0.5).g * 255).round() == 0x82
 expect pick(Palette.gray.colors(), 2).g > 0.99
+
+test "no palette comes back to a color that it has used, so a color means one temperature" {
+  colors = Palette.all[each(0..Palette.all.size)].colors()
+  for cooler in 0..=100 {
+    for warmer in cooler + 3..=100 {
+      change = (pick(colors, F32(warmer) / 100) - pick(colors, F32(cooler) / 100)) * 255
+      expect change.r.abs() + change.g.abs() + change.b.abs() > 12
+    }
+  }
+}

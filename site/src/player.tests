@@ -48,6 +48,10 @@ pub fn brightness(tab: BrowserTab, at: Vec2) -> Int {
   seen.r + seen.g + seen.b
 }
 
+pub fn degrees(tab: BrowserTab, selector: Str) -> F64 {
+  tab.texts(css(selector))[0].replace(" °C", "").to_float() else panic("that's no temperature")
+}
+
 pub fn hold_at(tab: BrowserTab, at: Vec2, time: Duration) {
   point(tab, at)
   tab.pointer_down()

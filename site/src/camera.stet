@@ -40,7 +40,7 @@ pub live shot_number: Int? = match @playback {
 live surface: Surface = if @shot_number is some(number) and @film.shot(number) is some(shot) {
   shot.surface.value
 } else {
-  play.game?.wall.surface() else List.filled(spot_count, 0)
+  play.game?.surface() else List.filled(spot_count, 0)
 }
 
 pub live probed_spot = if play.pointer is some(at) { spot_under(at) } else { none }
@@ -141,5 +141,5 @@ fn reading_at(spot: Spot) -> Warmth {
 
 // The wall's own face as it is now, or as it was filmed in just this shot.
 spec fn true_readings(game: Game, shot_number: Int?) -> Surface? {
-  if shot_number is some(number) { game.film.readings(number) } else { game.wall.surface() }
+  if shot_number is some(number) { game.film.readings(number) } else { game.surface() }
 }

@@ -2,13 +2,15 @@
 import shading { Vec2 }
 import ./fairness { one_tick_on }
 import ./film { Film }
+import ./grid { spot_count }
 import ./guesses { Guesses }
 import ./heat { Heat, degree }
 import ./lamp
 import ./laws { conducts_and_cools, only_front_gains }
 import ./puzzle { Puzzle }
-import ./things { Kind, wall_with }
-import ./wall { Wall, ticks_per_second }
+import ./rooms { Room }
+import ./things { Kind, Thing, wall_with }
+import ./wall { Surface, Wall, ticks_per_second }
 
 // A held lamp has moved from one place to the other since the last tick.
 pub type Lamp = off | held(from: Vec2, to: Vec2) | sweeping(tick: Int) | demonstrating(tick: Int)
@@ -22,9 +24,10 @@ pub fn Lamp.place(self) -> Vec2? {
   }
 }
 
+// The puzzle and the wall are private, so that the page can't give away what's hidden.
 pub type Game {
-  pub readonly puzzle: Puzzle,
-  pub readonly wall: Wall,
+  puzzle: Puzzle,
+  wall: Wall,
   pub readonly guesses: Guesses,
   pub readonly film: Film = Film(),
   pub readonly lamp: Lamp = :off,
@@ -49,6 +52,25 @@ pub fn Game.new(take puzzle: Puzzle) -> Game {
   Game { wall: wall_with(puzzle.things), guesses: Guesses(puzzle.room), puzzle }
 }
 
+pub fn Game.room(self) -> Room { @puzzle.room }
+
+// What's in the wall, which nobody is told until it has been drilled.
+pub fn Game.revealed(self) -> List<Thing> {
+  claim if @guesses.hole is none { result.is_empty() } else { identical(result, @puzzle.things) }
+
+  if @is_drilled() { @puzzle.things } else { [] }
+}
+
+pub fn Game.surface(self) -> Surface {
+  claim every spot in 0..spot_count {
+    result[spot] == @wall.heat[spot] / @wall.materials[spot].capacity
+  }
+
+  @wall.surface()
+}
+
+pub fn Game.has_been_warmed(self) -> Bool { @wall.supplied > 0 }
+
 pub fn Game.hold_lamp(edit self, at: Vec2) {
   if @is_drilled() { return }
   @lamp = if @lamp is :held(from, _) { :held(from, at) } else { :held(at, at) }
@@ -66,7 +88,7 @@ pub fn Game.start_sweep(edit self) {
 
 // This does nothing once the player has made a start of their own.
 pub fn Game.demonstrate(edit self) {
-  if @lamp == :off and @wall.supplied == 0 and not @is_drilled() { @lamp = :demonstrating(0) }
+  if @lamp == :off and not @has_been_warmed() and not @is_drilled() { @lamp = :demonstrating(0) }
 }
 
 pub fn Game.toggle_mark(edit self, kind: Kind, at: Vec2) { @guesses.toggle_mark(kind, at) }
@@ -79,7 +101,7 @@ pub fn Game.drill(edit self, at: Vec2) {
 pub fn Game.is_drilled(self) -> Bool { @guesses.hole is not none }
 
 pub fn Game.has_gone_cold(self) -> Bool {
-  @wall.supplied > 0
+  @has_been_warmed()
     and not @film.is_running()
     and @wall.surface().all(warmth => warmth < degree / 4)
 }

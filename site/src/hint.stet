@@ -3,7 +3,7 @@ import ./game { Game }
 import ./play { Tool }
 
 fn advice(game: Game, tool: Tool, is_uncovered: Bool) -> Text? {
-  if is_uncovered and game.wall.supplied > 0 {
+  if is_uncovered and game.has_been_warmed() {
     return "Replay the film to see what each thing did."
   }
 
@@ -12,7 +12,7 @@ fn advice(game: Game, tool: Tool, is_uncovered: Bool) -> Text? {
     :marker(kind) => "Click where you think a {kind.name} is."
     :probe => "Point at the wall to bring out faint things."
     :drill => "Click where the phone is. You get one hole."
-    :lamp if game.wall.supplied == 0 or game.lamp is :demonstrating(_) =>
+    :lamp if not game.has_been_warmed() or game.lamp is :demonstrating(_) =>
       "Drag across the plaster to warm it."
     :lamp if game.lamp != :off => none
     :lamp if game.film.is_running() => "Watch it cool. Deeper things come later."

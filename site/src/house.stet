@@ -31,7 +31,7 @@ task keep_score {
   run while play.peel is not none
 
   game = play.game else return
-  (done, score) = (@job, game.guesses.score(game.puzzle.things))
+  (done, score) = (@job, game.guesses.score(game.revealed()))
   @saved.change(it => it.record(done, score))
 }
 

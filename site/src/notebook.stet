@@ -18,7 +18,7 @@ table how_it_shows(kind: Kind) -> Str {
 
 pub view Notebook() {
   live room = house.job.room
-  live things = play.game?.puzzle.things else []
+  live things = play.game?.revealed() else []
   live guesses = play.game?.guesses else Guesses(@room)
 
   <aside>

@@ -10,7 +10,7 @@ import ./play
 import ./scale { celsius }
 import ./things { layer_millimeters }
 
-live things = play.game?.puzzle.things else []
+live things = play.game?.revealed() else []
 
 pub view Overlay() {
   live marks = play.game?.guesses.marks else []

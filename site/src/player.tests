@@ -8,12 +8,12 @@ import ./rooms { Room }
 import ./things { Kind }
 
 // Each room that's done has earned 10 points.
-pub fn open_house(rooms_done: Int = 0) -> BrowserTab {
+pub fn open_house(rooms_done: Int = 0, house: Int = 1) -> BrowserTab {
   tab = open_blank_tab()
   tab.add_gpu()
   tab.resize(960, 600)
   tab.set_frame_rate(10)
-  tab.store(:local, "progress", json.encode(Progress { scores: List.filled(rooms_done, 10) }))
+  tab.store(:local, "progress", json.encode(Progress { house, scores: List.filled(rooms_done, 10) }))
   tab.visit("/")
   tab.set_gpu_drawing(false)
   wait(300ms)

@@ -18,7 +18,7 @@ import ./thermal { Screen }
 pub fn draw(canvas: HTMLCanvasElement, game: Game, screen: Screen, peel: Peel?, time: F32) {
   frame = Frame.new(canvas)
   camera = framing.fit(vec2(F32(frame.width), F32(frame.height)))
-  paper = decor.paper_in(game.puzzle.room)
+  paper = decor.paper_in(game.room())
 
   // The room dims around the thermal view.
   light = lit_by(game.lamp, Light { time, exposure: 1.35 - screen.raised * 0.8 })
@@ -26,9 +26,10 @@ pub fn draw(canvas: HTMLCanvasElement, game: Game, screen: Screen, peel: Peel?, 
     pass.camera = camera
     pass.fill(pixel => light.show(decor.color_at(pixel.position_2d(), paper), pixel.position_2d()))
     if peel is some(begun) {
-      opening.draw(edit pass, begun, game.puzzle.things, light)
+      things = game.revealed()
+      opening.draw(edit pass, begun, things, light)
       drill.draw(edit pass, begun)
-      spills.draw(edit pass, begun, game.guesses.struck(game.puzzle.things)?.kind)
+      spills.draw(edit pass, begun, game.guesses.struck(things)?.kind)
     }
 
     if light.reach > 0 {

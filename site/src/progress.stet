@@ -16,6 +16,15 @@ pub fn Progress.next_job(self) -> Job {
 
 // Only the next job counts, so a wall that's open in two tabs is scored once.
 pub fn Progress.record(edit self, job: Job, score: Int) {
+  claim if job == (old self).next_job() {
+    @scores.last() == score and @scores.size == Int(job.room) + 1 and @house == job.house
+  } else {
+    identical(self, old self)
+  }
+
+  // A bad house never costs the player their best.
+  claim if old @best is some(was) { @best is some(now) and now >= was }
+
   if job != @next_job() { return }
   if job.house != @house { (@house, @scores) = (job.house, []) }
   @scores.push(score)

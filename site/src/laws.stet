@@ -79,7 +79,6 @@ pub spec fn conducts_and_cools(materials: [Material], before: [Int], after: [Int
 pub proof fn no_trades(materials: [Material], heat: [Int]) {
   claim only_conducts(materials, heat, heat)
 
-  unfold only_conducts(materials, heat, heat)
   prove History { states: [heat] }.leads(materials, heat, heat)
 }
 
@@ -90,8 +89,6 @@ pub proof fn one_more_trade(materials: [Material], start: [Int], before: [Int], 
 
   claim only_conducts(materials, start, after)
 
-  unfold only_conducts(materials, start, before)
-  unfold only_conducts(materials, start, after)
   prove every history: History {
     if history.leads(materials, start, before) {
       History { states: history.states + [after] }.leads(materials, start, after)

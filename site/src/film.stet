@@ -27,10 +27,15 @@ pub spec fn Film.readings(self, number: Int) -> Surface? {
   if 0 <= number - @first < @shots.size { @shots[number - @first].surface.value } else { none }
 }
 
-// Each shot is one that the earlier film had under the same number, or else has these readings.
+// Each shot is just as the earlier film had it, except that the last may be a new one with these
+// readings. Only a film that had stopped may use a number again.
 pub spec fn Film.only_adds(self, earlier: Film, surface: Surface) -> Bool {
   every number: Int {
-    if @readings(number) is some(shown) { shown == earlier.readings(number) or shown == surface }
+    is_new = number == @first + @shots.size - 1
+      and (earlier.readings(number) is none or earlier.ticks_left <= 0)
+    if @readings(number) is some(shown) {
+      shown == earlier.readings(number) or (is_new and shown == surface)
+    }
   }
 }
 

@@ -17,36 +17,49 @@ A house has six rooms, which get deeper and more crowded, and there's always ano
 
 The wall is 96 by 60 cells, in five layers of plaster and two of brick.
 
-**Heat moves in whole units, and is lost only through the wall's faces** (wall.stet, heat.stet).
-- Proved: every unit that the lamp supplied is in the wall or is counted as lost. Conduction loses none, and cooling touches only the front and back layers. Without the lamp, the wall never gains heat.
-- Proved: between two cells, heat goes only from the warmer to the cooler, and never so much that they change places. No cell gets hotter than the lamp.
-- Only tested: that heat does spread, to its neighbors and alike in each direction; that hollows show warm and metal cool; and that deeper things show later, fainter and blurrier.
+**Heat moves in whole units, and is lost only through the wall's faces** (laws.stet has the rules, and wall.stet keeps them).
+- Proved: every unit that the lamp supplied is in the wall or is counted as lost.
+- Proved of each whole tick, whatever the player does: a lamp may add heat to the front layer, then cells trade, and then the front and back layers may lose some. Nothing else happens. Each trade is between two cells that share a side, goes from the warmer to the cooler, and never makes them change places.
+- Proved: no cell gets hotter than the lamp. Without the lamp, the wall never gains heat, and no cell gets warmer than the warmest one was.
+- Those proofs say what may happen, and a wall that did nothing would pass them. So it's only tested that every two cells that touch trade in each tick, and all of both faces cools; that heat spreads alike in each direction; where a lamp shines, and how strongly; that hollows show warm and metal cool; and that deeper things show later, fainter and blurrier.
 
-**The thermal view shows only true surface temperatures** (scale.stet, draw/thermal.stet).
-- Proved: a spot's reading is its surface cell's heat over its capacity. Its shade depends only on that reading and the scale, and a warmer spot never gets a lower shade. The whole wall's scale takes in every reading. A close look's scale doesn't, on purpose.
-- Only tested: that the film keeps those readings, and that the shades reach the screen in the right places, in the legend's colors. The screen blends between neighboring spots. Your marks, the probe and the lamp's outline are drawn over the picture, outside the canvas.
+**The thermal view shows only true surface temperatures** (scale.stet, film.stet, camera.stet).
+- Proved: a spot's reading is its surface cell's heat over its capacity. The film gets only the readings of the wall that's being played, and never changes a shot that it has taken.
+- Proved: each shade that's handed to the thermal view's drawing code comes from that spot's reading and the camera's scale. The reading is the wall's own, as it is now or in just the shot that the camera is set to.
+- Proved: shades go up evenly along the scale, so a warmer spot never gets a lower one. The whole wall's scale starts at the coolest reading and takes in all the rest. A close look's leaves out the far spots, on purpose.
+- The proofs stop where draw/thermal.stet is given the shades. From there on it's tested: in all three palettes, and in a close look, spots on the screen are read against the legend and compared with a wall that the test warms itself. Also only tested: how often the film takes a shot, which shot the slider picks, and what the probe, the clock, the legend and the chart show.
+- The screen blends between neighboring spots. Your marks, the probe and the lamp's outline are drawn over the picture, outside the canvas.
 
-**Every target leaves a visible trace under the standard sweep** (survey.stet, puzzle.stet).
-- This is checked on every wall as it's made, and one that fails is thrown away. The cold wall gets the Even sweep, and so does the same wall without each pipe, hollow or phone in turn. Half of the spots over that target have to differ by 0.5 °C and a twelfth of the color scale, at three looks half a second apart, within 15 seconds. Steel covers are decoys, and aren't checked.
-- Proved: no Puzzle can be made that hasn't passed that check.
-- Only tested: the check itself, that a wall is soon found, and that nothing lies over the phone.
+**Every target leaves a visible trace under the standard sweep** (fairness.stet has the rule, and survey.stet checks it).
+- The cold wall gets the Even sweep, and so does the same wall without each pipe, hollow or phone in turn. Half of the spots over that target have to differ by 0.5 °C and a twelfth of the color scale, at three looks in a row, half a second apart, within 15 seconds of the sweep's start. Steel covers are decoys, and aren't checked.
+- This is checked on every wall as it's made, and one that fails is thrown away.
+- Proved: the check passes a wall if it meets that rule, and only then. No game can be played on any other wall, and the Even sweep button's sweep is the one that was checked. A wall has just as many things of each kind as its room says.
+- The rule and the check share the code for the sweep, for building a wall and for a thing's outline. So it's only tested that the sweep is even, and that each thing fills the cells where the drill would find it. Also only tested: that a wall is soon found, that nothing lies over the phone, and that every target can be marked.
+- A trace means that the target changes the picture. It may still be hard to tell from its neighbors.
 
-**You get one hole** (guesses.stet).
-- Proved: once you've drilled, drilling and marking change nothing. There are never more marks of a kind than the room says it has.
-- Only tested: what the drill strikes, which marks are right, and the score.
+**Nothing shows to the eye until you drill** (game.stet).
+- Proved: the wall's face is all plaster, and a game's list of what's in the wall is empty until there's a hole. The wall's cells and its puzzle are private to the game.
+- Only tested: that two walls with different things give the same picture and the same words, when cold, during a sweep, and after it with marks made and the drill in hand. The camera on the floor, the legend and the chart are thermal, so they do differ.
 
-Nothing about drawing is proved. The page tests look in the picture for the room, both lamps, the thermal view, the drill, the peel, each kind of thing and what comes out of it. They use a software GPU, so the frame rate on a real one hasn't been measured.
+**You get one hole** (guesses.stet, game.stet, progress.stet).
+- Proved: once you've drilled, nothing in that game changes, including the marks, the heat and the film. There are never more marks of a kind than the room says it has.
+- Proved: a score is recorded only for the room that's next, and your best house's score never goes down.
+- Only tested: what the drill strikes, which marks are right, the score, and that a reload or a second tab gives no second score.
+
+The proofs say nothing of a call that panics. Those about the camera rest on Stet's experimental model of a page's state.
+
+Nothing about what a shader draws is proved. The page tests look in the picture for the room, both lamps, the thermal view, the drill, the peel, each kind of thing and what comes out of it. They use a software GPU, so the frame rate on a real one hasn't been measured.
 
 ## What the brief left open
 
 - The wall's faces are its front and its back. Its four edges lose nothing, even where a pipe passes through one.
 - Only the lamps give heat. The sun from the window is scenery.
 - The color scale follows the wall's coolest and warmest spots, but spans at least 2 °C, or 0.5 °C in a close look.
-- The camera comes up when the lamp is first put down, and goes down when the wall is cold. The film keeps 45 seconds, and stops 30 seconds after the lamp does.
+- The camera comes up when the lamp is first put down, and goes down when the wall is cold. The film keeps 45 seconds, and stops 30 seconds after the lamp does. If the shot that you've paused at drops off it, the picture and the clock move on to the oldest one that's left.
 - Where two pipes cross, a mark or the drill meets the one in front.
 
 ## The code
 
-It's in site/src. The rules are plain values: start with wall.stet, things.stet and game.stet. play.stet, camera.stet and house.stet have the page's state, and app.stet leads to its views. The shaders are in draw/, starting from scene.stet. There are no images.
+It's in site/src. The rules are plain values: start with wall.stet, things.stet and game.stet. laws.stet and fairness.stet are only for claims. play.stet, camera.stet and house.stet have the page's state, and app.stet leads to its views. The shaders are in draw/, starting from scene.stet. There are no images.
 
 The page uses Stet's look, icons, dialog and shortcuts. It leaves out extra/data_table, since the report is a few lines with nothing to sort or filter; widgets/tabs, since Eye and Thermal share one canvas and have no panels; and toasts and tooltips, since the hint has to stay until it's acted on and every button has words on it.

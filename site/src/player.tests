@@ -13,7 +13,11 @@ pub fn open_house(rooms_done: Int = 0, house: Int = 1) -> BrowserTab {
   tab.add_gpu()
   tab.resize(960, 600)
   tab.set_frame_rate(10)
-  tab.store(:local, "progress", json.encode(Progress { house, scores: List.filled(rooms_done, 10) }))
+  tab.store(:local, "progress", json.encode(Progress {
+    house,
+    scores: List.filled(rooms_done, 10),
+  }))
+
   tab.visit("/")
   tab.set_gpu_drawing(false)
   wait(300ms)

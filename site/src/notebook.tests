@@ -52,12 +52,14 @@ test "reloading gives no second try at a wall" {
   expect tab.texts(css("h2")) == ["The kitchen"]
 }
 
+// A page has 30 real seconds to load, which includes checking its wall. House 3's attic takes a
+// third less than house 1's, and that matters while other tests are drawing.
 test "the attic ends a house, and the next one begins in its hallway" {
   set_time_limit(8m)
-  tab = open_house(rooms_done: 5)
-  drill_at(tab, middle_of(:phone, room: :attic))
+  tab = open_house(rooms_done: 5, house: 3)
+  drill_at(tab, middle_of(:phone, room: :attic, house: 3))
   wait(9s)
   expect tab.texts(css("dd")) == ["100", "150", "150"]
   tab.click("Next house")
-  expect tab.texts(css("h2, .job")) == ["The hallway", "House 2, room 1 of 6"]
+  expect tab.texts(css("h2, .job")) == ["The hallway", "House 4, room 1 of 6"]
 }

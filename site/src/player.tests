@@ -13,11 +13,8 @@ pub fn open_house(rooms_done: Int = 0, house: Int = 1) -> BrowserTab {
   tab.add_gpu()
   tab.resize(960, 600)
   tab.set_frame_rate(10)
-  tab.store(:local, "progress", json.encode(Progress {
-    house,
-    scores: List.filled(rooms_done, 10),
-  }))
-
+  progress = Progress { house, scores: List.filled(rooms_done, 10) }
+  tab.store(:local, "progress", json.encode(progress))
   tab.visit("/")
   tab.set_gpu_drawing(false)
   wait(300ms)
@@ -65,9 +62,9 @@ pub fn hold_at(tab: BrowserTab, at: Vec2, time: Duration) {
 
 pub fn click_at(tab: BrowserTab, at: Vec2) { hold_at(tab, at, 0s) }
 
-// The middle of the first thing of this kind in a room of house 1.
-pub fn middle_of(kind: Kind, room: Room = :hallway) -> Vec2 {
-  thing = Puzzle(1, room).things.first_where(it => it.kind == kind) else panic("there's none")
+// The middle of the first thing of this kind in a room.
+pub fn middle_of(kind: Kind, room: Room = :hallway, house: Int = 1) -> Vec2 {
+  thing = Puzzle(house, room).things.first_where(it => it.kind == kind) else panic("there's none")
   thing.middle()
 }
 

@@ -32,6 +32,20 @@ test "the player's sweep is the standard one that the wall was checked with" {
   expect game.wall == wall and game.lamp == :off
 }
 
+test "a sweep stays even if it's asked for again, or the wall is clicked, as it goes" {
+  var even = new_game(), disturbed = new_game()
+  even.start_sweep()
+  run(edit even, 90)
+
+  disturbed.start_sweep()
+  run(edit disturbed, 20)
+  if each(true, false) { disturbed.start_sweep() } else { disturbed.hold_lamp(vec2(80, 30)) }
+  disturbed.put_lamp_down()
+  run(edit disturbed, 70)
+  expect disturbed.wall.supplied == even.wall.supplied
+  expect disturbed.wall == even.wall
+}
+
 test "drilling puts the lamp out for good" {
   var game = new_game()
   game.start_sweep()

@@ -44,6 +44,10 @@ pub type Game {
   claim every pub method except [tick] {
     identical(@wall, old @wall) and identical(@film, old @film)
   }
+  // A sweep is only even if it runs once from end to end, so nothing but the drill disturbs one.
+  claim every pub method except [tick] {
+    if old @lamp is :sweeping(_) and @guesses.hole is none { identical(@lamp, old @lamp) }
+  }
 
 pub fn Game.new(take puzzle: Puzzle) -> Game {
   claim identical(result.puzzle, puzzle) and result.wall == wall_with(puzzle.things)

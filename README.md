@@ -33,7 +33,7 @@ The wall is 96 by 60 cells, in five layers of plaster and two of brick.
 **Every target leaves a visible trace under the standard sweep** (fairness.stet has the rule, and survey.stet checks it).
 - The cold wall gets the Even sweep, and so does the same wall without each pipe, hollow or phone in turn. Half of the spots over that target have to differ by 0.5 °C and a twelfth of the color scale, at three looks in a row, half a second apart, within 15 seconds of the sweep's start. Steel covers are decoys, and aren't checked.
 - This is checked on every wall as it's made, and one that fails is thrown away.
-- Proved: the check passes a wall if it meets that rule, and only then. No game can be played on any other wall, and a game's Even sweep is the one that was checked. A wall has just as many things of each kind as its room says.
+- Proved: the check passes a wall if it meets that rule, and only then. No game can be played on any other wall, and a game's Even sweep is the one that was checked. Once it has begun, only the drill can stop it, and nothing can restart it. A wall has just as many things of each kind as its room says.
 - The rule and the check share the code for the sweep, for building a wall and for a thing's outline. So it's only tested that the sweep is even, and that each thing fills the cells where the drill would find it. Also only tested: that a wall is soon found, that nothing lies over the phone, and that every target can be marked.
 - A trace means that the target changes the picture. It may still be hard to tell from its neighbors.
 

@@ -76,7 +76,7 @@ pub fn Game.surface(self) -> Surface {
 pub fn Game.has_been_warmed(self) -> Bool { @wall.supplied > 0 }
 
 pub fn Game.hold_lamp(edit self, at: Vec2) {
-  if @is_drilled() { return }
+  if @is_drilled() or @lamp is :sweeping(_) { return }
   @lamp = if @lamp is :held(from, _) { :held(from, at) } else { :held(at, at) }
 }
 
@@ -85,9 +85,10 @@ pub fn Game.put_lamp_down(edit self) {
 }
 
 pub fn Game.start_sweep(edit self) {
-  claim @is_drilled() or @lamp is :sweeping(0)
+  claim @is_drilled() or old @lamp is :sweeping(_) or @lamp is :sweeping(0)
 
-  if not @is_drilled() { @lamp = :sweeping(0) }
+  if @is_drilled() or @lamp is :sweeping(_) { return }
+  @lamp = :sweeping(0)
 }
 
 // This does nothing once the player has made a start of their own.

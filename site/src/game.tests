@@ -19,6 +19,16 @@ test "the lamp warms all of its stroke, until it's put down" {
   expect game.wall.supplied == supplied
 }
 
+test "a flick or a tap warms the wall and is filmed, even if it's over before the next tick" {
+  var game = new_game()
+  game.hold_lamp(each(vec2(10, 30), vec2(80, 30)))
+  game.hold_lamp(vec2(80, 30))
+  game.put_lamp_down()
+  game.tick()
+  expect game.surface()[spot_at(80, 30)] > 0
+  expect game.film.shots.size == 1 and game.lamp == :off
+}
+
 test "the player's sweep is the standard one that the wall was checked with" {
   var game = new_game(), wall = wall_with(game.puzzle.things)
   game.start_sweep()

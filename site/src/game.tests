@@ -1,5 +1,5 @@
 import shading { vec2 }
-import ./grid { spot_at }
+import ./grid { Spot, center_of, spot_at }
 
 fn new_game() -> Game { Game(Puzzle(1, :hallway)) }
 
@@ -27,6 +27,26 @@ test "a flick or a tap warms the wall and is filmed, even if it's over before th
   game.tick()
   expect game.surface()[spot_at(80, 30)] > 0
   expect game.film.shots.size == 1 and game.lamp == :off
+}
+
+// Each move is to a spot, and may have a tick after it.
+type Stroke = List<(Spot, Bool)> where 1 <= it.size <= 6
+
+test "a stroke is shone to its end and no longer, wherever the ticks fall" (stroke: Stroke) {
+  set_time_limit(120s)
+  var game = new_game()
+  for (spot, is_ticked) in stroke {
+    game.hold_lamp(center_of(spot))
+    if is_ticked { game.tick() }
+  }
+
+  (end, was_shone) = stroke[stroke.size - 1]
+  supplied = game.wall.supplied
+  game.put_lamp_down()
+  game.tick()
+  expect game.surface()[end] > degree / 4
+  expect (game.wall.supplied == supplied) == was_shone
+  expect game.lamp == :off and game.film.is_running()
 }
 
 test "the player's sweep is the standard one that the wall was checked with" {

@@ -12,13 +12,19 @@ import ./rooms { Room }
 import ./things { Kind, Thing, wall_with }
 import ./wall { Surface, Wall, ticks_per_second }
 
-// A held lamp has moved from one place to the other since the last tick.
-pub type Lamp = off | held(from: Vec2, to: Vec2) | sweeping(tick: Int) | demonstrating(tick: Int)
+// The hand lamp has moved from one place to the other since the last tick. If it's let go before
+// that stroke has been shone, it's `lifted` until the next tick.
+pub type Lamp =
+  | off
+  | held(from: Vec2, to: Vec2, is_shone: Bool)
+  | lifted(from: Vec2, to: Vec2)
+  | sweeping(tick: Int)
+  | demonstrating(tick: Int)
 
 // Where the hand lamp is, if it's lit.
 pub fn Lamp.place(self) -> Vec2? {
   match self {
-    :held(_, at) => at
+    :held(_, at, _) | :lifted(_, at) => at
     :demonstrating(tick) => lamp.demonstration_place(tick)
     else => none
   }
@@ -77,11 +83,13 @@ pub fn Game.has_been_warmed(self) -> Bool { @wall.supplied > 0 }
 
 pub fn Game.hold_lamp(edit self, at: Vec2) {
   if @is_drilled() or @lamp is :sweeping(_) { return }
-  @lamp = if @lamp is :held(from, _) { :held(from, at) } else { :held(at, at) }
+  @lamp = :held(if @lamp is :held(from, _, _) { from } else { at }, at, is_shone: false)
 }
 
 pub fn Game.put_lamp_down(edit self) {
-  if @lamp is :held(_, _) { @lamp = :off }
+  if @lamp is :held(from, to, is_shone) {
+    @lamp = if is_shone { :off } else { :lifted(from, to) }
+  }
 }
 
 pub fn Game.start_sweep(edit self) {
@@ -133,9 +141,10 @@ pub fn Game.tick(edit self) {
   }
 
   if @is_drilled() { return }
+  is_lit = @lamp != :off
   @shine()
   @wall.tick()
-  @film.record(@wall, @lamp != :off)
+  @film.record(@wall, is_lit)
 }
 
 fn Game.shine(edit self) {
@@ -143,9 +152,9 @@ fn Game.shine(edit self) {
 
   match @lamp {
     :off => {}
-    :held(from, to) => {
+    :held(from, to, _) | :lifted(from, to) => {
       lamp.shine(edit @wall, from, to)
-      @lamp = :held(to, to)
+      @lamp = if @lamp is :lifted(_, _) { :off } else { :held(to, to, is_shone: true) }
     }
     :demonstrating(tick) => {
       lamp.shine(edit @wall, lamp.demonstration_place(tick), lamp.demonstration_place(tick + 1))

@@ -48,7 +48,7 @@ pub fn press(at: Vec2) {
 
 pub fn move_to(at: Vec2) {
   @pointer = at
-  if edit @game is some(game) and game.lamp is :held(_, _) { game.hold_lamp(at) }
+  if edit @game is some(game) and game.lamp is :held(_, _, _) { game.hold_lamp(at) }
 }
 
 pub fn leave() {

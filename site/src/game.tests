@@ -1,3 +1,4 @@
+import random
 import shading { vec2 }
 import ./grid { Spot, center_of, spot_at }
 
@@ -29,24 +30,26 @@ test "a flick or a tap warms the wall and is filmed, even if it's over before th
   expect game.film.shots.size == 1 and game.lamp == :off
 }
 
-// Each move is to a spot, and may have a tick after it.
-type Stroke = List<(Spot, Bool)> where 1 <= it.size <= 6
-
-test "a stroke is shone to its end and no longer, wherever the ticks fall" (stroke: Stroke) {
+// The strokes are drawn in a loop so that they can share one puzzle, which is slow to check.
+test "a stroke is shone to its end and no longer, wherever the ticks fall" {
   set_time_limit(120s)
-  var game = new_game()
-  for (spot, is_ticked) in stroke {
-    game.hold_lamp(center_of(spot))
-    if is_ticked { game.tick() }
-  }
+  cold = new_game()
+  var rng = random.new(1)
+  for _ in 0..200 {
+    var game = copy cold, end: Spot = 0, was_shone = false
+    for _ in 0..rng.between(1, 6) {
+      (end, was_shone) = (rng.below(spot_count), rng.chance(0.5))
+      game.hold_lamp(center_of(end))
+      if was_shone { game.tick() }
+    }
 
-  (end, was_shone) = stroke[stroke.size - 1]
-  supplied = game.wall.supplied
-  game.put_lamp_down()
-  game.tick()
-  expect game.surface()[end] > degree / 4
-  expect (game.wall.supplied == supplied) == was_shone
-  expect game.lamp == :off and game.film.is_running()
+    supplied = game.wall.supplied
+    game.put_lamp_down()
+    game.tick()
+    expect game.surface()[end] > degree / 4
+    expect (game.wall.supplied == supplied) == was_shone
+    expect game.lamp == :off and game.film.is_running()
+  }
 }
 
 test "the player's sweep is the standard one that the wall was checked with" {

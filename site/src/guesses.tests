@@ -27,6 +27,7 @@ test score_of_marks {
   [(:pipe, 23.8, 10)]                   => 0
   [(:pipe, 60, 50), (:pipe, 80, 50)]    => 30
   [(:pipe, 20, 50)]                     => 10
+  [(:pipe, 20, 10), (:pipe, 23.5, 50)]  => 40
 }
 
 fn score_of_hole(x: F32, y: F32) -> Int {

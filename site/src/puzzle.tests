@@ -1,5 +1,5 @@
 import ./grid { cell_at, center_of, spot_count, spot_under }
-import ./guesses { Guesses }
+import ./guesses { Guesses, Mark }
 import ./lamp
 import ./things { Kind, wall_with }
 import ./wall { ticks_per_second }
@@ -105,5 +105,19 @@ test "a player who knows the wall can mark every target, and drill anywhere on t
     var drilled = copy guesses
     drilled.drill(center_of(spot))
     expect drilled.score(things) == full_marks
+  }
+}
+
+test "a mark that's on a thing counts for the one that shows there once the plaster is off" (
+  room: Room,
+  seed: u32,
+) {
+  things = any_layout(room, seed)
+  for thing in things {
+    in_front = things.filter(other => other.depth < thing.depth)
+    for at in thing.footprint().map(center_of) {
+      if in_front.any(other => other.distance(at) <= 0) { continue }
+      expect Mark { kind: thing.kind, at }.points_to(things) == thing
+    }
   }
 }

@@ -56,7 +56,7 @@ Nothing about what a shader draws is proved. The page tests look in the picture 
 - Only the lamps give heat. The sun from the window is scenery.
 - The color scale follows the wall's coolest and warmest spots, but spans at least 2 °C, or 0.5 °C in a close look.
 - The camera comes up when the lamp is first put down, and goes down when the wall is cold. The film keeps 45 seconds, and stops 30 seconds after the lamp does. If the shot that you've paused at drops off it, the picture and the clock move on to the oldest one that's left.
-- Where two pipes cross, a mark or the drill meets the one in front.
+- A mark counts for the nearest thing of its kind, within two cells. Where two pipes cross, a mark or the drill meets the one in front.
 
 ## The code
 

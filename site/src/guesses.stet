@@ -64,15 +64,20 @@ pub fn Guesses.drill(edit self, at: Vec2) {
 }
 
 // What the drill meets first. It's none before drilling, or if there's only brick.
-pub fn Guesses.struck(self, things: [Thing]) -> Thing? { front_one(things, try @hole, bit_radius) }
-
-// Where two pipes cross, a mark counts for the one in front.
-pub fn Mark.points_to(self, things: [Thing]) -> Thing? {
-  front_one(things.filter(thing => thing.kind == @kind), @at, mark_slack)
+pub fn Guesses.struck(self, things: [Thing]) -> Thing? {
+  hole = try @hole
+  things.filter(thing => thing.distance(hole) <= bit_radius).min_by(thing => thing.depth)
 }
 
-fn front_one(things: [Thing], at: Vec2, reach: F32) -> Thing? {
-  things.filter(thing => thing.distance(at) <= reach).min_by(thing => thing.depth)
+// A mark counts for the nearest thing of its kind. If it's on two, that's the one in front.
+pub fn Mark.points_to(self, things: [Thing]) -> Thing? {
+  near = things.filter(thing => thing.kind == @kind and thing.distance(@at) <= mark_slack)
+  on = near.filter(thing => thing.distance(@at) <= 0)
+  if on.is_empty() {
+    near.min_by(thing => thing.distance(@at))
+  } else {
+    on.min_by(thing => thing.depth)
+  }
 }
 
 // A thing earns more the deeper it is, and only once, however many marks are on it.

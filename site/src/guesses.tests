@@ -28,6 +28,7 @@ test score_of_marks {
   [(:pipe, 60, 50), (:pipe, 80, 50)]    => 30
   [(:pipe, 20, 50)]                     => 10
   [(:pipe, 20, 10), (:pipe, 23.5, 50)]  => 40
+  [(:pipe, 23.5, 52)]                   => 30
 }
 
 fn score_of_hole(x: F32, y: F32) -> Int {

@@ -95,3 +95,19 @@ test "a close look is true to its own legend, and so is the probe" {
   nearby = spots_near(center_of(phone), 10).filter(spot => spot % 5 == 0)
   expect_true_picture(tab, legend_of(tab), truth, nearby)
 }
+
+test "a close look's legend says so if its last color also stands for spots beyond it" {
+  set_time_limit(8m)
+  tab = open_house()
+  tab.click("Even sweep")
+  wait(6s)
+  tab.click("Close look")
+
+  // The pipe is cooler than this bare plaster, and the hollow is warmer.
+  point(tab, center_of(spot_at(20, 30)))
+  expect tab.has_text(css(".coolest"), "≤") and tab.has_text(css(".warmest"), "≥")
+  point(tab, middle_of(:hollow))
+  expect not tab.has_text(css(".warmest"), "≥")
+  tab.click("Close look")
+  expect not tab.has_text(css(".coolest"), "≤") and not tab.has_text(css(".warmest"), "≥")
+}

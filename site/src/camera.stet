@@ -7,7 +7,7 @@ import ./grid { Spot, spot_count, spot_under, spots_near }
 import ./heat { Warmth }
 import ./palettes { Palette }
 import ./play
-import ./scale { Scale }
+import ./scale { End, Ends, Scale }
 import ./wall { Surface }
 
 const seconds_to_raise = 0.45
@@ -128,6 +128,19 @@ pub fn screen() -> Screen {
     shades: @scale.picture(@surface),
     palette: @palette,
     raised: smoothstep(0, 1, F32(@raised)),
+  }
+}
+
+pub fn legend_ends() -> Ends {
+  claim result.coolest.warmth == @scale.low and result.warmest.warmth == @scale.low + @scale.span
+  claim if play.game is some(game) and true_readings(game, @shot_number) is some(readings) {
+    result.are_true_of(readings)
+  }
+
+  (low, high) = (@scale.low, @scale.low + @scale.span)
+  Ends {
+    coolest: End { warmth: low, is_open: false },
+    warmest: End { warmth: high, is_open: false },
   }
 }
 

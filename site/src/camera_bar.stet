@@ -32,15 +32,16 @@ pub view CameraBar() {
 
 view Legend() {
   live colors = camera.palette.colors()
+  live ends = camera.legend_ends()
 
   <div class="legend">
-    <span class="coolest">{celsius(camera.scale.low)}</span>
+    <span class="coolest">{celsius(@ends.coolest.warmth)}</span>
     <svg viewBox="0 0 {legend_steps} 1" preserveAspectRatio="none" aria-hidden="true">
       for step in 0..legend_steps {
         color = pick(@colors, F32(step) / F32(legend_steps - 1)) * 255
         <rect x={step} width="2" height="1" fill="rgb({color.r} {color.g} {color.b})"/>
       }
     </svg>
-    <span class="warmest">{celsius(camera.scale.low + camera.scale.span)}</span>
+    <span class="warmest">{celsius(@ends.warmest.warmth)}</span>
   </div>
 }

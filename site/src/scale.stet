@@ -67,6 +67,16 @@ pub fn Scale.picture(self, surface: Surface) -> List<Shade> {
   surface.map(warmth => @shade(warmth))
 }
 
+// What the legend says of its first and last colors. One that's open also stands for all beyond it.
+pub data End { warmth: Int, is_open: Bool }
+pub data Ends { coolest: End, warmest: End }
+
+// The legend has a true word for every reading, and no end is open without need.
+pub spec fn Ends.are_true_of(self, readings: [Warmth]) -> Bool {
+  @coolest.is_open == (any warmth in readings { warmth < @coolest.warmth })
+    and @warmest.is_open == (any warmth in readings { warmth > @warmest.warmth })
+}
+
 pub fn celsius(warmth: Int) -> Text {
   "{(room_celsius + F64(warmth) / F64(degree)).to_fixed(1)} °C"
 }

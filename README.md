@@ -26,7 +26,7 @@ The wall is 96 by 60 cells, in five layers of plaster and two of brick.
 **The thermal view shows only true surface temperatures** (scale.stet, film.stet, camera.stet).
 - Proved: a spot's reading is its surface cell's heat over its capacity. The film gets only the readings of the wall that's being played, and never changes a shot that it has taken.
 - Proved: each shade that's handed to the thermal view's drawing code comes from that spot's reading and the camera's scale. The reading is the wall's own, as it is now or in just the shot that the camera is set to.
-- Proved: shades go up evenly along the scale, so a warmer spot never gets a lower one. The whole wall's scale starts at the coolest reading and takes in all the rest. A close look's leaves out the far spots, on purpose.
+- Proved: shades go up evenly along the scale, so a warmer spot never gets a lower one. The whole wall's scale starts at the coolest reading and takes in all the rest. A close look's may leave some out, and they get its first or last color. An end of the legend is open just when some spot lies beyond it. That it's then written with ≤ or ≥ is only tested.
 - The proofs stop where draw/thermal.stet is given the shades. From there on it's tested: in all three palettes, and in a close look, spots on the screen are read against the legend and compared with a wall that the test warms itself. Also only tested: how often the film takes a shot, which shot the slider picks, and what the probe, the clock, the legend and the chart show.
 - The screen blends between neighboring spots. Your marks, the probe and the lamp's outline are drawn over the picture, outside the canvas.
 

@@ -139,8 +139,8 @@ pub fn legend_ends() -> Ends {
 
   (low, high) = (@scale.low, @scale.low + @scale.span)
   Ends {
-    coolest: End { warmth: low, is_open: false },
-    warmest: End { warmth: high, is_open: false },
+    coolest: End { warmth: low, is_open: @surface.any(warmth => warmth < low) },
+    warmest: End { warmth: high, is_open: @surface.any(warmth => warmth > high) },
   }
 }
 

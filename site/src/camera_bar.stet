@@ -2,7 +2,7 @@
 import icons { Icon }
 import ./camera
 import ./palettes { Palette, pick }
-import ./scale { celsius }
+import ./scale { End, celsius }
 import ./timeline { Timeline }
 
 const legend_steps = 64
@@ -35,13 +35,17 @@ view Legend() {
   live ends = camera.legend_ends()
 
   <div class="legend">
-    <span class="coolest">{celsius(@ends.coolest.warmth)}</span>
+    <span class="coolest">{label_of(@ends.coolest, "≤")}</span>
     <svg viewBox="0 0 {legend_steps} 1" preserveAspectRatio="none" aria-hidden="true">
       for step in 0..legend_steps {
         color = pick(@colors, F32(step) / F32(legend_steps - 1)) * 255
         <rect x={step} width="2" height="1" fill="rgb({color.r} {color.g} {color.b})"/>
       }
     </svg>
-    <span class="warmest">{celsius(@ends.warmest.warmth)}</span>
+    <span class="warmest">{label_of(@ends.warmest, "≥")}</span>
   </div>
+}
+
+fn label_of(end: End, beyond: Str) -> Text {
+  if end.is_open { "{beyond} {celsius(end.warmth)}" } else { celsius(end.warmth) }
 }

@@ -50,7 +50,8 @@ pub fn brightness(tab: BrowserTab, at: Vec2) -> Int {
 }
 
 pub fn degrees(tab: BrowserTab, selector: Str) -> F64 {
-  tab.texts(css(selector))[0].replace(" °C", "").to_float() else panic("that's no temperature")
+  label = tab.texts(css(selector))[0].replace("≤ ", "").replace("≥ ", "")
+  label.replace(" °C", "").to_float() else panic("that's no temperature")
 }
 
 pub fn hold_at(tab: BrowserTab, at: Vec2, time: Duration) {

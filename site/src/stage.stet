@@ -62,6 +62,20 @@ fn place_of(event: PointerEvent) -> Vec2 {
   framing.place_of(vec2(F32(event.x), F32(event.y)), vec2(F32(event.width), F32(event.height)))
 }
 
+fn press(at: Vec2) {
+  // Nothing is marked or drilled unless the wall is being drawn, and the aim was already there.
+  claim before play.press(place) {
+    old @has_gpu == true and (old play.tool == :lamp or identical(old play.pointer, some(place)))
+  }
+
+  play.press(at)
+}
+
+fn press_pointer(event: PointerEvent) {
+  play.move_to(place_of(event))
+  press(place_of(event))
+}
+
 table heading_of(key: Str) -> Vec2? {
   "ArrowLeft"  => vec2(-1, 0)
   "ArrowRight" => vec2(1, 0)
@@ -77,7 +91,7 @@ fn steer(event: KeyEvent) {
     play.move_to((at + heading * cells_per_key).max(vec2(1, 1)).min(wall_size - 1))
   } else if event.key == " " {
     event.prevent_default()
-    if not event.repeat { play.press(at) }
+    if not event.repeat { press(at) }
   }
 }
 
@@ -87,7 +101,7 @@ pub view Stage() {
       role="application"
       aria-label="A patch of fresh plaster. Drag across it to warm it, or hold Space and use the arrow keys."
       on.mount={@screen = element}
-      on.pointerdown={if event.button == 0 { play.press(place_of(event)) }}
+      on.pointerdown={if event.button == 0 { press_pointer(event) }}
       on.pointermove={play.move_to(place_of(event))}
       on.pointerup={play.release()}
       on.pointercancel={play.release()}

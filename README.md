@@ -43,6 +43,7 @@ The wall is 96 by 60 cells, in five layers of plaster and two of brick.
 
 **You get one hole** (guesses.stet, game.stet, progress.stet).
 - Proved: once you've drilled, nothing in that game changes, including the marks, the heat and the film. There are never more marks of a kind than the room says it has.
+- Proved: a press marks or drills only where the aim already was, and only while there's a GPU to draw the wall. If there's no aim, Space puts one in the middle. That the aim is drawn is only tested.
 - Proved: a score is recorded only for the room that's next, and your best house's score never goes down.
 - Only tested: what the drill strikes, which marks are right, the score, and that a reload or a second tab gives no second score.
 

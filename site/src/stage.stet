@@ -65,10 +65,11 @@ fn place_of(event: PointerEvent) -> Vec2 {
 fn press(at: Vec2) {
   // Nothing is marked or drilled unless the wall is being drawn, and the aim was already there.
   claim before play.press(place) {
-    old @has_gpu == true and (old play.tool == :lamp or identical(old play.pointer, some(place)))
+    old @has_gpu == true and (old play.tool == :lamp or old play.pointer == place)
   }
 
-  play.press(at)
+  if @has_gpu != true { return }
+  if play.tool == :lamp or play.pointer == at { play.press(at) } else { play.move_to(at) }
 }
 
 fn press_pointer(event: PointerEvent) {

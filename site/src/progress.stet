@@ -14,6 +14,13 @@ pub fn Progress.next_job(self) -> Job {
   Job { house: @house, room }
 }
 
+// This is none for any house but the latest, since its scores aren't kept.
+pub fn Progress.total_of(self, house: Int) -> Int? {
+  claim (result is not none) == (house == @house)
+
+  @scores.sum()
+}
+
 // Only the next job counts, so a wall that's open in two tabs is scored once.
 pub fn Progress.record(edit self, job: Job, score: Int) {
   claim if job == (old self).next_job() {

@@ -44,7 +44,9 @@ view Points(points: Int, zero: Str) {
 view Totals(score: Int) {
   <dl>
     <div><dt>"This room"</dt><dd>"{score}"</dd></div>
-    <div><dt>"This house"</dt><dd>"{house.progress.scores.sum()}"</dd></div>
+    if house.progress.total_of(house.job.house) is some(total) {
+      <div><dt>"This house"</dt><dd>"{total}"</dd></div>
+    }
     if house.progress.best is some(best) { <div><dt>"Best house"</dt><dd>"{best}"</dd></div> }
   </dl>
 }

@@ -18,7 +18,7 @@ pub fn Progress.next_job(self) -> Job {
 pub fn Progress.total_of(self, house: Int) -> Int? {
   claim (result is not none) == (house == @house)
 
-  @scores.sum()
+  if house == @house { @scores.sum() } else { none }
 }
 
 // Only the next job counts, so a wall that's open in two tabs is scored once.

@@ -24,9 +24,9 @@ The wall is 96 by 60 cells, in five layers of plaster and two of brick.
 - Those proofs say what may happen, and a wall that did nothing would pass them. So it's only tested that every two cells that touch trade in each tick, and all of both faces cools; that heat spreads alike in each direction; where a lamp shines, and how strongly; that hollows show warm and metal cool; and that deeper things show later, fainter and blurrier.
 
 **The thermal view shows only true surface temperatures** (scale.stet, film.stet, camera.stet).
-- Proved: a spot's reading is its surface cell's heat over its capacity. The film gets only the readings of the wall that's being played, and never changes a shot that it has taken.
+- Proved: a spot's reading is its surface cell's heat over its capacity. The film gets only the readings of the wall that's being played, and never changes a shot that it has taken. It drops one only when it's full, or when the lamp begins a new film.
 - Proved: each shade that's handed to the thermal view's drawing code comes from that spot's reading and the camera's scale. The reading is the wall's own, as it is now or in just the shot that the camera is set to.
-- Proved: shades go up evenly along the scale, so a warmer spot never gets a lower one. The whole wall's scale starts at the coolest reading and takes in all the rest. A close look's may leave some out, and they get its first or last color. An end of the legend is open just when some spot lies beyond it. That it's then written with ≤ or ≥ is only tested.
+- Proved: shades go up evenly along the scale, so a warmer spot never gets a lower one. The whole wall's scale starts at the coolest reading and takes in all the rest. A close look's takes in the spots that were picked for its ring, and picking them is only tested. Spots beyond that scale get its first or last color. An end of the legend is open just when some spot lies beyond it. That it's then written with ≤ or ≥ is only tested.
 - The proofs stop where draw/thermal.stet is given the shades. From there on it's tested: in all three palettes, and in a close look, spots on the screen are read against the legend and compared with a wall that the test warms itself. Also only tested: how often the film takes a shot, which shot the slider picks, and what the probe, the clock, the legend and the chart show.
 - The screen blends between neighboring spots. Your marks, the probe and the lamp's outline are drawn over the picture, outside the canvas.
 
@@ -44,7 +44,7 @@ The wall is 96 by 60 cells, in five layers of plaster and two of brick.
 **You get one hole** (guesses.stet, game.stet, progress.stet).
 - Proved: once you've drilled, nothing in that game changes, including the marks, the heat and the film. There are never more marks of a kind than the room says it has.
 - Proved: a press marks or drills only where the aim already was, and only while there's a GPU to draw the wall. If there's no aim, Space puts one in the middle. That the aim is drawn is only tested.
-- Proved: a score is recorded only for the room that's next, and your best house's score never goes down.
+- Proved: a score is recorded only for the room that's next, and recording it keeps the earlier rooms' scores and never lowers your best. A finished house counts toward that best. That the page saves nothing else is only tested.
 - Only tested: what the drill strikes, which marks are right, the score, and that a reload or a second tab gives no second score.
 
 The proofs say nothing of a call that panics. Those about the camera rest on Stet's experimental model of a page's state.

@@ -46,10 +46,18 @@ live surface: Surface = if @shot_number is some(number) and @film.shot(number) i
 pub live probed_spot = if play.pointer is some(at) { spot_under(at) } else { none }
 pub live reading = @probed_spot.map(spot => reading_at(spot))
 
-pub live scale = if @is_close and @probed_spot is not none and play.pointer is some(at) {
-  Scale.close_on(@surface, spots_near(at, close_reach))
+live close_spots: List<Spot> = if @is_close
+    and @probed_spot is not none
+    and play.pointer is some(at) {
+  spots_near(at, close_reach)
 } else {
+  []
+}
+
+pub live scale = if @close_spots.is_empty() {
   Scale.fitting(@surface)
+} else {
+  Scale.close_on(@surface, @close_spots)
 }
 
 task make_way_for_the_drill {
@@ -116,7 +124,12 @@ pub fn screen() -> Screen {
   claim if play.game is some(game) and true_readings(game, @shot_number) is some(readings) {
     // The picture and the legend's scale both come from the same true readings.
     (every spot in 0..spot_count { result.shades[spot] == @scale.shade(readings[spot]) })
-      and (@is_close or @scale.is_fitted_to(readings))
+      and ((@is_close and not @close_spots.is_empty()) or @scale.is_fitted_to(readings))
+  }
+
+  // A close look's scale takes in all of those readings that are inside its ring.
+  claim if play.game is some(game) and true_readings(game, @shot_number) is some(readings) {
+    every spot in @close_spots { @scale.low <= readings[spot] <= @scale.low + @scale.span }
   }
 
   // The clock never names a shot that has gone from the film.

@@ -62,6 +62,11 @@ pub fn Film.shot(self, number: Int) -> Shot? { @shots.get(@nearest(number) - @fi
 pub fn Film.record(edit self, wall: Wall, is_lit: Bool) {
   claim @only_adds(old self, wall.surface())
 
+  // A shot only goes to make room on a full film, or when the lamp begins a new one.
+  claim (is_lit and not (old self).is_running())
+    or (@first == old @first and @shots.size >= old @shots.size)
+    or (@first == old @first + 1 and @shots.size == 450)
+
   // The film does run, and takes the wall as it is.
   claim if is_lit { @is_running() }
   claim if @is_running() and @ticks % ticks_per_shot == 1 { @readings(@last()) == wall.surface() }

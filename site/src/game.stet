@@ -2,7 +2,7 @@
 import shading { Vec2 }
 import ./fairness { one_tick_on }
 import ./film { Film }
-import ./grid { spot_count }
+import ./grid { spot_count, spot_under }
 import ./guesses { Guesses }
 import ./heat { Heat, degree }
 import ./lamp
@@ -107,6 +107,10 @@ pub fn Game.demonstrate(edit self) {
 pub fn Game.toggle_mark(edit self, kind: Kind, at: Vec2) { @guesses.toggle_mark(kind, at) }
 
 pub fn Game.drill(edit self, at: Vec2) {
+  claim if old @guesses.hole is none and spot_under(at) is not none {
+    identical(@guesses.hole, some(at))
+  }
+
   @guesses.drill(at)
   if @guesses.hole is not none { @lamp = :off }
 }

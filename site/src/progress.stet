@@ -29,6 +29,12 @@ pub fn Progress.record(edit self, job: Job, score: Int) {
     identical(self, old self)
   }
 
+  // The rooms before keep their scores, and a finished house counts toward the best.
+  claim if job == (old self).next_job() {
+    (job.room == :hallway or @scores == old @scores + [score])
+      and (not job.room.is_last() or (@best is some(best) and best >= @scores.sum()))
+  }
+
   // A bad house never costs the player their best.
   claim if old @best is some(was) { @best is some(now) and now >= was }
 

@@ -45,9 +45,10 @@ test "a hollow keeps the plaster warm, and metal drains it" {
 }
 
 test "a deeper thing shows later, fainter and blurrier" {
-  peaks = match each(Kind.pipe, Kind.hollow) {
+  kind = Kind.all[each(0..Kind.all.size)]
+  peaks = match kind {
     :pipe => [1, 2, 3, 4].map(depth => peak_of(upright_pipe(depth)))
-    else => [1, 2, 3, 4].map(depth => peak_of(Thing.centered(:hollow, depth, vec2(48, 27))))
+    else => [1, 2, 3, 4].map(depth => peak_of(Thing.centered(kind, depth, vec2(48, 27))))
   }
 
   for deeper in 1..4 {

@@ -13,6 +13,14 @@ A phone has been plastered into a wall, among pipes, hollows and steel covers. W
 
 A house has six rooms, which get deeper and more crowded, and there's always another house. Your score is saved in the browser as the drill starts. "How to read a wall" lists the keys.
 
+## Questions for the owner
+
+1. **Should a target also have to stand out from the plaster around it?** Today it only has to change the picture. In houses 1 to 25, 6 of the 700 targets never differ from the plaster near them by a twelfth of the scale within 15 seconds. The worst is the deep pipe in house 25's study, which all but merges with its neighbor. A stricter check would replace such walls.
+2. **Should marks outlast a reload?** Today only scores are saved, so a reload before the drill gives the same wall, cold and unmarked.
+3. **Should the lamp wipe a film that has stopped?** Today one touch begins a new film, with no warning. It could add to the old one.
+4. **Should the Even sweep cool the wall first?** Traces are checked on a cold wall, but the sweep adds to any heat that's there, including that of the demonstration that a newcomer gets after 2.5 seconds. Cooling it at once would break the rule that heat only leaves through the faces.
+5. **Should the help say that patterns turn over?** From about 13 seconds after a sweep starts, shallow metal can look a little warm, and a shallow hollow a little cool. That's true to the heat, but the notebook says that a hollow "stays warm".
+
 ## The rules that it keeps
 
 The wall is 96 by 60 cells, in five layers of plaster and two of brick.
@@ -21,7 +29,7 @@ The wall is 96 by 60 cells, in five layers of plaster and two of brick.
 - Proved: every unit that the lamp supplied is in the wall or is counted as lost.
 - Proved of each whole tick, whatever the player does: a lamp may add heat to the front layer, then cells trade, and then the front and back layers may lose some. Nothing else happens. Each trade is between two cells that share a side, goes from the warmer to the cooler, and never makes them change places.
 - Proved: no cell gets hotter than the lamp. Without the lamp, the wall never gains heat, and no cell gets warmer than the warmest one was.
-- Those proofs say what may happen, and a wall that did nothing would pass them. So it's only tested that every two cells that touch trade in each tick, and all of both faces cools; that heat spreads alike in each direction; where a lamp shines, and how strongly; that hollows show warm and metal cool; and that deeper things show later, fainter and blurrier.
+- Those proofs say what may happen, and a wall that did nothing would pass them. So it's only tested that every two cells that touch trade in each tick, and all of both faces cools; that heat spreads alike in each direction; where a lamp shines, how strongly, and that it reaches the end of its stroke; that hollows show warm and metal cool; and that deeper things show later, fainter and blurrier.
 
 **The thermal view shows only true surface temperatures** (scale.stet, film.stet, camera.stet).
 - Proved: a spot's reading is its surface cell's heat over its capacity. The film gets only the readings of the wall that's being played, and never changes a shot that it has taken. It drops one only when it's full, or when the lamp begins a new film.
@@ -38,7 +46,7 @@ The wall is 96 by 60 cells, in five layers of plaster and two of brick.
 - A trace means that the target changes the picture. It may still be hard to tell from its neighbors.
 
 **Nothing shows to the eye until you drill** (game.stet).
-- Proved: the wall's face is all plaster, and a game's list of what's in the wall is empty until there's a hole. The wall's cells and its puzzle are private to the game.
+- Proved: the wall's face is all plaster, and a game's list of what's in the wall is empty until there's a hole. A game's wall and puzzle are private, but any code can make the same puzzle again from its house and room.
 - Only tested: that two walls with different things give the same picture and the same words, when cold, during a sweep, and after it with marks made and the drill in hand. The camera on the floor, the legend and the chart are thermal, so they do differ.
 
 **You get one hole** (guesses.stet, game.stet, progress.stet).
@@ -56,7 +64,7 @@ Nothing about what a shader draws is proved. The page tests look in the picture 
 - The wall's faces are its front and its back. Its four edges lose nothing, even where a pipe passes through one.
 - Only the lamps give heat. The sun from the window is scenery.
 - The color scale follows the wall's coolest and warmest spots, but spans at least 2 °C, or 0.5 °C in a close look.
-- The camera comes up when the lamp is first put down, and goes down when the wall is cold. The film keeps 45 seconds, and stops 30 seconds after the lamp does. If the shot that you've paused at drops off it, the picture and the clock move on to the oldest one that's left.
+- The camera comes up when the lamp is first put down, and goes down as the wall goes cold, unless you're looking at the film. The film keeps 45 seconds, and stops 30 seconds after the lamp does. If the shot that you've paused at drops off it, the picture and the clock move on to the oldest one that's left.
 - A mark counts for the nearest thing of its kind, within two cells. Where two pipes cross, a mark or the drill meets the one in front.
 
 ## The code

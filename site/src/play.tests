@@ -1,0 +1,106 @@
+// What's in the player's hand, and what a press on the wall then does to the heat and the film.
+import shading { vec2 }
+import test_tabs { BrowserTab, css, wait }
+import ./player { click_at, degrees, open_house, pixel_of, point }
+
+with test_tabs
+
+const patch = vec2(40, 30)
+
+// A sweep's film stops after 32 seconds, and this is the number of its last shot.
+const whole_film = 319
+
+fn last_shot(tab: BrowserTab) -> Int? { tab.attribute("Rewind", "max")?.to_int() }
+
+fn is_chosen(tab: BrowserTab, tool: Str) -> Bool { tab.attribute(tool, "aria-pressed") == "true" }
+
+fn surveyed_kitchen(tool: Str = "Lamp") -> BrowserTab {
+  tab = open_house(rooms_done: 1)
+  tab.click(tool)
+  tab.click("Even sweep")
+  tab.set_frame_rate(4)
+  wait(35s)
+  tab.set_frame_rate(10)
+  expect last_shot(tab) == whole_film
+  tab
+}
+
+// No spot is hotter than this, so a touch of the lamp would raise it by several degrees.
+fn warmest(tab: BrowserTab) -> F64 { degrees(tab, ".warmest") }
+
+test "a click on a rewound film only points, until Lamp is chosen again" {
+  set_time_limit(8m)
+  tab = surveyed_kitchen()
+  before = warmest(tab)
+  tab.type("Rewind", "70")
+  click_at(tab, patch)
+  wait(300ms)
+  expect tab.texts(css(".clock")) == ["7.0 s"] and last_shot(tab) == whole_film
+  expect tab.count(css(".probe text")) == 1 and not is_chosen(tab, "Lamp")
+
+  tab.click("Go live")
+  expect warmest(tab) <= before
+  for _ in 0..2 { tab.click("Close look") }
+  click_at(tab, patch)
+  wait(300ms)
+  expect last_shot(tab) == whole_film and not is_chosen(tab, "Lamp")
+
+  tab.click("Lamp")
+  wait(300ms)
+  expect last_shot(tab) == whole_film and is_chosen(tab, "Lamp")
+  click_at(tab, patch)
+  wait(300ms)
+  expect last_shot(tab) is some(1..=3) and degrees(tab, ".probe text") > before + 2.0
+}
+
+test "a film that has stopped outlasts a tap and Space, and an Even sweep begins a new one" {
+  set_time_limit(8m)
+  tab = surveyed_kitchen()
+  (x, y) = pixel_of(tab, patch)
+  tab.finger_down(css("canvas"), x, y)
+  tab.finger_up()
+  tab.press_in(css("canvas"), "space")
+  wait(300ms)
+  expect last_shot(tab) == whole_film
+
+  tab.click("Even sweep")
+  wait(1s)
+  expect last_shot(tab) is some(8..=10) and not is_chosen(tab, "Lamp")
+}
+
+test "a marker or the drill stays in hand when the film stops, or is rewound or replayed" {
+  set_time_limit(8m)
+  tab = surveyed_kitchen(tool: "Mark a pipe")
+  click_at(tab, patch)
+  expect tab.count(css(".mark.pipe")) == 1
+  tab.type("Rewind", "70")
+  click_at(tab, vec2(70, 30))
+  expect tab.count(css(".mark.pipe")) == 2
+
+  tab.click("Drill")
+  tab.click("Replay")
+  expect is_chosen(tab, "Drill")
+}
+
+test "a drag adds no heat while a running film is replayed or rewound" {
+  set_time_limit(8m)
+  tab = open_house(rooms_done: 1)
+  tab.click("Even sweep")
+  wait(5s)
+  before = warmest(tab)
+  is_replay = each(true, false)
+  if is_replay { tab.click("Replay") } else { tab.type("Rewind", "10") }
+  point(tab, vec2(10, 30))
+  tab.pointer_down()
+  for x in [30, 50, 70, 90] {
+    point(tab, vec2(F32(x), 30))
+    wait(250ms)
+  }
+
+  tab.pointer_up()
+  expect tab.texts(css(".clock"))[0] is "0.9 s" | "1.0 s"
+  wait(1s)
+  if is_replay { expect tab.texts(css(".clock"))[0] is "1.9 s" | "2.0 s" }
+  tab.click("Go live")
+  expect warmest(tab) < before
+}

@@ -2,7 +2,7 @@
 import shading { smoothstep }
 import ./draw/thermal { Screen }
 import ./film { Film, shots_per_second }
-import ./game { Game }
+import ./game { Game, Tool }
 import ./grid { Spot, spot_count, spot_under, spots_near }
 import ./heat { Warmth }
 import ./palettes { Palette }
@@ -83,6 +83,8 @@ pub fn set_up(is_up: Bool) { (@is_up, @is_waiting) = (is_up, false) }
 pub fn set_palette(palette: Palette) { @palette = palette }
 
 pub fn toggle_close() {
+  claim before play.pick_up(tool) { tool != :lamp }
+
   @is_close = not @is_close
   if @is_close {
     set_up(true)
@@ -95,11 +97,15 @@ pub fn toggle_close() {
 pub fn go_live() { @playback = :present }
 
 pub fn rewind(number: Int) {
+  claim has_put_the_lamp_away(old play.game, play.game)
+
   @playback = if number < @film.last() { :paused(number) } else { :present }
   set_up(true)
 }
 
 pub fn replay() {
+  claim has_put_the_lamp_away(old play.game, play.game)
+
   @playback = :replaying(F64(@film.first))
   set_up(true)
 }
@@ -163,6 +169,13 @@ fn reading_at(spot: Spot) -> Warmth {
   }
 
   @surface[spot]
+}
+
+// Where there's a film to spoil, the lamp has left the player's hand, and any other tool hasn't.
+spec fn has_put_the_lamp_away(before: Game?, after: Game?) -> Bool {
+  if before is some(game) and not game.film.shots.is_empty() and not game.is_drilled() {
+    after?.tool == if game.tool == :lamp { Tool.probe } else { game.tool }
+  }
 }
 
 // The wall's own face as it is now, or as it was filmed in just this shot.

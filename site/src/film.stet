@@ -19,7 +19,7 @@ pub type Film {
   ticks: Int = 0,
   ticks_left: Int = 0,
 }
-  claim @shots.size <= most_shots and @first >= 0
+  claim @shots.size <= most_shots and @first >= 0 and @ticks_left >= 0
   claim every shot in @shots { shot.average == shot.surface.sum() / spot_count }
 
 // The readings in the shot that has just this number.
@@ -46,6 +46,8 @@ pub fn Film.new() -> Film {
 }
 
 pub fn Film.is_running(self) -> Bool { @ticks_left > 0 }
+
+pub fn Film.has_stopped(self) -> Bool { not @is_running() and not @shots.is_empty() }
 
 pub fn Film.last(self) -> Int { @first + max(@shots.size - 1, 0) }
 

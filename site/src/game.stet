@@ -12,6 +12,9 @@ import ./rooms { Room }
 import ./things { Kind, Thing, wall_with }
 import ./wall { Surface, Wall, ticks_per_second }
 
+// The probe is an empty hand. It does nothing to the wall, so that a finger can just point.
+pub type Tool = lamp | probe | marker(Kind) | drill
+
 // The hand lamp has moved from one place to the other since the last tick. If it's let go before
 // that stroke has been shone, it's `lifted` until the next tick.
 pub type Lamp =
@@ -37,6 +40,7 @@ pub type Game {
   pub readonly guesses: Guesses,
   pub readonly film: Film = Film(),
   pub readonly lamp: Lamp = :off,
+  pub readonly tool: Tool = :lamp,
 }
   // The wall that's played is the one that was checked, and the marks are those of its room.
   claim @wall.materials == wall_with(@puzzle.things).materials and @guesses.room == @puzzle.room
@@ -54,6 +58,17 @@ pub type Game {
   claim every pub method except [tick] {
     if old @lamp is :sweeping(_) and @guesses.hole is none { identical(@lamp, old @lamp) }
   }
+  // A film is safe from the moment that it stops, until the player chooses the lamp or a sweep.
+  claim every pub method {
+    if @film.has_stopped() and not old @film.has_stopped() { @keeps_its_film() }
+  }
+  claim every pub method except [pick_up, start_sweep] {
+    if (old self).keeps_its_film() { @keeps_its_film() and identical(@film, old @film) }
+  }
+
+spec fn Game.keeps_its_film(self) -> Bool {
+  @film.has_stopped() and @lamp is :off and @tool != :lamp
+}
 
 pub fn Game.new(take puzzle: Puzzle) -> Game {
   claim identical(result.puzzle, puzzle) and result.wall == wall_with(puzzle.things)
@@ -80,6 +95,15 @@ pub fn Game.surface(self) -> Surface {
 }
 
 pub fn Game.has_been_warmed(self) -> Bool { @wall.supplied > 0 }
+
+pub fn Game.pick_up(edit self, tool: Tool) {
+  claim @is_drilled() or @tool == tool
+  claim if (old self).keeps_its_film() and tool != :lamp { @keeps_its_film() }
+
+  if @is_drilled() { return }
+  @put_lamp_down()
+  @tool = tool
+}
 
 pub fn Game.hold_lamp(edit self, at: Vec2) {
   if @is_drilled() or @lamp is :sweeping(_) { return }

@@ -1,6 +1,6 @@
 // One line at the foot of the wall, which says what to do next.
-import ./game { Game }
-import ./play { Tool }
+import ./game { Game, Tool }
+import ./play
 
 fn advice(game: Game, tool: Tool, is_uncovered: Bool) -> Text? {
   if is_uncovered and game.has_been_warmed() {

@@ -3,7 +3,8 @@ import icons { Icon }
 import widgets/dialog
 import widgets/shortcuts { Command }
 import ./camera
-import ./play { Tool }
+import ./game { Tool }
+import ./play
 
 type Order = pick_up(Tool) | sweep | switch_view | look_closely | replay
 

@@ -1,10 +1,11 @@
 // The surveyor's notebook, beside the wall: the job, and the tools for it.
 import icons { Icon }
 import ./badges { Badge }
+import ./game { Tool }
 import ./guesses { Guesses }
 import ./house
 import ./keys { Help }
-import ./play { Tool }
+import ./play
 import ./report { Report }
 import ./rooms { Room, story }
 import ./things { Kind }

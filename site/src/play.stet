@@ -1,18 +1,13 @@
 // The game that's on the screen, and the player's hand in it.
 import shading { Vec2 }
-import ./game { Game }
+import ./game { Game, Tool }
 import ./peel { Peel }
 import ./puzzle { Puzzle }
-import ./things { Kind }
 import ./wall { ticks_per_second }
 
 const tick_seconds = 1.0 / F64(ticks_per_second)
 
-// The probe does nothing to the wall, so that a finger can point without warming or marking it.
-pub type Tool = lamp | probe | marker(Kind) | drill
-
 pub var game: Game? = none
-pub var tool = Tool.lamp
 pub var pointer: Vec2? = none
 
 // How long this wall has been up, and how much of that its ticks haven't yet covered.
@@ -20,24 +15,23 @@ pub var seconds = 0.0
 var unspent = 0.0
 var seconds_drilled = 0.0
 
+pub live tool: Tool = @game?.tool else :lamp
 pub live peel = (@game?.guesses.hole).map(hole => Peel { hole, seconds: F32(@seconds_drilled) })
 pub live is_uncovered = @peel?.is_over() == true
 
 pub fn begin(take puzzle: Puzzle) {
   @game = Game(puzzle)
-  @tool = :lamp
   (@seconds, @seconds_drilled) = (0.0, 0.0)
 }
 
 pub fn pick_up(tool: Tool) {
-  release()
-  @tool = tool
+  if edit @game is some(game) { game.pick_up(tool) }
 }
 
 pub fn press(at: Vec2) {
   @pointer = at
   if edit @game is some(game) {
-    match @tool {
+    match game.tool {
       :lamp => game.hold_lamp(at)
       :probe => {}
       :marker(kind) => game.toggle_mark(kind, at)

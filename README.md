@@ -17,9 +17,8 @@ A house has six rooms, which get deeper and more crowded, and there's always ano
 
 1. **Should a target also have to stand out from the plaster around it?** Today it only has to change the picture. In houses 1 to 25, 6 of the 700 targets never differ from the plaster near them by a twelfth of the scale within 15 seconds. The worst is the deep pipe in house 25's study, which all but merges with its neighbor. A stricter check would replace such walls.
 2. **Should marks outlast a reload?** Today only scores are saved, so a reload before the drill gives the same wall, cold and unmarked.
-3. **Should the lamp wipe a film that has stopped?** Today one touch begins a new film, with no warning. It could add to the old one.
-4. **Should the Even sweep cool the wall first?** Traces are checked on a cold wall, but the sweep adds to any heat that's there, including that of the demonstration that a newcomer gets after 2.5 seconds. Cooling it at once would break the rule that heat only leaves through the faces.
-5. **Should the help say that patterns turn over?** From about 13 seconds after a sweep starts, shallow metal can look a little warm, and a shallow hollow a little cool. That's true to the heat, but the notebook says that a hollow "stays warm".
+3. **Should the Even sweep cool the wall first?** Traces are checked on a cold wall, but the sweep adds to any heat that's there, including that of the demonstration that a newcomer gets after 2.5 seconds. Cooling it at once would break the rule that heat only leaves through the faces.
+4. **Should the help say that patterns turn over?** From about 13 seconds after a sweep starts, shallow metal can look a little warm, and a shallow hollow a little cool. That's true to the heat, but the notebook says that a hollow "stays warm".
 
 ## The rules that it keeps
 
@@ -44,6 +43,12 @@ The wall is 96 by 60 cells, in five layers of plaster and two of brick.
 - Proved: the check passes a wall if it meets that rule, and only then. No game can be played on any other wall, and a game's Even sweep is the one that was checked. Once it has begun, only the drill can stop it, and nothing can restart it. A wall has just as many things of each kind as its room says.
 - The rule and the check share the code for the sweep, for building a wall and for a thing's outline. So it's only tested that the sweep is even, and that each thing fills the cells where the drill would find it. Also only tested: that a wall is soon found, that nothing lies over the phone, and that every target can be marked.
 - A trace means that the target changes the picture. It may still be hard to tell from its neighbors.
+
+**A film that has stopped is replaced only if you've since chosen Lamp or Even sweep, or gone to the next room** (game.stet, camera.stet).
+- Rewinding, replaying or the film's stopping puts the lamp away. A marker or the drill stays in hand. With no tool, a press on the wall only points. Only choosing Lamp, or a new room, picks the lamp up again.
+- Proved: when a game's film stops, the lamp is out and isn't in hand. From then on nothing changes that film, unless the game is told to pick up the lamp or to sweep.
+- Proved: rewinding or replaying a film puts the lamp away and leaves any other tool in hand, and a close look never picks the lamp up.
+- Only tested: that the page's other controls don't ask for the lamp or a sweep, that a press with no tool leaves a running film alone, and that the hint warns of a new film once the old one has stopped.
 
 **Nothing shows to the eye until you drill** (game.stet).
 - Proved: the wall's face is all plaster, and a game's list of what's in the wall is empty until there's a hole. A game's wall and puzzle are private, but any code can make the same puzzle again from its house and room.

@@ -89,8 +89,6 @@ pub fn toggle_close() {
   if @is_close {
     set_up(true)
     play.pick_up(:probe)
-  } else if play.tool == :probe {
-    play.pick_up(:lamp)
   }
 }
 
@@ -100,14 +98,20 @@ pub fn rewind(number: Int) {
   claim has_put_the_lamp_away(old play.game, play.game)
 
   @playback = if number < @film.last() { :paused(number) } else { :present }
-  set_up(true)
+  turn_to_the_film()
 }
 
 pub fn replay() {
   claim has_put_the_lamp_away(old play.game, play.game)
 
   @playback = :replaying(F64(@film.first))
+  turn_to_the_film()
+}
+
+// On a touch screen, pointing at a spot to read it is also a press, which mustn't warm the wall.
+fn turn_to_the_film() {
   set_up(true)
+  if not @film.shots.is_empty() { play.put_lamp_away() }
 }
 
 pub fn advance(elapsed: F64) {

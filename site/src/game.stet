@@ -105,8 +105,12 @@ pub fn Game.pick_up(edit self, tool: Tool) {
   @tool = tool
 }
 
+pub fn Game.put_lamp_away(edit self) {
+  if @tool == :lamp { @pick_up(:probe) }
+}
+
 pub fn Game.hold_lamp(edit self, at: Vec2) {
-  if @is_drilled() or @lamp is :sweeping(_) { return }
+  if @tool != :lamp or @is_drilled() or @lamp is :sweeping(_) { return }
   @lamp = :held(if @lamp is :held(from, _, _) { from } else { at }, at, is_shone: false)
 }
 
@@ -125,7 +129,8 @@ pub fn Game.start_sweep(edit self) {
 
 // This does nothing once the player has made a start of their own.
 pub fn Game.demonstrate(edit self) {
-  if @lamp == :off and not @has_been_warmed() and not @is_drilled() { @lamp = :demonstrating(0) }
+  if @has_been_warmed() or @film.has_stopped() or @is_drilled() { return }
+  if @lamp == :off { @lamp = :demonstrating(0) }
 }
 
 pub fn Game.toggle_mark(edit self, kind: Kind, at: Vec2) { @guesses.toggle_mark(kind, at) }
@@ -169,10 +174,11 @@ pub fn Game.tick(edit self) {
   }
 
   if @is_drilled() { return }
-  is_lit = @lamp != :off
+  (is_lit, was_filming) = (@lamp != :off, @film.is_running())
   @shine()
   @wall.tick()
   @film.record(@wall, is_lit)
+  if was_filming and @film.has_stopped() and @tool == :lamp { @tool = :probe }
 }
 
 fn Game.shine(edit self) {

@@ -28,6 +28,10 @@ pub fn pick_up(tool: Tool) {
   if edit @game is some(game) { game.pick_up(tool) }
 }
 
+pub fn put_lamp_away() {
+  if edit @game is some(game) { game.put_lamp_away() }
+}
+
 pub fn press(at: Vec2) {
   @pointer = at
   if edit @game is some(game) {

@@ -1,11 +1,12 @@
 // What's in the player's hand, and what a press on the wall then does to the heat and the film.
 import shading { vec2 }
 import test_tabs { BrowserTab, css, wait }
-import ./player { click_at, degrees, open_house, pixel_of, point }
+import ./player { click_at, degrees, drill_at, open_house, pixel_of, point }
 
 with test_tabs
 
 const patch = vec2(40, 30)
+const warning = "Warming the wall starts a new film."
 
 // A sweep's film stops after 32 seconds, and this is the number of its last shot.
 const whole_film = 319
@@ -13,6 +14,8 @@ const whole_film = 319
 fn last_shot(tab: BrowserTab) -> Int? { tab.attribute("Rewind", "max")?.to_int() }
 
 fn is_chosen(tab: BrowserTab, tool: Str) -> Bool { tab.attribute(tool, "aria-pressed") == "true" }
+
+fn hint(tab: BrowserTab) -> Text { tab.texts(css(".hint")).join(" ") }
 
 fn surveyed_kitchen(tool: Str = "Lamp") -> BrowserTab {
   tab = open_house(rooms_done: 1)
@@ -37,10 +40,13 @@ test "a click on a rewound film only points, until Lamp is chosen again" {
   wait(300ms)
   expect tab.texts(css(".clock")) == ["7.0 s"] and last_shot(tab) == whole_film
   expect tab.count(css(".probe text")) == 1 and not is_chosen(tab, "Lamp")
+  expect hint(tab) == "Point to read a spot, or choose Lamp. {warning}"
 
   tab.click("Go live")
   expect warmest(tab) <= before
-  for _ in 0..2 { tab.click("Close look") }
+  tab.click("Close look")
+  expect hint(tab) == "Point at the wall to bring out faint things. {warning}"
+  tab.click("Close look")
   click_at(tab, patch)
   wait(300ms)
   expect last_shot(tab) == whole_film and not is_chosen(tab, "Lamp")
@@ -48,9 +54,11 @@ test "a click on a rewound film only points, until Lamp is chosen again" {
   tab.click("Lamp")
   wait(300ms)
   expect last_shot(tab) == whole_film and is_chosen(tab, "Lamp")
+  expect hint(tab) == "Rewind, or drag across the plaster. {warning}"
   click_at(tab, patch)
   wait(300ms)
   expect last_shot(tab) is some(1..=3) and degrees(tab, ".probe text") > before + 2.0
+  expect hint(tab) == "Watch it cool. Deeper things come later."
 }
 
 test "a film that has stopped outlasts a tap and Space, and an Even sweep begins a new one" {
@@ -66,6 +74,7 @@ test "a film that has stopped outlasts a tap and Space, and an Even sweep begins
   tab.click("Even sweep")
   wait(1s)
   expect last_shot(tab) is some(8..=10) and not is_chosen(tab, "Lamp")
+  expect hint(tab) == "Point to read a spot, or choose Lamp."
 }
 
 test "a marker or the drill stays in hand when the film stops, or is rewound or replayed" {
@@ -73,6 +82,7 @@ test "a marker or the drill stays in hand when the film stops, or is rewound or 
   tab = surveyed_kitchen(tool: "Mark a pipe")
   click_at(tab, patch)
   expect tab.count(css(".mark.pipe")) == 1
+  expect hint(tab) == "Click where you think a pipe is. {warning}"
   tab.type("Rewind", "70")
   click_at(tab, vec2(70, 30))
   expect tab.count(css(".mark.pipe")) == 2
@@ -103,4 +113,14 @@ test "a drag adds no heat while a running film is replayed or rewound" {
   if is_replay { expect tab.texts(css(".clock"))[0] is "1.9 s" | "2.0 s" }
   tab.click("Go live")
   expect warmest(tab) < before
+}
+
+test "a new room has the lamp in hand, and it stays there if there's no film to replay" {
+  set_time_limit(8m)
+  tab = open_house()
+  drill_at(tab, patch)
+  wait(8s)
+  tab.click("Next room")
+  tab.press("r")
+  expect is_chosen(tab, "Lamp")
 }

@@ -1,5 +1,5 @@
 // What's in the player's hand, and what a press on the wall then does to the heat and the film.
-import shading { vec2 }
+import shading { Vec2, vec2 }
 import test_tabs { BrowserTab, css, wait }
 import ./player { click_at, degrees, drill_at, open_house, pixel_of, point }
 
@@ -16,6 +16,16 @@ fn last_shot(tab: BrowserTab) -> Int? { tab.attribute("Rewind", "max")?.to_int()
 fn is_chosen(tab: BrowserTab, tool: Str) -> Bool { tab.attribute(tool, "aria-pressed") == "true" }
 
 fn hint(tab: BrowserTab) -> Text { tab.texts(css(".hint")).join(" ") }
+
+fn touch(tab: BrowserTab, at: Vec2, finger: Int = 1) {
+  (x, y) = pixel_of(tab, at)
+  tab.finger_down(css("canvas"), x, y, finger: finger)
+}
+
+fn reading(tab: BrowserTab, at: Vec2) -> F64 {
+  point(tab, at)
+  degrees(tab, ".probe text")
+}
 
 fn surveyed_kitchen(tool: Str = "Lamp") -> BrowserTab {
   tab = open_house(rooms_done: 1)
@@ -64,8 +74,7 @@ test "a click on a rewound film only points, until Lamp is chosen again" {
 test "a film that has stopped outlasts a tap and Space, and an Even sweep begins a new one" {
   set_time_limit(8m)
   tab = surveyed_kitchen()
-  (x, y) = pixel_of(tab, patch)
-  tab.finger_down(css("canvas"), x, y)
+  touch(tab, patch)
   tab.finger_up()
   tab.press_in(css("canvas"), "space")
   wait(300ms)
@@ -123,4 +132,22 @@ test "a new room has the lamp in hand, and it stays there if there's no film to 
   tab.click("Next room")
   tab.press("r")
   expect is_chosen(tab, "Lamp")
+}
+
+test "two taps within a tick both warm the wall, and not what's between them" {
+  set_time_limit(8m)
+  tab = open_house()
+  tab.click("Thermal")
+  (left, right) = (vec2(15, 30), vec2(80, 30))
+  if each("mouse", "fingers") == "mouse" {
+    for at in [left, right] { click_at(tab, at) }
+  } else {
+    touch(tab, left, finger: 1)
+    touch(tab, right, finger: 2)
+    for finger in [1, 2] { tab.finger_up(finger: finger) }
+  }
+
+  wait(100ms)
+  expect reading(tab, vec2(48, 30)) == 18.0
+  expect reading(tab, left) > 24.0 and reading(tab, right) > 24.0
 }

@@ -52,6 +52,39 @@ test "a stroke is shone to its end and no longer, wherever the ticks fall" {
   }
 }
 
+test "however many strokes fall within a tick, each is shone just as it would be alone" {
+  set_time_limit(120s)
+  cold = new_game()
+  var rng = random.new(2)
+  for _ in 0..40 {
+    var game = copy cold, wall = copy cold.wall
+    for _ in 0..3 {
+      for _ in 0..rng.below(5) {
+        from = center_of(rng.below(spot_count))
+        to = if rng.chance(0.5) { from } else { center_of(rng.below(spot_count)) }
+        game.hold_lamp(from)
+        game.hold_lamp(to)
+        game.put_lamp_down()
+        lamp.shine(edit wall, from, to)
+      }
+
+      // The last stroke may still be going when the tick comes.
+      if rng.chance(0.5) {
+        at = center_of(rng.below(spot_count))
+        game.hold_lamp(at)
+        lamp.shine(edit wall, at, at)
+      }
+
+      // Putting the lamp away doesn't undo what it has done.
+      if rng.chance(0.25) { game.put_lamp_away() }
+      game.tick()
+      wall.tick()
+      expect game.wall.supplied == wall.supplied and game.wall == wall
+      game.pick_up(:lamp)
+    }
+  }
+}
+
 test "the player's sweep is the standard one that the wall was checked with" {
   var game = new_game(), wall = wall_with(game.puzzle.things)
   game.start_sweep()

@@ -151,3 +151,20 @@ test "two taps within a tick both warm the wall, and not what's between them" {
   expect reading(tab, vec2(48, 30)) == 18.0
   expect reading(tab, left) > 24.0 and reading(tab, right) > 24.0
 }
+
+test "the lamp follows the finger that pressed last, whatever another one does" {
+  set_time_limit(8m)
+  tab = open_house(rooms_done: 1)
+  tab.click("Thermal")
+  touch(tab, vec2(15, 15), finger: 1)
+  if each(true, false) { wait(100ms) }
+  touch(tab, vec2(80, 30), finger: 2)
+  (x, y) = pixel_of(tab, vec2(15, 45))
+  tab.finger_move(css("canvas"), x, y, finger: 1)
+  wait(100ms)
+  tab.finger_up(finger: 1)
+  wait(500ms)
+  tab.finger_up(finger: 2)
+  expect reading(tab, vec2(48, 30)) == 18.0 and reading(tab, vec2(15, 45)) == 18.0
+  expect reading(tab, vec2(15, 15)) > 22.0 and reading(tab, vec2(80, 30)) > 55.0
+}

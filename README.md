@@ -28,7 +28,7 @@ The wall is 96 by 60 cells, in five layers of plaster and two of brick.
 - Proved: every unit that the lamp supplied is in the wall or is counted as lost.
 - Proved of each whole tick, whatever the player does: a lamp may add heat to the front layer, then cells trade, and then the front and back layers may lose some. Nothing else happens. Each trade is between two cells that share a side, goes from the warmer to the cooler, and never makes them change places.
 - Proved: no cell gets hotter than the lamp. Without the lamp, the wall never gains heat, and no cell gets warmer than the warmest one was.
-- Those proofs say what may happen, and a wall that did nothing would pass them. So it's only tested that every two cells that touch trade in each tick, and all of both faces cools; that heat spreads alike in each direction; where a lamp shines, how strongly, and that it reaches the end of its stroke; that hollows show warm and metal cool; and that deeper things show later, fainter and blurrier.
+- Those proofs say what may happen, and a wall that did nothing would pass them. So it's only tested that every two cells that touch trade in each tick, and all of both faces cools; that heat spreads alike in each direction; where a lamp shines, how strongly, and that it reaches the end of each stroke, however many fall within a tick; that hollows show warm and metal cool; and that deeper things show later, fainter and blurrier.
 
 **The thermal view shows only true surface temperatures** (scale.stet, film.stet, camera.stet).
 - Proved: a spot's reading is its surface cell's heat over its capacity. The film gets only the readings of the wall that's being played, and never changes a shot that it has taken. It drops one only when it's full, or when the lamp begins a new film.
@@ -68,6 +68,7 @@ Nothing about what a shader draws is proved. The page tests look in the picture 
 
 - The wall's faces are its front and its back. Its four edges lose nothing, even where a pipe passes through one.
 - Only the lamps give heat. The sun from the window is scenery.
+- There's one hand lamp, and it follows the finger that pressed last. A stroke that an Even sweep or the drill follows within its tick is dropped, since nothing may disturb a sweep or warm a drilled wall.
 - The color scale follows the wall's coolest and warmest spots, but spans at least 2 °C, or 0.5 °C in a close look.
 - The camera comes up when the lamp is first put down, and goes down as the wall goes cold, unless you're looking at the film. The film keeps 45 seconds, and stops 30 seconds after the lamp does. If the shot that you've paused at drops off it, the picture and the clock move on to the oldest one that's left.
 - A mark counts for the nearest thing of its kind, within two cells. Where two pipes cross, a mark or the drill meets the one in front.

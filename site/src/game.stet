@@ -15,19 +15,22 @@ import ./wall { Surface, Wall, ticks_per_second }
 // The probe is an empty hand. It does nothing to the wall, so that a finger can just point.
 pub type Tool = lamp | probe | marker(Kind) | drill
 
-// The hand lamp has moved from one place to the other since the last tick. If it's let go before
-// that stroke has been shone, it's `lifted` until the next tick.
+// How the hand lamp has moved since the last tick.
+pub data Stroke { from: Vec2, to: Vec2 }
+
+// A stroke that's let go before it has been shone is `ended`, and waits for the next tick.
 pub type Lamp =
   | off
-  | held(from: Vec2, to: Vec2, is_shone: Bool)
-  | lifted(from: Vec2, to: Vec2)
+  | held(stroke: Stroke, is_shone: Bool, ended: List<Stroke>)
+  | lifted(ended: List<Stroke>)
   | sweeping(tick: Int)
   | demonstrating(tick: Int)
 
 // Where the hand lamp is, if it's lit.
 pub fn Lamp.place(self) -> Vec2? {
   match self {
-    :held(_, at, _) | :lifted(_, at) => at
+    :held(stroke, _, _) => stroke.to
+    :lifted(ended) => ended.last()?.to
     :demonstrating(tick) => lamp.demonstration_place(tick)
     else => none
   }
@@ -111,12 +114,18 @@ pub fn Game.put_lamp_away(edit self) {
 
 pub fn Game.hold_lamp(edit self, at: Vec2) {
   if @tool != :lamp or @is_drilled() or @lamp is :sweeping(_) { return }
-  @lamp = :held(if @lamp is :held(from, _, _) { from } else { at }, at, is_shone: false)
+  (from, waiting) = match @lamp {
+    :held(stroke, _, ended) => (stroke.from, ended)
+    :lifted(ended) => (at, ended)
+    else => (at, List<Stroke>())
+  }
+
+  @lamp = :held(Stroke { from, to: at }, is_shone: false, ended: waiting)
 }
 
 pub fn Game.put_lamp_down(edit self) {
-  if @lamp is :held(from, to, is_shone) {
-    @lamp = if is_shone { :off } else { :lifted(from, to) }
+  if @lamp is :held(stroke, is_shone, ended) {
+    @lamp = if is_shone { :off } else { :lifted(ended + [stroke]) }
   }
 }
 
@@ -186,9 +195,13 @@ fn Game.shine(edit self) {
 
   match @lamp {
     :off => {}
-    :held(from, to, _) | :lifted(from, to) => {
-      lamp.shine(edit @wall, from, to)
-      @lamp = if @lamp is :lifted(_, _) { :off } else { :held(to, to, is_shone: true) }
+    :held(stroke, _, ended) => {
+      shine_each(edit @wall, ended + [stroke])
+      @lamp = :held(Stroke { from: stroke.to, to: stroke.to }, is_shone: true, ended: [])
+    }
+    :lifted(ended) => {
+      shine_each(edit @wall, ended)
+      @lamp = :off
     }
     :demonstrating(tick) => {
       lamp.shine(edit @wall, lamp.demonstration_place(tick), lamp.demonstration_place(tick + 1))
@@ -199,4 +212,10 @@ fn Game.shine(edit self) {
       @lamp = if tick + 1 < lamp.sweep_ticks { :sweeping(tick + 1) } else { :off }
     }
   }
+}
+
+fn shine_each(edit wall: Wall, strokes: [Stroke]) {
+  claim wall.materials == old wall.materials and only_front_gains(old wall.heat, wall.heat)
+
+  for stroke in strokes { lamp.shine(edit wall, stroke.from, stroke.to) }
 }

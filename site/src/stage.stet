@@ -19,6 +19,9 @@ const cells_per_key: F32 = 2
 var screen: HTMLCanvasElement? = none
 var has_gpu: Bool? = none
 
+// Of several fingers on the wall, only the one that pressed last is followed.
+var pressing_id: Int? = none
+
 // A browser may take its GPU away, as after a long sleep, and then have none for a while.
 task find_gpu {
   loop {
@@ -72,9 +75,20 @@ fn press(at: Vec2) {
   if play.tool == :lamp or play.pointer == at { play.press(at) } else { play.move_to(at) }
 }
 
+// Another finger's stroke ends first, or the lamp would be dragged from there to here.
 fn press_pointer(event: PointerEvent) {
+  play.release()
+  @pressing_id = event.id
   play.move_to(place_of(event))
   press(place_of(event))
+}
+
+fn is_followed(event: PointerEvent) -> Bool { @pressing_id is none or @pressing_id == event.id }
+
+fn lift_pointer(event: PointerEvent) {
+  if not is_followed(event) { return }
+  @pressing_id = none
+  play.release()
 }
 
 table heading_of(key: Str) -> Vec2? {
@@ -103,9 +117,9 @@ pub view Stage() {
       aria-label="A patch of fresh plaster. Drag across it to warm it, or hold Space and use the arrow keys."
       on.mount={@screen = element}
       on.pointerdown={if event.button == 0 { press_pointer(event) }}
-      on.pointermove={play.move_to(place_of(event))}
-      on.pointerup={play.release()}
-      on.pointercancel={play.release()}
+      on.pointermove={if is_followed(event) { play.move_to(place_of(event)) }}
+      on.pointerup={lift_pointer(event)}
+      on.pointercancel={lift_pointer(event)}
       on.pointerleave={if not event.touch { play.leave() }}
       tabindex="0"
       on.keydown={steer(event)}

@@ -168,3 +168,22 @@ test "the lamp follows the finger that pressed last, whatever another one does" 
   expect reading(tab, vec2(48, 30)) == 18.0 and reading(tab, vec2(15, 45)) == 18.0
   expect reading(tab, vec2(15, 15)) > 22.0 and reading(tab, vec2(80, 30)) > 55.0
 }
+
+test "a replay that's begun in the middle of a stroke goes on, and the next tap ends it" {
+  set_time_limit(8m)
+  tab = open_house(rooms_done: 1)
+  tab.click("Even sweep")
+  wait(3s)
+  point(tab, patch)
+  tab.pointer_down()
+  point(tab, vec2(10, 10))
+  tab.press("r")
+  tab.pointer_up()
+  wait(1s)
+  expect tab.texts(css(".clock"))[0] is "0.9 s" | "1.0 s"
+
+  tab.click("Lamp")
+  tab.tap(css("canvas"))
+  wait(300ms)
+  expect tab.texts(css(".clock")) == ["Live"]
+}

@@ -114,8 +114,20 @@ fn turn_to_the_film() {
   if not @film.shots.is_empty() { play.put_lamp_away() }
 }
 
-pub fn advance(elapsed: F64) {
+pub fn follow_the_lamp() {
+  // A lit lamp takes the camera off the film. One that's been let go, or put away, doesn't.
+  claim if play.game is some(game) {
+    match game.lamp {
+      :held(_, _, _) | :sweeping(_) | :demonstrating(_) => @playback is :present
+      :off | :lifted(_) => identical(@playback, old @playback)
+    }
+  }
+
   if play.game is some(game) and game.lamp != :off { go_live() }
+}
+
+pub fn advance(elapsed: F64) {
+  follow_the_lamp()
   if @playback is :replaying(place) {
     next = place + elapsed * F64(shots_per_second)
     @playback = if next < F64(@film.last()) { :replaying(next) } else { :present }

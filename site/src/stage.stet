@@ -71,6 +71,9 @@ fn press(at: Vec2) {
     old @has_gpu == true and (old play.tool == :lamp or old play.pointer == place)
   }
 
+  // A tap may be over before the next frame, so the camera hears of each press at once.
+  claim after play.press(_) returned _ { camera.follow_the_lamp called }
+
   if @has_gpu != true { return }
   if play.tool == :lamp or play.pointer == at { play.press(at) } else { play.move_to(at) }
 }

@@ -71,6 +71,7 @@ Nothing about what a shader draws is proved. The page tests look in the picture 
 - There's one hand lamp, and it follows the finger that pressed last. A stroke that an Even sweep or the drill follows within its tick is dropped, since nothing may disturb a sweep or warm a drilled wall.
 - The color scale follows the wall's coolest and warmest spots, but spans at least 2 °C, or 0.5 °C in a close look.
 - The camera comes up when the lamp is first put down, and goes down as the wall goes cold, unless you're looking at the film. The film keeps 45 seconds, and stops 30 seconds after the lamp does. If the shot that you've paused at drops off it, the picture and the clock move on to the oldest one that's left.
+- Lighting a lamp takes the camera off the film, and back to the wall as it is.
 - A mark counts for the nearest thing of its kind, within two cells. Where two pipes cross, a mark or the drill meets the one in front.
 
 ## The code

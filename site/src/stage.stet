@@ -76,6 +76,7 @@ fn press(at: Vec2) {
 
   if @has_gpu != true { return }
   if play.tool == :lamp or play.pointer == at { play.press(at) } else { play.move_to(at) }
+  camera.follow_the_lamp()
 }
 
 // Another finger's stroke ends first, or the lamp would be dragged from there to here.

@@ -1,5 +1,6 @@
+import shading { vec2 }
 import test_tabs { css, open_tab, wait }
-import ./player { click_at, middle_of, open_house }
+import ./player { click_at, middle_of, open_house, point }
 
 with test_tabs
 
@@ -55,4 +56,25 @@ test "the help opens and closes" {
   expect tab.is_visible("Eye or thermal")
   tab.click("Back to the wall")
   expect not tab.is_visible("Eye or thermal")
+}
+
+test "the help and the notebook explain a hollow that's cooler than the plaster" {
+  set_time_limit(8m)
+  tab = open_house()
+  tab.click("Even sweep")
+  tab.set_frame_rate(4)
+  wait(22s)
+  tab.type("Rewind", "210")
+  point(tab, vec2(76.5, 31.5))
+  expect tab.texts(css(".clock, .probe text")) == ["19.9 °C", "21.0 s"]
+  point(tab, vec2(76.5, 15.5))
+  expect tab.texts(css(".probe text")) == ["20.7 °C"]
+
+  tab.click("How to read a wall")
+  for part in ["dialog", "aside > section:nth-of-type(2)"] {
+    words = tab.texts(css(part))[0].lower_ascii()
+    for phrase in ["warm at first", "cool at first", "turn over from about 13 seconds", "rewind"] {
+      expect words.contains(phrase)
+    }
+  }
 }

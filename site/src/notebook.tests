@@ -1,6 +1,9 @@
 import shading { Vec2, vec2 }
 import test_tabs { css, wait }
+import ./grid { spot_at }
+import ./lamp
 import ./player { click_at, drill_at, middle_of, open_house, pixel_of }
+import ./things { Depth, Thing, wall_with }
 
 with test_tabs
 
@@ -62,4 +65,36 @@ test "the attic ends a house, and the next one begins in its hallway" {
   expect tab.texts(css("dd")) == ["100", "150", "150"]
   tab.click("Next house")
   expect tab.texts(css("h2, .job")) == ["The hallway", "House 4, room 1 of 6"]
+}
+
+// The warmth of one spot in each second of an even sweep's film.
+fn cooling_over(things: [Thing]) -> List<Int> {
+  var wall = wall_with(things), readings = List<Int>()
+  for tick in 0..32 * 30 {
+    if tick % 30 == 0 { readings.push(wall.surface()[spot_at(48, 27)]) }
+    if tick < 60 { lamp.sweep(edit wall, tick) }
+    wall.tick()
+  }
+
+  readings
+}
+
+test "what the notebook says of each kind of thing is true of its heat, at every depth" {
+  set_time_limit(8m)
+  bare = cooling_over([])
+  for kind in Kind.all {
+    words = how_it_shows(kind).lower_ascii()
+    expect words.contains("warm") != words.contains("cool")
+    sign = if words.contains("warm") { 1 } else { -1 }
+    for depth in [Depth(1), 2, 3, 4] {
+      readings = cooling_over([Thing.centered(kind, depth, vec2(48, 27))])
+      leads = List.filled_by(bare.size, second => (readings[second] - bare[second]) * sign)
+
+      // The probe can show a tenth of a degree.
+      turn = leads.find_where(lead => lead <= -100)
+      expect leads[..=13].any(lead => lead >= 100)
+      expect (turn is some(14..)) == (depth <= 2) and (turn is none) == (depth > 2)
+      expect turn is none or words.contains("at first")
+    }
+  }
 }

@@ -1,6 +1,6 @@
 # Something in the Wall
 
-A phone has been plastered into a wall, among pipes, hollows and steel covers. Warm the plaster, and watch it cool through a thermal camera. Hollows stay warm, metal goes cool, and deeper things come later and blurrier. It's written in Stet, and needs a browser that has WebGPU.
+A phone has been plastered into a wall, among pipes, hollows and steel covers. Warm the plaster, and watch it cool through a thermal camera. A hollow shows warm at first and metal cool, and deeper things come later and blurrier. Shallow things can turn over from about 13 seconds after a sweep starts, and rewinding tells which is which. It's written in Stet, and needs a browser that has WebGPU.
 
     stet run     # serves it, and prints the address
     stet prove   # proves the claims
@@ -18,7 +18,6 @@ A house has six rooms, which get deeper and more crowded, and there's always ano
 1. **Should a target also have to stand out from the plaster around it?** Today it only has to change the picture. In houses 1 to 25, 6 of the 700 targets never differ from the plaster near them by a twelfth of the scale within 15 seconds. The worst is the deep pipe in house 25's study, which all but merges with its neighbor. A stricter check would replace such walls.
 2. **Should marks outlast a reload?** Today only scores are saved, so a reload before the drill gives the same wall, cold and unmarked.
 3. **Should the Even sweep cool the wall first?** Traces are checked on a cold wall, but the sweep adds to any heat that's there, including that of the demonstration that a newcomer gets after 2.5 seconds. Cooling it at once would break the rule that heat only leaves through the faces.
-4. **Should the help say that patterns turn over?** From about 13 seconds after a sweep starts, shallow metal can look a little warm, and a shallow hollow a little cool. That's true to the heat, but the notebook says that a hollow "stays warm".
 
 ## The rules that it keeps
 
@@ -28,7 +27,7 @@ The wall is 96 by 60 cells, in five layers of plaster and two of brick.
 - Proved: every unit that the lamp supplied is in the wall or is counted as lost.
 - Proved of each whole tick, whatever the player does: a lamp may add heat to the front layer, then cells trade, and then the front and back layers may lose some. Nothing else happens. Each trade is between two cells that share a side, goes from the warmer to the cooler, and never makes them change places.
 - Proved: no cell gets hotter than the lamp. Without the lamp, the wall never gains heat, and no cell gets warmer than the warmest one was.
-- Those proofs say what may happen, and a wall that did nothing would pass them. So it's only tested that every two cells that touch trade in each tick, and all of both faces cools; that heat spreads alike in each direction; where a lamp shines, how strongly, and that it reaches the end of each stroke, however many fall within a tick; that hollows show warm and metal cool; and that deeper things show later, fainter and blurrier.
+- Those proofs say what may happen, and a wall that did nothing would pass them. So it's only tested that every two cells that touch trade in each tick, and all of both faces cools; that heat spreads alike in each direction; where a lamp shines, how strongly, and that it reaches the end of each stroke, however many fall within a tick; that hollows show warm at first and metal cool, and that a thing alone in a wall only turns over if it's shallow, and not in the first 13 seconds; and that deeper things show later, fainter and blurrier.
 
 **The thermal view shows only true surface temperatures** (scale.stet, film.stet, camera.stet).
 - Proved: a spot's reading is its surface cell's heat over its capacity. The film gets only the readings of the wall that's being played, and never changes a shot that it has taken. It drops one only when it's full, or when the lamp begins a new film.

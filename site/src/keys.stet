@@ -43,8 +43,13 @@ pub view Help() {
     <dialog.Dialog aria-label="Help" on.close={@is_open = false}>
       <h2>"How to read a wall"</h2>
       <p>
-        "The lamp's heat soaks inward. A hollow blocks it, so the plaster in front stays warm. "
-        "Metal drinks it, and leaves a cool shadow. The deeper a thing is, the later and softer it shows."
+        "The lamp's heat soaks inward. A hollow blocks it, so the plaster in front is warm at first. "
+        "Metal drinks it, and is cool at first. The deeper a thing is, the later and softer it shows."
+      </p>
+      <p>
+        "Shallow things can turn over from about 13 seconds after a sweep starts. "
+        "A hollow has stored no heat and goes cool, while metal gives its heat back and looks warm. "
+        "Rewind to tell which is which."
       </p>
       <p>
         "The colors always run from the coolest spot to the warmest. "

@@ -11,10 +11,10 @@ import ./rooms { Room, story }
 import ./things { Kind }
 
 table how_it_shows(kind: Kind) -> Str {
-  :pipe   => "A long, cool line"
-  :hollow => "A patch that stays warm"
-  :phone  => "A small, cool oblong"
-  :cover  => "Cool too, but round"
+  :pipe   => "A long line, cool at first"
+  :hollow => "A patch, warm at first"
+  :phone  => "A small oblong, cool at first"
+  :cover  => "Round, cool at first"
 }
 
 pub view Notebook() {
@@ -59,6 +59,9 @@ view Tools(room: Room, guesses: Guesses) {
         <p class="decoy"><Entry kind={kind} count="{room.count(kind)} to ignore"/></p>
       }
     }
+    <small>
+      "Shallow things can turn over from about 13 seconds. Rewind to tell which is which."
+    </small>
   </section>
   <section>
     <h3>"Drill once, for the phone"</h3>

@@ -37,7 +37,7 @@ fn peak_of(thing: Thing) -> Peak {
   peak
 }
 
-test "a hollow keeps the plaster warm, and metal drains it" {
+test "at first a hollow keeps the plaster warm, and metal drains it" {
   expect peak_of(Thing.centered(:hollow, 1, vec2(48, 27))).over > 3000
   expect peak_of(Thing.centered(:phone, 1, vec2(48, 27))).over < -3000
   expect peak_of(Thing.centered(:cover, 1, vec2(48, 27))).over < -3000

@@ -1,6 +1,8 @@
+import json
 import shading { vec2 }
 import test_tabs { css, wait }
-import ./player { drill_at, open_house }
+import ./player { drill_at, middle_of, open_house }
+import ./progress { Progress }
 
 with test_tabs
 
@@ -20,4 +22,25 @@ test "a burst pipe is −50 on every line, the rest isn't marked, and the clock 
   expect tab.texts(css(".clock")) == ["Stopped"]
   tab.click("Next room")
   expect tab.texts(css(".clock")) == ["Live"]
+}
+
+test "wherever the drill goes, each loss has the same sign, and no unmarked thing is called missed" {
+  set_time_limit(8m)
+  (at, verdict, room) = each(
+    (middle_of(:phone), "+100", "100"),
+    (middle_of(:pipe), "−50", "−50"),
+    (middle_of(:hollow), "", "0"),
+  )
+
+  tab = open_house()
+  drill_at(tab, at)
+  expect tab.texts(css(".clock")) == ["Stopped"]
+  wait(8s)
+  expect tab.texts(css(".verdict b")).join("") == verdict
+  expect tab.texts(css(".finding b")) == ["not marked", "not marked", "not marked"]
+  for (best, shown) in [(-300, "−300"), (0, "0"), (1250, "1250")] {
+    tab.store(:local, "progress", json.encode(Progress { scores: [-7], best }))
+    wait(100ms)
+    expect tab.texts(css("dd")) == [room, "−7", shown]
+  }
 }

@@ -11,7 +11,7 @@ test "a wall that's drilled in two tabs at once is scored once" {
   drill_at(first, middle_of(:pipe))
   drill_at(second, middle_of(:phone))
   wait(8s)
-  expect second.texts(css("dd")) == ["100", "-50"]
+  expect second.texts(css("dd")) == ["100", "−50"]
   for tab in [first, second] {
     tab.click("Next room")
     expect tab.texts(css("h2")) == ["The kitchen"]

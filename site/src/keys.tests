@@ -19,7 +19,7 @@ test "a room can be played from the keyboard" {
   for _ in 0..8 { tab.press("down") }
   for key in ["3", "space", "d", "space"] { tab.press(key) }
   wait(8s)
-  expect tab.texts(css(".line b")) == ["+100", "missed", "missed", "+20"]
+  expect tab.texts(css(".line b")) == ["+100", "not marked", "not marked", "+20"]
 }
 
 test "with no aim on the wall, Space shows one before it marks or drills" {

@@ -34,7 +34,7 @@ test "the report scores the marks and the hole, and leads on to the next room" {
   wait(8s)
   expect tab.texts(css(".line span"))
     == ["You found the phone.", "Pipe, 20 mm deep", "Hollow, 10 mm deep", "Phone, 20 mm deep"]
-  expect tab.texts(css(".line b")) == ["+100", "+20", "missed", "missed"]
+  expect tab.texts(css(".line b")) == ["+100", "+20", "not marked", "not marked"]
   expect tab.texts(css(".depth")) == ["20 mm", "10 mm", "20 mm"]
   expect tab.count(css(".hollow .wrong")) == 1 and tab.count(css(".pipe .wrong")) == 0
 
@@ -44,7 +44,7 @@ test "the report scores the marks and the hole, and leads on to the next room" {
   drill_at(tab, middle_of(:pipe, room: :kitchen))
   wait(9s)
   expect tab.texts(css(".verdict > *")) == ["You burst a pipe.", "−50"]
-  expect tab.texts(css("dd")) == ["-50", "70"]
+  expect tab.texts(css("dd")) == ["−50", "70"]
 }
 
 test "reloading gives no second try at a wall" {

@@ -24,7 +24,7 @@ pub view Report(guesses: Guesses, things: List<Thing>) {
       <p class="line finding">
         <Badge kind={thing.kind}/>
         <span>"{thing.kind.label}, {thing.depth * layer_millimeters} mm deep"</span>
-        <Points points={guesses.points_for(thing, things)} zero="missed"/>
+        <Points points={guesses.points_for(thing, things)} zero="not marked"/>
       </p>
     }
     <Totals score={guesses.score(things)}/>
@@ -35,18 +35,22 @@ pub view Report(guesses: Guesses, things: List<Thing>) {
   </section>
 }
 
+fn figure(points: Int) -> Text {
+  if points < 0 { "−{-points}" } else { "{points}" }
+}
+
 view Points(points: Int, zero: Str) {
   <b class.success={points > 0} class.danger={points < 0} class.muted={points == 0}>
-    if points > 0 { "+{points}" } else if points < 0 { "−{-points}" } else { {zero} }
+    if points > 0 { "+{points}" } else if points < 0 { {figure(points)} } else { {zero} }
   </b>
 }
 
 view Totals(score: Int) {
   <dl>
-    <div><dt>"This room"</dt><dd>"{score}"</dd></div>
+    <div><dt>"This room"</dt><dd>{figure(score)}</dd></div>
     if house.progress.total_of(house.job.house) is some(total) {
-      <div><dt>"This house"</dt><dd>"{total}"</dd></div>
+      <div><dt>"This house"</dt><dd>{figure(total)}</dd></div>
     }
-    if house.progress.best is some(best) { <div><dt>"Best house"</dt><dd>"{best}"</dd></div> }
+    if house.progress.best is some(best) { <div><dt>"Best house"</dt><dd>{figure(best)}</dd></div> }
   </dl>
 }

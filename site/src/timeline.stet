@@ -3,6 +3,7 @@ import icons { Icon }
 import ./camera
 import ./film { Shot, shots_per_second }
 import ./heat { degree, lamp_warmth }
+import ./play
 
 pub view Timeline() {
   live is_blank = camera.film.shots.is_empty()
@@ -32,6 +33,8 @@ pub view Timeline() {
       if camera.shot_number is some(number) {
         "{(F64(number) / F64(shots_per_second)).to_fixed(1)} s"
         <Icon name={icons.skip_forward}/>
+      } else if play.game?.is_drilled() == true {
+        "Stopped"
       } else {
         "Live"
       }

@@ -1,7 +1,7 @@
 import json
 import shading { vec2 }
-import test_tabs { css, wait }
-import ./player { drill_at, middle_of, open_house }
+import test_tabs { BrowserTab, css, wait }
+import ./player { drill_at, middle_of, open_house, open_save }
 
 with test_tabs
 
@@ -38,4 +38,33 @@ test "a tab that's been left behind doesn't give the next house's total as its o
   wait(1s)
   expect tab.texts(css(".job")) == ["House 1, room 1 of 6"]
   expect tab.texts(css("dt, dd")) == ["This room", "100", "Best house", "420"]
+}
+
+// Drills the phone in house 1's hallway, and reads the totals.
+fn first_report(tab: BrowserTab) -> List<Text> {
+  expect tab.texts(css("h2, .job")) == ["The hallway", "House 1, room 1 of 6"]
+  drill_at(tab, middle_of(:phone))
+  tab.set_frame_rate(4)
+  wait(8s)
+  tab.texts(css("dt, dd"))
+}
+
+test "a damaged save is set aside, and play begins at the first house with no best" {
+  set_time_limit(8m)
+  save = each(
+    `{"house":9223372036854775807,"scores":[10,10,10,10,10,10],"best":60}`,
+    `{"house":2,"scores":[9223372036854775807,1],"best":60}`,
+    `{"house":-3,"scores":[],"best":60}`,
+    `{"house":4,"scores":[10,10,10,10,10,10,10],"best":60}`,
+  )
+
+  tab = open_save(save)
+  expect first_report(tab) == ["This room", "100", "This house", "100"]
+  expect tab.stored(:local, "progress.unread") == save
+}
+
+test "after the millionth house comes the first, and the best is kept" {
+  set_time_limit(8m)
+  tab = open_save(`{"house":1000000,"scores":[10,10,10,10,10,10],"best":60}`)
+  expect first_report(tab) == ["This room", "100", "This house", "100", "Best house", "60"]
 }

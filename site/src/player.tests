@@ -9,12 +9,15 @@ import ./things { Kind }
 
 // Each room that's done has earned 10 points.
 pub fn open_house(rooms_done: Int = 0, house: Int = 1) -> BrowserTab {
+  open_save(json.encode(Progress { house, scores: List.filled(rooms_done, 10) }))
+}
+
+pub fn open_save(save: Str) -> BrowserTab {
   tab = open_blank_tab()
   tab.add_gpu()
   tab.resize(960, 600)
   tab.set_frame_rate(10)
-  progress = Progress { house, scores: List.filled(rooms_done, 10) }
-  tab.store(:local, "progress", json.encode(progress))
+  tab.store(:local, "progress", save)
   tab.visit("/")
   tab.set_gpu_drawing(false)
   wait(300ms)

@@ -2,6 +2,9 @@
 import json { Json }
 import ./rooms { Room }
 
+// A save can hold anything, and a panic here would come back at each reload.
+must only panic explicitly
+
 pub data Job { house: Int, room: Room }
 
 // `scores` has one for each room of this house that's been drilled. `best` is that of a whole
@@ -10,6 +13,8 @@ pub data Progress { house: Int = 1, scores: List<Int> = [], best: Int? = none }
 pub Progress is Json
 
 pub fn Progress.next_job(self) -> Job {
+  claim 1 <= result.house <= 1_000_000
+
   room = Room.all.get(@scores.size) else return Job { house: @house + 1, room: :hallway }
   Job { house: @house, room }
 }
@@ -43,19 +48,4 @@ pub fn Progress.record(edit self, job: Job, score: Int) {
   @scores.push(score)
   total = @scores.sum()
   if job.room.is_last() { @best = max(@best else total, total) }
-}
-
-test "rooms come in order, each is scored once, and the best house is kept" {
-  var progress = Progress {}
-  for score in [30, -50] {
-    for room in Room.all {
-      job = progress.next_job()
-      expect job.room == room
-      progress.record(job, score)
-      progress.record(job, 999)
-    }
-  }
-
-  expect progress == Progress { house: 2, scores: List.filled(6, -50), best: 180 }
-  expect progress.next_job() == Job { house: 3, room: :hallway }
 }

@@ -11,7 +11,7 @@ A phone has been plastered into a wall, among pipes, hollows and steel covers. W
 - **Mark** the pipes, the hollows and the phone. You have one mark for each, and a right one earns a point for each millimeter of depth.
 - **Drill** once. The phone earns 100, and a pipe costs 50. Then the plaster peels away.
 
-A house has six rooms, which get deeper and more crowded, and there's always another house. Your score is saved in the browser as the drill starts. "How to read a wall" lists the keys.
+A house has six rooms, which get deeper and more crowded, and there's always another house. After house 1,000,000 comes house 1, and your best is kept. Your score is saved in the browser as the drill starts. "How to read a wall" lists the keys.
 
 ## Questions for the owner
 
@@ -56,10 +56,15 @@ The wall is 96 by 60 cells, in five layers of plaster and two of brick.
 **You get one hole** (guesses.stet, game.stet, progress.stet).
 - Proved: once you've drilled, nothing in that game changes, including the marks, the heat and the film. There are never more marks of a kind than the room says it has.
 - Proved: a press marks or drills only where the aim already was, and only while there's a GPU to draw the wall. If there's no aim, Space puts one in the middle. That the aim is drawn is only tested.
-- Proved: a score is recorded only for the room that's next, and recording it keeps the earlier rooms' scores and never lowers your best. A finished house counts toward that best. That the page saves nothing else is only tested.
+- Proved: a score is recorded only for the room that's next, and recording it keeps the earlier rooms' scores and never lowers your best. A finished house counts toward that best, up to 1,000,000. That the page saves nothing else is only tested.
 - Only tested: what the drill strikes, which marks are right, the score, and that a reload or a second tab gives no second score.
 
-The proofs say nothing of a call that panics. Those about the camera rest on Stet's experimental model of a page's state.
+**Whatever is saved, the page opens and a room can be played** (progress.stet).
+- A save is treated as one that can't be read if its house isn't from 1 to 1,000,000, it has over six scores, or a score or its best is beyond ±1,000,000. Play then begins at house 1, with no best.
+- Proved: no save beyond those limits is accepted. From one within them, finding the next room, adding up a house and recording a score can't panic, and the save stays within them. So a best stops at ±1,000,000, which only scores that were written by hand can reach.
+- Only tested: that every save within the limits is accepted as it stands, that the page reads its save through that check, and that a room can then be played to its report.
+
+The other proofs say nothing of a call that panics. Those about the camera rest on Stet's experimental model of a page's state.
 
 Nothing about what a shader draws is proved. The page tests look in the picture for the room, both lamps, the thermal view, the drill, the peel, each kind of thing and what comes out of it. They use a software GPU, so the frame rate on a real one hasn't been measured.
 

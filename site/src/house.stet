@@ -6,7 +6,7 @@ import ./play
 import ./progress { Job, Progress }
 import ./puzzle { Puzzle }
 
-live saved = storage.slot("progress", Progress {})
+live saved = storage.slot("progress", Progress {}, from_text: Progress.from_save)
 pub live progress = @saved.value
 live next_job = @progress.next_job()
 

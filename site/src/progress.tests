@@ -24,7 +24,7 @@ fn expect_safe(save: Save) {
     and save.scores.size <= 6
     and save.scores.all(is_small)
     and is_small(save.best else 0)
-  found = json.try_decode<Progress>(json.encode(save))
+  found = Progress.from_save(json.encode(save))
   expect (found is not none) == is_sound
 
   var progress = found else return
@@ -32,7 +32,7 @@ fn expect_safe(save: Save) {
   for score in [100, -50, 0, 330, 100, -50, 20] {
     progress.record(progress.next_job(), score)
     expect progress.scores.last() == score
-    expect json.try_decode<Progress>(json.encode(progress)) == progress
+    expect Progress.from_save(json.encode(progress)) == progress
   }
 }
 

@@ -7,17 +7,11 @@ A phone has been plastered into a wall, among pipes, hollows and steel covers. W
     stet test    # runs the tests, some of them in Chromium
 
 - **Warm** the wall by dragging the lamp over it, or press Even sweep.
-- **Watch** it in one of three palettes. Point at a spot for its temperature and its cooling curve, take a close look to bring out faint things, or rewind and replay the film.
+- **Watch** it in one of three palettes. Point at a spot for its temperature and its cooling curve, take a close look to bring out faint things, or rewind and replay the film. That puts the lamp away, so choose Lamp to warm the wall again.
 - **Mark** the pipes, the hollows and the phone. You have one mark for each, and a right one earns a point for each millimeter of depth.
 - **Drill** once. The phone earns 100, and a pipe costs 50. Then the plaster peels away.
 
 A house has six rooms, which get deeper and more crowded, and there's always another house. After house 1,000,000 comes house 1, and your best is kept. Your score is saved in the browser as the drill starts. "How to read a wall" lists the keys.
-
-## Questions for the owner
-
-1. **Should a target also have to stand out from the plaster around it?** Today it only has to change the picture. In houses 1 to 25, 6 of the 700 targets never differ from the plaster near them by a twelfth of the scale within 15 seconds. The worst is the deep pipe in house 25's study, which all but merges with its neighbor. A stricter check would replace such walls.
-2. **Should marks outlast a reload?** Today only scores are saved, so a reload before the drill gives the same wall, cold and unmarked.
-3. **Should the Even sweep cool the wall first?** Traces are checked on a cold wall, but the sweep adds to any heat that's there, including that of the demonstration that a newcomer gets after 2.5 seconds. Cooling it at once would break the rule that heat only leaves through the faces.
 
 ## The rules that it keeps
 
@@ -41,7 +35,6 @@ The wall is 96 by 60 cells, in five layers of plaster and two of brick.
 - This is checked on every wall as it's made, and one that fails is thrown away.
 - Proved: the check passes a wall if it meets that rule, and only then. No game can be played on any other wall, and a game's Even sweep is the one that was checked. Once it has begun, only the drill can stop it, and nothing can restart it. A wall has just as many things of each kind as its room says.
 - The rule and the check share the code for the sweep, for building a wall and for a thing's outline. So it's only tested that the sweep is even, and that each thing fills the cells where the drill would find it. Also only tested: that a wall is soon found, that nothing lies over the phone, and that every target can be marked.
-- A trace means that the target changes the picture. It may still be hard to tell from its neighbors.
 
 **A film that has stopped is replaced only if you've since chosen Lamp or Even sweep, or gone to the next room** (game.stet, camera.stet).
 - Rewinding, replaying or the film's stopping puts the lamp away. A marker or the drill stays in hand. With no tool, a press on the wall only points. Only choosing Lamp, or a new room, picks the lamp up again.
@@ -67,6 +60,12 @@ The wall is 96 by 60 cells, in five layers of plaster and two of brick.
 The other proofs say nothing of a call that panics. Those about the camera rest on Stet's experimental model of a page's state.
 
 Nothing about what a shader draws is proved. The page tests look in the picture for the room, both lamps, the thermal view, the drill, the peel, each kind of thing and what comes out of it. They use a software GPU, so the frame rate on a real one hasn't been measured.
+
+## Limits
+
+- A target has to change the picture, but needn't stand out from its neighbors within 15 seconds. The deep pipe in house 25's study is only plain to see at 19.
+- Marks don't outlast a reload. Only scores are saved, so a reload before the drill gives the same wall, cold and unmarked.
+- The Even sweep adds to any heat that's there, including that of the demonstration that a newcomer gets after 2.5 seconds. Traces are only checked on a cold wall.
 
 ## What the brief left open
 

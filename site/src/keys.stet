@@ -41,7 +41,8 @@ pub view Help() {
   </button>
   if @is_open {
     <dialog.Dialog aria-label="Help" on.close={@is_open = false}>
-      <h2>"How to read a wall"</h2>
+      // With the focus on its button, a short window would open it scrolled past the explanation.
+      <h2 tabindex="-1" autofocus>"How to read a wall"</h2>
       <p>
         "The lamp's heat soaks inward. A hollow blocks it, so the plaster in front is warm at first. "
         "Metal drinks it, and is cool at first. The deeper a thing is, the later and softer it shows."

@@ -49,11 +49,12 @@ test "a wall that can't be drawn can't be drilled" {
   expect tab.stored(:local, "progress") is none
 }
 
-test "the help opens and closes" {
+test "the help opens at its top, and closes" {
   set_time_limit(8m)
   tab = open_house()
   tab.click("How to read a wall")
   expect tab.is_visible("Eye or thermal")
+  expect tab.bounding_box(css("dialog h2")).y > 0.0
   tab.click("Back to the wall")
   expect not tab.is_visible("Eye or thermal")
 }

@@ -43,4 +43,10 @@ test "wherever the drill goes, each loss has the same sign, and no unmarked thin
     wait(100ms)
     expect tab.texts(css("dd")) == [room, "−7", shown]
   }
+
+  widest = Progress { scores: [-1_000_000], best: -1_000_000 }
+  tab.store(:local, "progress", json.encode(widest))
+  wait(100ms)
+  expect tab.texts(css("dd")) == [room, "−1000000", "−1000000"]
+  expect not tab.overflows_horizontally(css("aside"))
 }

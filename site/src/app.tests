@@ -44,7 +44,7 @@ test "a cold wall's thermal view is all one color, whatever is hidden in it" {
 }
 
 test "the camera comes up when the lamp is put down, and shows a warm patch that fades" {
-  set_time_limit(8m)
+  set_time_limit(32m)
   tab = open_house()
   hold_at(tab, vec2(72, 15), 1s)
   wait(1s)

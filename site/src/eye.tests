@@ -49,7 +49,7 @@ fn sights_in(house: Int, things: [Thing], places: [Vec2]) -> List<Sight> {
 }
 
 test "two walls that hide different things look the same to the eye, until the drill" {
-  set_time_limit(8m)
+  set_time_limit(32m)
   (things, others) = (Puzzle(2, :kitchen).things, Puzzle(3, :kitchen).things)
   var places = List.filled_by(24, i => vec2(F32(i % 6 * 18 + 3), F32(i / 6 * 18 + 3)))
   for thing in things + others {

@@ -7,7 +7,7 @@ A phone has been plastered into a wall, among pipes, hollows and steel covers. W
     stet test    # runs the tests, some of them in Chromium
 
 - **Warm** the wall by dragging the lamp over it, or press Even sweep.
-- **Watch** it in one of three palettes. Point at a spot for its temperature and its cooling curve, take a close look to bring out faint things, or rewind and replay the film. That puts the lamp away, so choose Lamp to warm the wall again.
+- **Watch** it in one of three palettes. Point at a spot for its temperature and its cooling curve, take a close look to bring out faint things, or rewind and replay the film. Those put the lamp away, so choose Lamp to warm the wall again.
 - **Mark** the pipes, the hollows and the phone. You have one mark for each, and a right one earns a point for each millimeter of depth.
 - **Drill** once. The phone earns 100, and a pipe costs 50. Then the plaster peels away.
 

@@ -9,9 +9,11 @@ A phone has been plastered into a wall, among pipes, hollows and steel covers. W
 - **Warm** the wall by dragging the lamp over it, or press Even sweep.
 - **Watch** it in one of three palettes. Point at a spot for its temperature and its cooling curve, take a close look to bring out faint things, or rewind and replay the film. Those put the lamp away, so choose Lamp to warm the wall again.
 - **Mark** the pipes, the hollows and the phone. You have one mark for each, and a right one earns a point for each millimeter of depth.
-- **Drill** once. The phone earns 100, and a pipe costs 50. Then the plaster peels away.
+- **Pin** sound plaster and up to three spots, A to C, and read how deep each lies from the chart of its gap.
+- **Call** a mark 10, 20, 30 or 40 mm. A right call doubles the thing's points, and a wrong one halves them.
+- **Drill** once. The phone earns 100, and a pipe costs 50. With the drill's stop set at just the phone's depth it earns 200, and with a deeper stop 50. Then the plaster peels away.
 
-A house has six rooms, which get deeper and more crowded, and there's always another house. After house 1,000,000 comes house 1, and your best is kept. Your score is saved in the browser as the drill starts. "How to read a wall" lists the keys.
+A house has six rooms, which get deeper and more crowded, and there's always another house. In house 1 the phone is at its room's greatest depth, and from house 2 on it may be at any of the room's depths. After house 1,000,000 comes house 1, and your best is kept. Your score is saved in the browser as the drill starts. "How to read a wall" lists the keys.
 
 ## The rules that it keeps
 
@@ -52,6 +54,17 @@ The wall is 96 by 60 cells, in five layers of plaster and two of brick.
 - Proved: a score is recorded only for the room that's next, and recording it keeps the earlier rooms' scores and never lowers your best. A finished house counts toward that best, up to 1,000,000. That the page saves nothing else is only tested.
 - Only tested: what the drill strikes, which marks are right, the score, and that a reload or a second tab gives no second score.
 
+**All that pins show comes from the film's true readings, and pins change no heat, film or score.**
+- Pins are placed, removed and moved like marks, keep their letters, and outlast a new film. After the drill they stay, fixed, until the next room.
+- A gap is a lettered pin's reading minus the plaster pin's, with each timed from its own warmest shot, the earliest if tied. Gaps run from 2.0 s after that for as long as both have shots, wherever the film is rewound to.
+- Each pin gives its widest gap of either sign, the earliest if tied, or "no clear gap" under 0.5 °C. The game names no depth before the drill, and only shows the guide.
+
+**The bit never strikes anything deeper than its stop.**
+- A set drill strikes the front thing under it, if that's no deeper than the stop, and otherwise stops in plain plaster. Each room begins with no stop.
+
+**With no calls and no stop, a survey scores as it did before there were any.**
+- If several marks count for one thing, only the oldest scores. A call doesn't change a mark's age, and a new or moved mark has no call.
+
 **Whatever is saved, the page opens and a room can be played** (progress.stet).
 - A save is treated as one that can't be read if its house isn't from 1 to 1,000,000, it has over six scores, or a score or its best is beyond ±1,000,000. Play then begins at house 1, with no best.
 - Proved: no save beyond those limits is accepted. From one within them, finding the next room, adding up a house and recording a score can't panic, and the save stays within them. So a best stops at ±1,000,000, which only scores that were written by hand can reach.
@@ -64,7 +77,7 @@ Nothing about what a shader draws is proved. The page tests look in the picture 
 ## Limits
 
 - A target has to change the picture, but needn't stand out from its neighbors within 15 seconds. The deep pipe in house 25's study is only plain to see at 19.
-- Marks don't outlast a reload. Only scores are saved, so a reload before the drill gives the same wall, cold and unmarked.
+- Marks, calls, pins and the stop don't outlast a reload. Only scores are saved, so a reload before the drill gives the same wall, cold and unmarked.
 - The Even sweep adds to any heat that's there, including that of the demonstration that a newcomer gets after 2.5 seconds. Traces are only checked on a cold wall.
 
 ## What the brief left open

@@ -16,26 +16,29 @@ const tries_for_each = 100
 const most_crossing_spots = 50
 
 // This is none if the things that came first left no room for a later one.
-pub fn scatter(room: Room, edit rng: Rng) -> List<Thing>? {
+pub fn scatter(room: Room, phone_depth: Depth, edit rng: Rng) -> List<Thing>? {
   claim if result is some(things) { room.is_stocked_with(things) }
+  claim if result is some(things) {
+    every thing in things { thing.kind != :phone or thing.depth == phone_depth }
+  }
 
   var things = List<Thing>()
   for kind in Kind.all {
-    for _ in 0..room.count(kind) { things.push(try find_place(kind, room, things, edit rng)) }
+    for _ in 0..room.count(kind) { things.push(try find_place(kind, room, phone_depth, things, edit rng)) }
   }
 
   things
 }
 
-fn find_place(kind: Kind, room: Room, placed: [Thing], edit rng: Rng) -> Thing? {
-  claim if result is some(thing) { thing.kind == kind }
+fn find_place(kind: Kind, room: Room, phone_depth: Depth, placed: [Thing], edit rng: Rng) -> Thing? {
+  claim if result is some(thing) { thing.kind == kind and (kind != :phone or thing.depth == phone_depth) }
 
   for _ in 0..tries_for_each {
     depth: Depth = rng.between(room.shallowest, room.deepest)
     thing = match kind {
       :pipe => any_pipe(depth, edit rng)
       :hollow => any_hollow(depth, edit rng)
-      :phone => Thing.centered(kind, room.deepest, any_place(edit rng), any_angle(edit rng))
+      :phone => Thing.centered(kind, phone_depth, any_place(edit rng), any_angle(edit rng))
       :cover => Thing.centered(kind, depth, any_place(edit rng), any_angle(edit rng))
     }
 

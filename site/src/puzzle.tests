@@ -7,7 +7,8 @@ import ./wall { ticks_per_second }
 test "a wall has what its room promises, all under plaster, and nothing hides the phone" {
   set_time_limit(120s)
   room = Room.all[each(0..6)]
-  things = Puzzle(each(1, 2, 999_999), room).things
+  house = each(1, 2, 999_999)
+  things = Puzzle(house, room).things
   for kind in Kind.all {
     expect things.count(thing => thing.kind == kind) == room.count(kind)
   }
@@ -15,7 +16,7 @@ test "a wall has what its room promises, all under plaster, and nothing hides th
   expect wall_with(things).materials[..spot_count].all(material => material == :plaster)
 
   phone = things.first_where(thing => thing.kind == :phone) else panic("there's no phone")
-  expect phone.depth == room.deepest
+  expect (if house == 1 { room.deepest } else { room.shallowest }) <= phone.depth <= room.deepest
   for spot in phone.footprint() {
     expect things.count(thing => thing.distance(center_of(spot)) < 2) == 1
   }
@@ -26,9 +27,36 @@ test "a house's number decides its walls" {
   expect Puzzle(5, :hallway) != Puzzle(6, :hallway)
 }
 
+// This was written down before phones could lie at other depths.
+const first_house: [u8] = embed "golden/house_1.txt"
+
+test "every wall of house 1 is as it was" {
+  set_time_limit(120s)
+  var written = ""
+  for room in Room.all {
+    for thing in Puzzle(1, room).things {
+      places = [thing.start, thing.first_bend, thing.second_bend, thing.end]
+      path = places.map(at => "{at.x},{at.y}").join(" ")
+      written.add("{room.name}: {thing.kind.name} {thing.depth} {path} {thing.angle}\n")
+    }
+  }
+
+  expect first_house.utf8() == written
+}
+
+// Puzzle.new is proved to put the phone at this depth, so there's no need to survey 240 walls.
+test "over houses 2 to 41, a room's phone lies at each of its depths, and at no other" {
+  depths = Room.all.map(room => {
+    found = List.filled_by(40, index => phone_depth(index + 2, room))
+    [1, 2, 3, 4].filter(depth => found.has(depth))
+  })
+
+  expect depths == [[1, 2], [1, 2], [1, 2, 3], [1, 2, 3], [2, 3, 4], [1, 2, 3, 4]]
+}
+
 test "even the most crowded room is soon laid out" (seed: u32) {
   var rng = random.new(seed), tries = 1
-  while layout.scatter(:attic, edit rng) is none { tries += 1 }
+  while layout.scatter(:attic, 4, edit rng) is none { tries += 1 }
   expect tries < 30
 }
 
@@ -62,7 +90,7 @@ test "under the standard sweep, each hollow shows warm, and each pipe and phone 
 fn any_layout(room: Room, seed: u32) -> List<Thing> {
   var rng = random.new(seed)
   loop {
-    if layout.scatter(room, edit rng) is some(things) { return things }
+    if layout.scatter(room, phone_depth(seed, room), edit rng) is some(things) { return things }
   }
 }
 

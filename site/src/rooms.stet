@@ -1,7 +1,6 @@
 // The rooms of a house, in the order that they're surveyed. Each has one wall, and one phone in it.
 import ./things { Depth, Kind, Thing }
 
-// The phone is always at the room's greatest depth.
 pub table Room | pipes: Int | hollows: Int | covers: Int | shallowest: Depth | deepest: Depth {
   hallway      | 1          | 1            | 0           | 1                 | 2
   kitchen      | 2          | 1            | 1           | 1                 | 2
@@ -27,11 +26,12 @@ pub spec fn Room.is_stocked_with(self, things: [Thing]) -> Bool {
 
 pub fn Room.is_last(self) -> Bool { Int(self) == Room.all.size - 1 }
 
+// A story is told in every house, so it mustn't say how deep the phone is.
 pub table story(room: Room) -> Str {
   :hallway  => "The plasterer has gone home without his phone, and the wall has started ringing."
   :kitchen  => "He borrowed another, and lost that too. Beware: a round steel cover looks much the same."
-  :nursery  => "Something buzzes behind the cot at three in the morning. It's deeper, so give it time."
+  :nursery  => "Something buzzes behind the cot at three in the morning. Things can lie deeper here, so give them time."
   :bathroom => "The plumber remembers putting her phone down, but not where she ran the pipes."
   :study    => "The plaster is thick here. Everything comes late and soft, so look closely."
-  :attic    => "A century of repairs, one over another. Wait for the loud things to fade."
+  :attic    => "A century of repairs, one over another. Loud things can hide faint ones, and the phone may be either."
 }

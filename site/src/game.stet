@@ -9,7 +9,7 @@ import ./lamp
 import ./laws { conducts_and_cools, only_front_gains }
 import ./puzzle { Puzzle }
 import ./rooms { Room }
-import ./things { Kind, Thing, wall_with }
+import ./things { Depth, Kind, Thing, wall_with }
 import ./wall { Surface, Wall, ticks_per_second }
 
 // The probe is an empty hand. It does nothing to the wall, so that a finger can just point.
@@ -143,6 +143,8 @@ pub fn Game.demonstrate(edit self) {
 }
 
 pub fn Game.toggle_mark(edit self, kind: Kind, at: Vec2) { @guesses.toggle_mark(kind, at) }
+
+pub fn Game.set_stop(edit self, stop: Depth?) { @guesses.set_stop(stop) }
 
 pub fn Game.drill(edit self, at: Vec2) {
   claim if old @guesses.hole is none and spot_under(at) is not none {

@@ -2,7 +2,7 @@
 import shading { Vec2 }
 import ./grid { spot_under }
 import ./rooms { Room }
-import ./things { Kind, Thing }
+import ./things { Depth, Kind, Thing }
 
 // These are in cells: how far off a mark may be, how near a click takes one away, and the drill's
 // radius.
@@ -11,14 +11,25 @@ const mark_radius: F32 = 2.5
 pub const bit_radius: F32 = 0.8
 
 pub const points_per_layer = 10
-pub const phone_points = 100
-pub const burst_pipe_points = -50
+
+// How a hole ends. A drill with a stop ends in plaster where one without would go on to the brick.
+pub table Outcome   | points: Int {
+  brick             | 0
+  plaster           | 0
+  pipe              | -50
+  hollow            | 0
+  cover             | 0
+  phone             | 100
+  unscratched_phone | 200
+  cracked_phone     | 50
+}
 
 pub data Mark { kind: Kind, at: Vec2 }
 
 pub type Guesses {
   pub readonly room: Room,
   pub readonly marks: List<Mark> = [],
+  pub readonly stop: Depth? = none,
   pub readonly hole: Vec2? = none,
 }
   // Nobody can find things by covering the wall with marks.
@@ -29,7 +40,11 @@ pub type Guesses {
     if old @hole is not none { identical(self, old self) }
   }
 
-pub fn Guesses.new(room: Room) -> Guesses { Guesses { room } }
+pub fn Guesses.new(room: Room) -> Guesses {
+  claim result.marks.is_empty() and result.stop is none
+
+  Guesses { room }
+}
 
 pub fn Guesses.used(self, kind: Kind) -> Int { @marks.count(mark => mark.kind == kind) }
 
@@ -53,6 +68,12 @@ pub fn Guesses.toggle_mark(edit self, kind: Kind, at: Vec2) {
   @marks.push(Mark { kind, at })
 }
 
+pub fn Guesses.set_stop(edit self, stop: Depth?) {
+  claim if old @hole is none { identical(self, Guesses { ..old self, stop }) }
+
+  if @hole is none { @stop = stop }
+}
+
 pub fn Guesses.drill(edit self, at: Vec2) {
   claim if old @hole is none and spot_under(at) is not none {
     identical(self, Guesses { ..old self, hole: at })
@@ -63,10 +84,44 @@ pub fn Guesses.drill(edit self, at: Vec2) {
   if @hole is none and spot_under(at) is not none { @hole = at }
 }
 
-// What the drill meets first. It's none before drilling, or if there's only brick.
+// What the drill meets first. It's none before drilling, or if nothing is within the bit's reach.
 pub fn Guesses.struck(self, things: [Thing]) -> Thing? {
+  // The bit never strikes anything deeper than its stop.
+  claim if result is some(thing) and @stop is some(stop) { thing.depth <= stop }
+
+  // It does strike if it can, and then the front thing.
+  claim (result is none) == (every thing in things { not @reaches(thing) })
+  claim if result is some(front) {
+    @reaches(front)
+      and (any thing in things { identical(thing, front) })
+      and (every thing in things { not @reaches(thing) or front.depth <= thing.depth })
+  }
+
   hole = try @hole
-  things.filter(thing => thing.distance(hole) <= bit_radius).min_by(thing => thing.depth)
+  under = things.filter(thing => thing.distance(hole) <= bit_radius)
+  front = try under.min_by(thing => thing.depth)
+  if @stop is some(stop) and front.depth > stop { none } else { front }
+}
+
+spec fn Guesses.reaches(self, thing: Thing) -> Bool {
+  @hole is some(hole) and thing.distance(hole) <= 0.8 and thing.depth <= (@stop else 4)
+}
+
+pub fn Guesses.outcome(self, things: [Thing]) -> Outcome {
+  // A pipe that's beyond the stop never costs anything.
+  claim if result.points < 0 {
+    any thing in things { thing.kind == :pipe and @reaches(thing) }
+  }
+
+  thing = @struck(things) else return if @stop is none { :brick } else { :plaster }
+  match thing.kind {
+    :pipe => :pipe
+    :hollow => :hollow
+    :cover => :cover
+    :phone if @stop is none => :phone
+    :phone if @stop == thing.depth => :unscratched_phone
+    :phone => :cracked_phone
+  }
 }
 
 // A mark counts for the nearest thing of its kind. If it's on two, that's the one in front.
@@ -86,14 +141,6 @@ pub fn Guesses.points_for(self, thing: Thing, things: [Thing]) -> Int {
   if is_marked and thing.kind.is_target { thing.depth * points_per_layer } else { 0 }
 }
 
-pub fn Guesses.points_for_hole(self, things: [Thing]) -> Int {
-  match @struck(things)?.kind {
-    some(:phone) => phone_points
-    some(:pipe) => burst_pipe_points
-    else => 0
-  }
-}
-
 pub fn Guesses.score(self, things: [Thing]) -> Int {
-  things.sum(thing => @points_for(thing, things)) + @points_for_hole(things)
+  things.sum(thing => @points_for(thing, things)) + @outcome(things).points
 }

@@ -1,4 +1,5 @@
 import shading { vec2 }
+import ./puzzle { Puzzle }
 
 const deep_pipe = Thing { ..Thing.centered(:pipe, 3, vec2(-5, 50)), end: vec2(100, 50) }
 const shallow_pipe = Thing { ..Thing.centered(:pipe, 1, vec2(20, -5)), end: vec2(20, 65) }
@@ -46,6 +47,41 @@ test score_of_hole {
   85, 35   => 0
 }
 
+fn stopped_at(stop: Depth, x: F32, y: F32) -> (Outcome, Int) {
+  var guesses = Guesses(:kitchen)
+  guesses.set_stop(stop)
+  guesses.drill(vec2(x, y))
+  (guesses.outcome(hidden), guesses.score(hidden))
+}
+
+test stopped_at {
+  1, 50, 20 => (:plaster, 0)
+  2, 50, 20 => (:unscratched_phone, 200)
+  3, 50, 20 => (:cracked_phone, 50)
+  4, 50, 20 => (:cracked_phone, 50)
+  2, 60, 50 => (:plaster, 0)
+  3, 60, 50 => (:pipe, -50)
+  4, 60, 50 => (:pipe, -50)
+  1, 20, 50 => (:pipe, -50)
+  3, 70, 20 => (:plaster, 0)
+  4, 70, 20 => (:hollow, 0)
+  1, 85, 35 => (:cover, 0)
+  4, 5, 5   => (:plaster, 0)
+}
+
+test "in the bathroom, a stop spares the deep pipe but not the one that crosses in front of it" {
+  set_time_limit(120s)
+  things = Puzzle(1, :bathroom).things
+  holes = [(Depth(2), F32(20)), (3, 20), (4, 20), (1, 36), (4, 36)].map(((stop, x)) => {
+    var guesses = Guesses(:bathroom)
+    guesses.set_stop(stop)
+    guesses.drill(vec2(x, 24) + 0.5)
+    (guesses.struck(things)?.depth else 0, guesses.score(things))
+  })
+
+  expect holes == [(0, 0), (3, -50), (3, -50), (1, -50), (1, -50)]
+}
+
 test "a second click takes a mark away, and one too many moves the oldest" {
   expect marked([(:pipe, 9, 9), (:pipe, 10, 9)]).marks == []
   moved = marked([(:phone, 5, 9), (:pipe, 10, 9), (:pipe, 20, 9), (:pipe, 30, 9)])
@@ -63,5 +99,6 @@ test "the drill meets the front one of two pipes, and then nothing can be change
   guesses.drill(vec2(20, 50))
   guesses.drill(vec2(50, 20))
   guesses.toggle_mark(:phone, vec2(50, 20))
-  expect guesses.struck(hidden) == shallow_pipe and guesses.marks == []
+  guesses.set_stop(1)
+  expect guesses.struck(hidden) == shallow_pipe and guesses.marks == [] and guesses.stop is none
 }

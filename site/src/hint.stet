@@ -2,6 +2,7 @@
 import ./camera
 import ./game { Game }
 import ./play
+import ./things { millimeters }
 
 fn advice(game: Game, is_close: Bool, is_uncovered: Bool) -> Text? {
   if is_uncovered and game.has_been_warmed() {
@@ -18,6 +19,8 @@ fn next_step(game: Game, is_close: Bool) -> Text? {
     :marker(kind) => "Click where you think a {kind.name} is."
     :probe if is_close => "Point at the wall to bring out faint things."
     :probe => "Point to read a spot, or choose Lamp."
+    :drill if game.guesses.stop is some(stop) =>
+      "Click where the phone is. Your one hole stops at {millimeters(stop)}."
     :drill => "Click where the phone is. You get one hole."
     :lamp if not game.has_been_warmed() or game.lamp is :demonstrating(_) =>
       "Drag across the plaster to warm it."

@@ -5,8 +5,9 @@ import widgets/shortcuts { Command }
 import ./camera
 import ./game { Tool }
 import ./play
+import ./things { Depth }
 
-type Order = pick_up(Tool) | sweep | switch_view | look_closely | replay
+type Order = pick_up(Tool) | sweep | switch_view | look_closely | replay | next_stop
 
 const commands: List<Command<Order>> = [
   Command { id: :pick_up(:lamp), label: "Lamp", keys: "l" },
@@ -18,6 +19,7 @@ const commands: List<Command<Order>> = [
   Command { id: :pick_up(:marker(:hollow)), label: "Mark a hollow", keys: "2" },
   Command { id: :pick_up(:marker(:phone)), label: "Mark the phone", keys: "3" },
   Command { id: :pick_up(:drill), label: "Drill", keys: "d" },
+  Command { id: :next_stop, label: "Change the drill's stop", keys: "x" },
 ]
 
 var listener = shortcuts.Listener()
@@ -30,8 +32,12 @@ pub fn press(event: KeyEvent) {
     :switch_view => camera.set_up(not camera.is_up)
     :look_closely => camera.toggle_close()
     :replay => camera.replay()
+    :next_stop => play.set_stop(after(play.game?.guesses.stop))
   }
 }
+
+// A key goes through the depths, and then back to none.
+fn after(depth: Depth?) -> Depth? { Depth.of((depth else 0) + 1) }
 
 pub view Help() {
   var is_open = false
@@ -58,6 +64,10 @@ pub view Help() {
       </p>
       <p>
         "A right mark earns a point for each millimeter of depth. Drilling to the phone earns 100, and a pipe costs 50."
+      </p>
+      <p>
+        "Set the drill's stop, and the bit goes no deeper, which spares a pipe that's beyond it. "
+        "A stop at just the phone's depth earns 200. A deeper one cracks its screen and earns 50, and a shallower one earns nothing."
       </p>
       <shortcuts.Sheet commands={commands}/>
       <p class="muted">"With the focus on the wall, the arrow keys aim and Space presses."</p>

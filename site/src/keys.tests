@@ -38,6 +38,18 @@ test "with no aim on the wall, Space shows one before it marks or drills" {
   expect tab.is_visible("Stand back…")
 }
 
+test "a key takes the drill's stop through its depths, and the hint gives it" {
+  set_time_limit(8m)
+  tab = open_house()
+  tab.press("d")
+  for stop in ["10", "20", "30", "40", "None", "10"] {
+    tab.press("x")
+    expect tab.texts(css(".choice [aria-pressed=true]")) == [stop]
+  }
+
+  expect tab.texts(css(".hint")) == ["Click where the phone is. Your one hole stops at 10 mm."]
+}
+
 test "a wall that can't be drawn can't be drilled" {
   set_time_limit(8m)
   tab = open_tab("/")

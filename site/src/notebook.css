@@ -9,3 +9,7 @@ section button, .decoy { display: flex; align-items: center; gap: 0.6rem; height
 section button[aria-pressed="true"] { background: #f08a3c26; box-shadow: inset 0 0 0 1.5px var(--primary); }
 .entry { flex: 1; display: grid; text-align: start; line-height: 1.25; }
 small { font-weight: 400; color: var(--muted-foreground); }
+.choice { display: grid; grid-template-columns: 2.8rem 1fr auto; align-items: center; gap: 0.3rem; }
+.choice > span { display: flex; align-items: center; gap: 0.25rem; }
+.choice .segmented { display: flex; }
+.choice button { flex: 1 1 auto; justify-content: center; min-width: 0; min-height: 2rem; padding: 0 0.3rem; }

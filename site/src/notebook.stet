@@ -8,7 +8,7 @@ import ./keys { Help }
 import ./play
 import ./report { Report }
 import ./rooms { Room, story }
-import ./things { Kind }
+import ./things { Depth, Kind, depths, layer_millimeters, millimeters }
 
 table how_it_shows(kind: Kind) -> Str {
   :pipe   => "A long line, cool at first"
@@ -66,6 +66,9 @@ view Tools(room: Room, guesses: Guesses) {
   <section>
     <h3>"Drill once, for the phone"</h3>
     <ToolButton tool={:drill} label="Drill"><Icon name={icons.drill}/>"Drill"</ToolButton>
+    <DepthChoice label="Stop" chosen={guesses.stop} on.choose={play.set_stop(value)}>
+      "Stop"
+    </DepthChoice>
   </section>
 }
 
@@ -79,4 +82,25 @@ view ToolButton(tool: Tool, label: Str, children: view()) {
   <button aria-label={label} aria-pressed={play.tool == tool} on.click={play.pick_up(tool)}>
     children()
   </button>
+}
+
+view DepthChoice(label: Str, chosen: Depth?, children: view(), on.choose: Depth?) {
+  <div class="choice" role="group" aria-label={label}>
+    <span>children()</span>
+    <div class="segmented">
+      <button aria-label="{label}: none" aria-pressed={chosen is none} on.click={on.choose(none)}>
+        "None"
+      </button>
+      for depth in depths {
+        <button
+          aria-label="{label}: {millimeters(depth)}"
+          aria-pressed={chosen == depth}
+          on.click={on.choose(depth)}
+        >
+          "{depth * layer_millimeters}"
+        </button>
+      }
+    </div>
+    <small>"mm"</small>
+  </div>
 }

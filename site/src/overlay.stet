@@ -8,7 +8,7 @@ import ./guesses { bit_radius }
 import ./lamp { hand_reach }
 import ./play
 import ./scale { celsius }
-import ./things { layer_millimeters }
+import ./things { millimeters }
 
 live things = play.game?.revealed() else []
 
@@ -41,7 +41,7 @@ view Depths() {
   for index, thing in @things key index {
     below: F32 = if thing.kind == :pipe { 4.2 } else { 7.8 }
     <text class="depth" x={thing.middle().x} y={thing.middle().y + below}>
-      "{thing.depth * layer_millimeters} mm"
+      {millimeters(thing.depth)}
     </text>
   }
 }

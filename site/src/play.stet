@@ -3,6 +3,7 @@ import shading { Vec2 }
 import ./game { Game, Tool }
 import ./peel { Peel }
 import ./puzzle { Puzzle }
+import ./things { Depth }
 import ./wall { ticks_per_second }
 
 const tick_seconds = 1.0 / F64(ticks_per_second)
@@ -30,6 +31,10 @@ pub fn pick_up(tool: Tool) {
 
 pub fn put_lamp_away() {
   if edit @game is some(game) { game.put_lamp_away() }
+}
+
+pub fn set_stop(stop: Depth?) {
+  if edit @game is some(game) { game.set_stop(stop) }
 }
 
 pub fn press(at: Vec2) {

@@ -1,29 +1,41 @@
 // How the survey went, once the plaster is off.
 import icons { Icon }
 import ./badges { Badge }
-import ./guesses { Guesses }
+import ./guesses { Guesses, Outcome }
 import ./house
-import ./things { Kind, Thing, layer_millimeters }
+import ./things { Thing, millimeters }
 
-table verdict(struck: Kind?) -> Str {
-  some(:phone)  => "You found the phone."
-  some(:pipe)   => "You burst a pipe."
-  some(:hollow) => "You found only moths."
-  some(:cover)  => "You blunted the bit on steel."
-  none          => "You hit nothing but brick."
+table verdict(outcome: Outcome) -> Str {
+  :phone             => "You found the phone."
+  :unscratched_phone => "You found the phone, without a scratch."
+  :cracked_phone     => "You drilled through the phone."
+  :pipe              => "You burst a pipe."
+  :hollow            => "You found only moths."
+  :cover             => "You blunted the bit on steel."
+  :plaster           => "You stopped in plain plaster."
+  :brick             => "You hit nothing but brick."
 }
 
 pub view Report(guesses: Guesses, things: List<Thing>) {
+  outcome = guesses.outcome(things)
+
   <section aria-label="Report">
     <p class="line verdict" role="status">
-      <span>{verdict(guesses.struck(things)?.kind)}</span>
-      <Points points={guesses.points_for_hole(things)} zero=""/>
+      <span>{verdict(outcome)}</span>
+      <Points points={outcome.points} zero=""/>
     </p>
+    <small class="stop">
+      if guesses.stop is some(stop) {
+        "The stop was at {millimeters(stop)}."
+      } else {
+        "The drill had no stop."
+      }
+    </small>
     for index, thing in things key index {
       if not thing.kind.is_target { continue }
       <p class="line finding">
         <Badge kind={thing.kind}/>
-        <span>"{thing.kind.label}, {thing.depth * layer_millimeters} mm deep"</span>
+        <span>"{thing.kind.label}, {millimeters(thing.depth)} deep"</span>
         <Points points={guesses.points_for(thing, things)} zero="not marked"/>
       </p>
     }

@@ -50,3 +50,25 @@ test "wherever the drill goes, each loss has the same sign, and no unmarked thin
   expect tab.texts(css("dd")) == [room, "−1000000", "−1000000"]
   expect not tab.overflows_horizontally(css("aside"))
 }
+
+test "the report gives the stop, and what the drill did with it" {
+  set_time_limit(8m)
+  (phone, bare) = (vec2(56.5, 46.5), vec2(20.5, 30.5))
+  (stop, at, said, points) = each(
+    ("10 mm", phone, "You stopped in plain plaster.", "0"),
+    ("30 mm", phone, "You drilled through the phone.", "50"),
+    ("none", phone, "You found the phone.", "100"),
+    ("40 mm", bare, "You stopped in plain plaster.", "0"),
+    ("none", bare, "You hit nothing but brick.", "0"),
+  )
+
+  tab = open_house()
+  tab.click("Stop: 20 mm")
+  tab.click("Stop: {stop}")
+  drill_at(tab, at)
+  tab.set_frame_rate(4)
+  wait(9s)
+  setting = if stop == "none" { "The drill had no stop." } else { "The stop was at {stop}." }
+  expect tab.texts(css(".verdict span, .stop, dd")) == [said, setting, points, points]
+  expect tab.count(css(".depth")) == 3
+}

@@ -16,6 +16,7 @@ pub table Kind | label: Str    | material: Material | is_target: Bool {
 // How many layers of plaster lie over a thing. There's always one, so nothing shows to the eye.
 pub type Depth = Int where 1 <= it <= 4
 
+pub const depths: List<Depth> = [1, 2, 3, 4]
 pub const layer_millimeters = 10
 pub const plaster_layers = 5
 const thing_layers = 2
@@ -24,6 +25,8 @@ pub const pipe_radius: F32 = 1.7
 pub const cover_radius: F32 = 4.6
 pub const phone_half_size = vec2(3.3, 6.6)
 pub const brick_size = vec2(18, 6)
+
+pub fn millimeters(depth: Depth) -> Text { "{depth * layer_millimeters} mm" }
 
 // A pipe runs from `start` to `end` by way of two bends. A hollow is the union of round pockets at
 // all four. A phone or a cover is centered on `start`, and turned by `angle`.

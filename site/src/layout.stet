@@ -24,14 +24,24 @@ pub fn scatter(room: Room, phone_depth: Depth, edit rng: Rng) -> List<Thing>? {
 
   var things = List<Thing>()
   for kind in Kind.all {
-    for _ in 0..room.count(kind) { things.push(try find_place(kind, room, phone_depth, things, edit rng)) }
+    for _ in 0..room.count(kind) {
+      things.push(try find_place(kind, room, phone_depth, things, edit rng))
+    }
   }
 
   things
 }
 
-fn find_place(kind: Kind, room: Room, phone_depth: Depth, placed: [Thing], edit rng: Rng) -> Thing? {
-  claim if result is some(thing) { thing.kind == kind and (kind != :phone or thing.depth == phone_depth) }
+fn find_place(
+  kind: Kind,
+  room: Room,
+  phone_depth: Depth,
+  placed: [Thing],
+  edit rng: Rng,
+) -> Thing? {
+  claim if result is some(thing) {
+    thing.kind == kind and (kind != :phone or thing.depth == phone_depth)
+  }
 
   for _ in 0..tries_for_each {
     depth: Depth = rng.between(room.shallowest, room.deepest)

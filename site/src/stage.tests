@@ -1,4 +1,4 @@
-import shading { vec2 }
+import shading { direction, vec2 }
 import test_tabs { wait }
 import ./player { any_color_near, brightness, color, drill_at, look, middle_of, open_house }
 
@@ -46,6 +46,39 @@ test "a phone that's struck sends out green rings" {
   wait(2s)
   look(tab)
   expect any_color_near(tab, middle_of(:phone), 9, seen => seen.g > max(seen.r, seen.b) + 30)
+}
+
+test "a phone that's drilled through is cracked, and one that's just reached has no hole in it" {
+  set_time_limit(16m)
+  (stop, is_cracked) = each(("20 mm", false), ("30 mm", true))
+  tab = open_house()
+  hole = middle_of(:phone) + vec2(2, 0.5)
+  tab.click("Stop: {stop}")
+  drill_at(tab, hole)
+  tab.hover("How to read a wall")
+  wait(7s)
+  look(tab)
+  expect (brightness(tab, hole) < 60) == is_cracked
+
+  // Most of the screen round the hole is dead.
+  around = List.filled_by(12, step => hole + direction(F32(step) * 0.52) * 1.5)
+  dead = around.count(at => brightness(tab, at) < 200)
+  expect if is_cracked { dead >= 4 } else { dead == 0 }
+}
+
+test "no water comes from a pipe that's beyond the stop" {
+  set_time_limit(8m)
+  tab = open_house()
+  tab.click("Stop: 10 mm")
+  drill_at(tab, vec2(50, 10))
+  wait(4500ms)
+  look(tab)
+  expect not any_color_near(tab, vec2(47, 8), 2, seen => seen.b > seen.r + 40)
+
+  // Once the flakes have gone by, the pipe shows where the hole was.
+  wait(3s)
+  look(tab)
+  expect color(tab, vec2(50, 10)).r > 140
 }
 
 test "moths fly out of a hollow that's struck" {

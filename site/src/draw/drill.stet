@@ -10,19 +10,20 @@ import ./paint { over, shadow }
 const rubber = rgb(0.02, 0.02, 0.024)
 const casing = rgb(0.01, 0.22, 0.24)
 
-pub fn draw(edit pass: RenderPass, peel: Peel) {
+pub fn draw(edit pass: RenderPass, peel: Peel, has_fallen_away: Bool) {
   pass.draw_quads(
     Buffer.of([peel]),
     :premultiplied,
     it => Quad.square(it.hole, 45),
-    (pixel, it) => color_at(pixel.position_2d() - it.hole, it.seconds),
+    (pixel, it) => color_at(pixel.position_2d() - it.hole, it.seconds, has_fallen_away),
   )
 }
 
 // The drill shakes as it sinks in, and is then pulled back until it has faded away.
-fn color_at(at: Vec2, seconds: F32) -> Rgba {
+fn color_at(at: Vec2, seconds: F32, has_fallen_away: Bool) -> Rgba {
   outline = at.length() - bit_radius * smoothstep(0, 0.4, seconds)
-  hole = over(over(transparent, rgb(0.7, 0.65, 0.55), outline - 0.2), rubber * 0.1, outline)
+  rim = over(transparent, rgb(0.7, 0.65, 0.55), (outline - 0.05).abs() - 0.15)
+  hole = if has_fallen_away { rim } else { over(rim, rubber * 0.1, outline) }
   withdrawn = smoothstep(drilling_seconds - 0.2, drilling_seconds + 0.2, seconds)
   if withdrawn == 1 { return hole }
 

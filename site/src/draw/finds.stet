@@ -69,6 +69,16 @@ fn phone(at: Vec2, distance: F32, time: F32) -> Rgb {
     .mix(screen, inside(glass))
 }
 
+// The screen is dead near the hole, and cracks run from there to the edge of the glass.
+pub fn cracked(whole: Rgba, from_hole: Vec2, distance: F32) -> Rgba {
+  (out, glass) = (from_hole.length(), distance + 0.5)
+  turn = from_hole.y.atan2(from_hole.x + 0.0001) + (noise(from_hole * 0.7) - 0.5) * 0.3
+  spokes = sin(turn * 4.5 + sin(turn * 2) * 1.6).abs() * out / 4.5
+  shards = out - 4.2 - sin(turn * 3 + 1) * 0.8 + spokes * 1.5
+  dead = over(whole, rgb(0.01, 0.01, 0.03), max(shards, glass))
+  over(dead, rgb(1.4, 1.6, 1.8), max(spokes - 0.05, glass))
+}
+
 // A galvanized lid with a raised rim and two screws.
 fn cover(at: Vec2, distance: F32, shaded: F32) -> Rgb {
   rim = smoothstep(-1.3, -0.9, distance) * cos(distance * 3.5) * (shaded - distance) * 0.8

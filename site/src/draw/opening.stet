@@ -16,7 +16,13 @@ import ./paint { inside, mottle }
 
 const gravity: F32 = 95
 
-pub fn draw(edit pass: RenderPass, peel: Peel, things: [Thing], light: Light) {
+pub fn draw(
+  edit pass: RenderPass,
+  peel: Peel,
+  things: [Thing],
+  light: Light,
+  is_phone_cracked: Bool,
+) {
   deepest_first = Buffer.of(things.sorted_by(thing => -thing.depth))
   pass.draw_quads(
     Buffer.of([wall_size]),
@@ -24,7 +30,7 @@ pub fn draw(edit pass: RenderPass, peel: Peel, things: [Thing], light: Light) {
     size => Quad.rectangle(size / 2, size, 0),
     (pixel, _) => {
       at = pixel.position_2d()
-      light.show(remains_at(at, peel, deepest_first.items()), at).opaque()
+      light.show(remains_at(at, peel, deepest_first.items(), is_phone_cracked), at).opaque()
     },
   )
 
@@ -39,12 +45,16 @@ pub fn draw(edit pass: RenderPass, peel: Peel, things: [Thing], light: Light) {
   )
 }
 
-fn remains_at(at: Vec2, peel: Peel, things: [Thing]) -> Rgb {
+fn remains_at(at: Vec2, peel: Peel, things: [Thing], is_phone_cracked: Bool) -> Rgb {
   gone = peel.layers_gone(at)
   var color = if gone < F32(plaster_layers) { cracking_at(at, gone, peel) } else { masonry_at(at) }
   for thing in things {
     if F32(thing.depth) > gone { continue }
-    found = finds.color_at(thing, at, peel.seconds)
+    var found = finds.color_at(thing, at, peel.seconds)
+    if thing.kind == :phone and is_phone_cracked {
+      found = finds.cracked(found, at - peel.hole, thing.distance(at))
+    }
+
     color = color * (1 - found.a) + found.rgb()
   }
 

@@ -5,8 +5,10 @@ import shading { black, vec2 }
 import ../framing
 import ../game { Game, Lamp }
 import ../grid { wall_size }
+import ../guesses { Outcome }
 import ../lamp { hand_reach, tube_reach, tube_x }
 import ../peel { Peel }
+import ../things { Depth }
 import ./decor
 import ./drill
 import ./lamps
@@ -27,8 +29,9 @@ pub fn draw(canvas: HTMLCanvasElement, game: Game, screen: Screen, peel: Peel?, 
     pass.fill(pixel => light.show(decor.color_at(pixel.position_2d(), paper), pixel.position_2d()))
     if peel is some(begun) {
       things = game.revealed()
-      opening.draw(edit pass, begun, things, light)
-      drill.draw(edit pass, begun)
+      outcome = game.guesses.outcome(things)
+      opening.draw(edit pass, begun, things, light, outcome == :cracked_phone)
+      drill.draw(edit pass, begun, has_fallen_away(begun, outcome, game.guesses.stop))
       spills.draw(edit pass, begun, game.guesses.struck(things)?.kind)
     }
 
@@ -38,6 +41,13 @@ pub fn draw(canvas: HTMLCanvasElement, game: Game, screen: Screen, peel: Peel?, 
 
     thermal.draw(edit pass, screen)
   })
+}
+
+// A hole that's all in plaster goes with it, or what lies behind would look drilled.
+fn has_fallen_away(peel: Peel, outcome: Outcome, stop: Depth?) -> Bool {
+  outcome is :plaster | :unscratched_phone
+    and stop is some(depth)
+    and peel.layers_gone(peel.hole) >= F32(depth)
 }
 
 fn lit_by(lamp: Lamp, dusk: Light) -> Light {

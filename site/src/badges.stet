@@ -1,7 +1,7 @@
 // The badge that stands for each kind of thing, on the wall and in the notebook.
 import ./things { Kind }
 
-table color_of(kind: Kind) -> Literal {
+pub table color_of(kind: Kind) -> Literal {
   :pipe   => "#6fd6ff"
   :hollow => "#ffd866"
   :phone  => "#86f0a8"

@@ -144,6 +144,8 @@ pub fn Game.demonstrate(edit self) {
 
 pub fn Game.toggle_mark(edit self, kind: Kind, at: Vec2) { @guesses.toggle_mark(kind, at) }
 
+pub fn Game.call(edit self, index: Int, call: Depth?) { @guesses.call(index, call) }
+
 pub fn Game.set_stop(edit self, stop: Depth?) { @guesses.set_stop(stop) }
 
 pub fn Game.drill(edit self, at: Vec2) {

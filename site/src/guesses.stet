@@ -24,8 +24,12 @@ pub table Outcome   | points: Int {
   cracked_phone     | 50
 }
 
-pub data Mark { kind: Kind, at: Vec2 }
+// `call` is how deep the player says that the thing is.
+pub data Mark { kind: Kind, at: Vec2, call: Depth? = none }
 
+pub fn is_within_a_click(place: Vec2, at: Vec2) -> Bool { (place - at).length() < mark_radius }
+
+// The marks are in order of age, and the oldest is first.
 pub type Guesses {
   pub readonly room: Room,
   pub readonly marks: List<Mark> = [],
@@ -51,11 +55,15 @@ pub fn Guesses.used(self, kind: Kind) -> Int { @marks.count(mark => mark.kind ==
 // Takes away the mark of this kind that's here, or else makes one. If there are none left to make,
 // the oldest is moved.
 pub fn Guesses.toggle_mark(edit self, kind: Kind, at: Vec2) {
-  claim identical(@hole, old @hole)
+  claim identical(@hole, old @hole) and @stop == old @stop
+
+  // A new or moved mark has no call, and the others keep theirs.
+  claim every mark in @marks {
+    identical(mark, Mark { kind, at, call: none }) or any was in old @marks { identical(was, mark) }
+  }
 
   if @hole is not none or spot_under(at) is none { return }
-  if @marks.find_where(mark => mark.kind == kind and (mark.at - at).length() < mark_radius)
-      is some(here) {
+  if @marks.find_where(mark => mark.kind == kind and is_within_a_click(mark.at, at)) is some(here) {
     _ = @marks.remove(here)
     return
   }
@@ -66,6 +74,23 @@ pub fn Guesses.toggle_mark(edit self, kind: Kind, at: Vec2) {
   }
 
   @marks.push(Mark { kind, at })
+}
+
+// A mark's number among those of its kind. The oldest is 1.
+pub fn Guesses.number_of(self, index: Int) -> Int {
+  @marks[..=index].count(mark => mark.kind == @marks[index].kind)
+}
+
+pub fn Guesses.call(edit self, index: Int, call: Depth?) {
+  require 0 <= index < @marks.size
+  claim identical(self, Guesses { ..old self, marks: @marks }) and @marks.size == old @marks.size
+
+  // Only that call changes, so every mark keeps its age.
+  claim every at, was in old @marks {
+    identical(@marks[at], if at == index and @hole is none { Mark { ..was, call } } else { was })
+  }
+
+  if @hole is none { @marks[index].call = call }
 }
 
 pub fn Guesses.set_stop(edit self, stop: Depth?) {
@@ -135,12 +160,47 @@ pub fn Mark.points_to(self, things: [Thing]) -> Thing? {
   }
 }
 
-// A thing earns more the deeper it is, and only once, however many marks are on it.
+pub fn Guesses.marks_for(self, thing: Thing, things: [Thing]) -> List<Mark> {
+  @marks.filter(mark => mark.points_to(things) == thing)
+}
+
+// A thing earns more the deeper it is, and only for the oldest mark that's on it.
 pub fn Guesses.points_for(self, thing: Thing, things: [Thing]) -> Int {
-  is_marked = @marks.any(mark => mark.points_to(things) == thing)
-  if is_marked and thing.kind.is_target { thing.depth * points_per_layer } else { 0 }
+  // Covering a thing with calls is no help: a later mark's never counts.
+  claim every index, mark in @marks {
+    is_oldest = every earlier in 0..index { @marks[earlier].points_to(things) != thing }
+    if thing.kind != :cover and mark.points_to(things) == thing and is_oldest {
+      result
+        == thing.depth
+          * (if mark.call is none { 10 } else if mark.call == thing.depth { 20 } else { 5 })
+    }
+  }
+
+  oldest = @marks.first_where(mark => mark.points_to(things) == thing) else return 0
+  points = if thing.kind.is_target { thing.depth * points_per_layer } else { 0 }
+  call = oldest.call else return points
+  if call == thing.depth { points * 2 } else { points / 2 }
 }
 
 pub fn Guesses.score(self, things: [Thing]) -> Int {
+  claim if @stop is none and (every mark in @marks { mark.call is none }) {
+    result == plain_score(@marks, @hole, things)
+  }
+
   things.sum(thing => @points_for(thing, things)) + @outcome(things).points
+}
+
+// The score as it was before there were calls or a stop.
+spec fn plain_score(marks: [Mark], hole: Vec2?, things: [Thing]) -> Int {
+  for_marks = things.sum(thing => {
+    is_marked = marks.any(mark => mark.points_to(things) == thing)
+    if is_marked and thing.kind != :cover { thing.depth * 10 } else { 0 }
+  })
+
+  at = hole else return for_marks
+  match things.filter(thing => thing.distance(at) <= 0.8).min_by(thing => thing.depth)?.kind {
+    some(:phone) => for_marks + 100
+    some(:pipe) => for_marks - 50
+    else => for_marks
+  }
 }

@@ -32,6 +32,44 @@ test score_of_marks {
   [(:pipe, 23.5, 52)]                   => 30
 }
 
+fn score_of_calls(first: Depth?, second: Depth?) -> Int {
+  var guesses = marked([(:pipe, 60, 50), (:pipe, 80, 50)])
+  guesses.call(1, second)
+  guesses.call(0, first)
+  guesses.score(hidden)
+}
+
+test score_of_calls {
+  3, none => 60
+  3, 1    => 60
+  2, 3    => 15
+  4, none => 15
+  none, 3 => 30
+  none, 1 => 30
+}
+
+test "a call can be changed or cleared, and a mark that's moved loses it" {
+  var guesses = marked([(:pipe, 60, 50), (:phone, 50, 20), (:pipe, 20, 10)])
+  for (index, call) in [(0, Depth(3)), (1, 4), (2, 1), (1, 2)] { guesses.call(index, call) }
+  expect guesses.score(hidden) == 60 + 40 + 20
+  guesses.call(1, none)
+  guesses.toggle_mark(:pipe, vec2(80, 50))
+  expect guesses.marks.map(mark => mark.call else 0) == [0, 1, 0]
+  expect [0, 1, 2].map(index => guesses.number_of(index)) == [1, 1, 2]
+  expect guesses.score(hidden) == 20 + 20 + 30
+}
+
+test "in the kitchen, the second mark on a pipe scores once the first is taken away" {
+  set_time_limit(120s)
+  things = Puzzle(1, :kitchen).things
+  var guesses = marked([(:pipe, 61.5, 46.5), (:pipe, 72.5, 20.5)])
+  guesses.call(1, 1)
+  guesses.call(0, 2)
+  expect guesses.score(things) == 5
+  guesses.toggle_mark(:pipe, vec2(61.5, 46.5))
+  expect guesses.score(things) == 20
+}
+
 fn score_of_hole(x: F32, y: F32) -> Int {
   var guesses = Guesses(:kitchen)
   guesses.drill(vec2(x, y))

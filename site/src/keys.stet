@@ -4,10 +4,11 @@ import widgets/dialog
 import widgets/shortcuts { Command }
 import ./camera
 import ./game { Tool }
+import ./guesses { is_within_a_click }
 import ./play
 import ./things { Depth }
 
-type Order = pick_up(Tool) | sweep | switch_view | look_closely | replay | next_stop
+type Order = pick_up(Tool) | sweep | switch_view | look_closely | replay | next_call | next_stop
 
 const commands: List<Command<Order>> = [
   Command { id: :pick_up(:lamp), label: "Lamp", keys: "l" },
@@ -18,6 +19,7 @@ const commands: List<Command<Order>> = [
   Command { id: :pick_up(:marker(:pipe)), label: "Mark a pipe", keys: "1" },
   Command { id: :pick_up(:marker(:hollow)), label: "Mark a hollow", keys: "2" },
   Command { id: :pick_up(:marker(:phone)), label: "Mark the phone", keys: "3" },
+  Command { id: :next_call, label: "Change the call of the mark at the aim", keys: "m" },
   Command { id: :pick_up(:drill), label: "Drill", keys: "d" },
   Command { id: :next_stop, label: "Change the drill's stop", keys: "x" },
 ]
@@ -32,8 +34,16 @@ pub fn press(event: KeyEvent) {
     :switch_view => camera.set_up(not camera.is_up)
     :look_closely => camera.toggle_close()
     :replay => camera.replay()
+    :next_call => call_at_the_aim()
     :next_stop => play.set_stop(after(play.game?.guesses.stop))
   }
+}
+
+fn call_at_the_aim() {
+  marks = play.game?.guesses.marks else return
+  aim = play.pointer else return
+  index = marks.find_last_where(mark => is_within_a_click(mark.at, aim)) else return
+  play.call(index, after(marks[index].call))
 }
 
 // A key goes through the depths, and then back to none.
@@ -64,6 +74,10 @@ pub view Help() {
       </p>
       <p>
         "A right mark earns a point for each millimeter of depth. Drilling to the phone earns 100, and a pipe costs 50."
+      </p>
+      <p>
+        "Call a mark's depth in the notebook: a right call doubles its points, and a wrong one halves them. "
+        "Marks are numbered from the oldest, and of several on one thing only the oldest scores."
       </p>
       <p>
         "Set the drill's stop, and the bit goes no deeper, which spares a pipe that's beyond it. "

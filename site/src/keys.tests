@@ -50,6 +50,18 @@ test "a key takes the drill's stop through its depths, and the hint gives it" {
   expect tab.texts(css(".hint")) == ["Click where the phone is. Your one hole stops at 10 mm."]
 }
 
+test "a key calls the mark at the aim, and no other" {
+  set_time_limit(8m)
+  tab = open_house()
+  tab.focus(css("canvas"))
+  for key in ["right", "1", "space", "m", "m", "down", "down", "m"] { tab.press(key) }
+  expect tab.texts(css(".call")) == ["20 mm?"]
+  for key in ["2", "space", "m"] { tab.press(key) }
+  expect tab.texts(css(".call")) == ["20 mm?", "10 mm?"]
+  for key in ["up", "up", "m", "m", "m"] { tab.press(key) }
+  expect tab.texts(css(".call")) == ["10 mm?"]
+}
+
 test "a wall that can't be drawn can't be drilled" {
   set_time_limit(8m)
   tab = open_tab("/")

@@ -63,12 +63,30 @@ view Tools(room: Room, guesses: Guesses) {
       "Shallow things can turn over from about 13 seconds. Rewind to tell which is which."
     </small>
   </section>
+  if not guesses.marks.is_empty() { <Calls guesses={guesses}/> }
   <section>
     <h3>"Drill once, for the phone"</h3>
     <ToolButton tool={:drill} label="Drill"><Icon name={icons.drill}/>"Drill"</ToolButton>
     <DepthChoice label="Stop" chosen={guesses.stop} on.choose={play.set_stop(value)}>
       "Stop"
     </DepthChoice>
+  </section>
+}
+
+view Calls(guesses: Guesses) {
+  <section>
+    <h3>"Call each mark's depth"</h3>
+    for index, mark in guesses.marks key index {
+      number = if guesses.room.count(mark.kind) > 1 { " {guesses.number_of(index)}" } else { "" }
+      <DepthChoice
+        label="Call {mark.kind.name}{number}"
+        chosen={mark.call}
+        on.choose={play.call(index, value)}
+      >
+        <Badge kind={mark.kind}/>{number}
+      </DepthChoice>
+    }
+    <small>"A right call doubles the points, and a wrong one halves them."</small>
   </section>
 }
 

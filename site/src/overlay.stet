@@ -1,10 +1,10 @@
 // What the player puts over the picture. It's kept out of the canvas, so that the thermal view has
 // only temperatures in it.
 import shading { Vec2 }
-import ./badges { BadgeShape }
+import ./badges { BadgeShape, color_of }
 import ./camera
 import ./framing { always_seen }
-import ./guesses { bit_radius }
+import ./guesses { Guesses, bit_radius }
 import ./lamp { hand_reach }
 import ./play
 import ./scale { celsius }
@@ -26,6 +26,7 @@ pub view Overlay() {
         }
       </g>
     }
+    if play.game is some(game) { <Calls guesses={game.guesses}/> }
     if play.is_uncovered and not camera.is_up { <Depths/> }
     if camera.is_up and play.game?.lamp.place() is some(at) {
       <circle cx={at.x} cy={at.y} r={hand_reach}/>
@@ -34,6 +35,24 @@ pub view Overlay() {
       <Probe at={at} warmth={warmth}/>
     }
   </svg>
+}
+
+// A mark has its call on one side, and on the other its number in the notebook.
+view Calls(guesses: Guesses) {
+  for index, mark in guesses.marks key index {
+    is_flipped = mark.at.x > 80
+    side: F32 = if is_flipped { -2.4 } else { 2.4 }
+    <g transform="translate({mark.at.x} {mark.at.y})" fill={color_of(mark.kind)}>
+      if guesses.room.count(mark.kind) > 1 {
+        <text class="beside" class.left={not is_flipped} x={-side}>
+          "{guesses.number_of(index)}"
+        </text>
+      }
+      if mark.call is some(call) {
+        <text class="beside call" class.left={is_flipped} x={side}>"{millimeters(call)}?"</text>
+      }
+    </g>
+  }
 }
 
 // A label goes below its thing's middle, where it won't cover the thing or a mark on it.

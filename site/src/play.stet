@@ -33,6 +33,10 @@ pub fn put_lamp_away() {
   if edit @game is some(game) { game.put_lamp_away() }
 }
 
+pub fn call(index: Int, depth: Depth?) {
+  if edit @game is some(game) { game.call(index, depth) }
+}
+
 pub fn set_stop(stop: Depth?) {
   if edit @game is some(game) { game.set_stop(stop) }
 }

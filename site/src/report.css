@@ -7,4 +7,4 @@ dl div { display: block; }
 dt { color: var(--muted-foreground); }
 dd { margin: 0; font: 1.7rem var(--font-heading); }
 button { min-height: 2.6rem; }
-small { color: var(--muted-foreground); }
+small { display: block; color: var(--muted-foreground); }

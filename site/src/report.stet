@@ -1,7 +1,7 @@
 // How the survey went, once the plaster is off.
 import icons { Icon }
 import ./badges { Badge }
-import ./guesses { Guesses, Outcome }
+import ./guesses { Guesses, Mark, Outcome }
 import ./house
 import ./things { Thing, millimeters }
 
@@ -35,9 +35,20 @@ pub view Report(guesses: Guesses, things: List<Thing>) {
       if not thing.kind.is_target { continue }
       <p class="line finding">
         <Badge kind={thing.kind}/>
-        <span>"{thing.kind.label}, {millimeters(thing.depth)} deep"</span>
+        <span>
+          "{thing.kind.label}, {millimeters(thing.depth)} deep"
+          <Calls marks={guesses.marks_for(thing, things)} thing={thing}/>
+        </span>
         <Points points={guesses.points_for(thing, things)} zero="not marked"/>
       </p>
+    }
+    for index, mark in guesses.marks key index {
+      if mark.call is some(call) and mark.points_to(things) is none {
+        <p class="line stray">
+          <Badge kind={mark.kind}/>
+          <span>"No {mark.kind.name} at this mark"<small>"Called {millimeters(call)}"</small></span>
+        </p>
+      }
     }
     <Totals score={guesses.score(things)}/>
     <button class="primary" disabled={not house.is_ready} on.click={house.move_on()}>
@@ -45,6 +56,20 @@ pub view Report(guesses: Guesses, things: List<Thing>) {
       <Icon name={icons.arrow_right}/>
     </button>
   </section>
+}
+
+view Calls(marks: List<Mark>, thing: Thing) {
+  for age, mark in marks key age {
+    call = mark.call else continue
+    effect = if age > 0 {
+      "a later mark"
+    } else if call == thing.depth {
+      "doubled"
+    } else {
+      "halved"
+    }
+    <small>"Called {millimeters(call)}: {effect}"</small>
+  }
 }
 
 fn figure(points: Int) -> Text {

@@ -1,7 +1,7 @@
 import json
 import shading { vec2 }
 import test_tabs { css, wait }
-import ./player { drill_at, middle_of, open_house }
+import ./player { click_at, drill_at, middle_of, open_house }
 import ./progress { Progress }
 
 with test_tabs
@@ -71,4 +71,44 @@ test "the report gives the stop, and what the drill did with it" {
   setting = if stop == "none" { "The drill had no stop." } else { "The stop was at {stop}." }
   expect tab.texts(css(".verdict span, .stop, dd")) == [said, setting, points, points]
   expect tab.count(css(".depth")) == 3
+}
+
+test "calls show beside their marks, and the report gives each beside the true depth" {
+  set_time_limit(8m)
+  tab = open_house()
+  for (kind, at) in [("pipe", vec2(50, 10)), ("hollow", vec2(76, 31)), ("phone", vec2(56, 46))] {
+    tab.click("Mark a {kind}")
+    click_at(tab, at + 0.5)
+    tab.click("Call {kind}: 40 mm")
+  }
+
+  for choice in ["Call pipe: 20 mm", "Call hollow: 30 mm", "Call phone: none", "Stop: 20 mm"] {
+    tab.click(choice)
+  }
+
+  expect tab.texts(css(".call")) == ["20 mm?", "30 mm?"]
+  drill_at(tab, vec2(56.5, 46.5))
+  tab.set_frame_rate(4)
+  wait(8s)
+  expect tab.texts(css(".verdict span")) == ["You found the phone, without a scratch."]
+  expect tab.texts(css(".line b, dd")) == ["+200", "+40", "+5", "+20", "265", "265"]
+  expect tab.texts(css(".finding small")) == ["Called 20 mm: doubled", "Called 30 mm: halved"]
+
+  // The kitchen's first two marks are on one pipe, and its third is on nothing.
+  tab.click("Next room")
+  expect tab.texts(css(".choice [aria-pressed=true], .call")) == ["None"]
+  tab.click("Mark a pipe")
+  for at in [vec2(61.5, 46.5), vec2(72.5, 20.5)] { click_at(tab, at) }
+  tab.click("Mark a hollow")
+  click_at(tab, vec2(90, 50))
+  for choice in ["Call pipe 2: 10 mm", "Call pipe 1: 20 mm", "Call hollow: 40 mm"] {
+    tab.click(choice)
+  }
+
+  expect tab.texts(css(".beside")) == ["1", "20 mm?", "2", "10 mm?", "40 mm?"]
+  drill_at(tab, vec2(88, 30))
+  wait(9s)
+  expect tab.texts(css(".finding small")) == ["Called 20 mm: halved", "Called 10 mm: a later mark"]
+  expect tab.has_text(css(".stray"), "No hollow at this mark")
+  expect tab.texts(css(".stray small, dd")) == ["Called 40 mm", "5", "270"]
 }

@@ -7,13 +7,14 @@ import ./guesses { Guesses }
 import ./heat { Heat, degree }
 import ./lamp
 import ./laws { conducts_and_cools, only_front_gains }
+import ./pins { Pins }
 import ./puzzle { Puzzle }
 import ./rooms { Room }
 import ./things { Depth, Kind, Thing, wall_with }
 import ./wall { Surface, Wall, ticks_per_second }
 
 // The probe is an empty hand. It does nothing to the wall, so that a finger can just point.
-pub type Tool = lamp | probe | marker(Kind) | drill
+pub type Tool = lamp | probe | marker(Kind) | plaster_pin | spot_pin | drill
 
 // How the hand lamp has moved since the last tick.
 pub data Stroke { from: Vec2, to: Vec2 }
@@ -41,6 +42,7 @@ pub type Game {
   puzzle: Puzzle,
   wall: Wall,
   pub readonly guesses: Guesses,
+  pub readonly pins: Pins = Pins(),
   pub readonly film: Film = Film(),
   pub readonly lamp: Lamp = :off,
   pub readonly tool: Tool = :lamp,
@@ -56,6 +58,10 @@ pub type Game {
   // Only time changes the wall or the film.
   claim every pub method except [tick] {
     identical(@wall, old @wall) and identical(@film, old @film)
+  }
+  // Pins stay where they're put, even through a new film.
+  claim every pub method except [toggle_plaster_pin, toggle_spot_pin] {
+    identical(@pins, old @pins)
   }
   // A sweep is only even if it runs once from end to end, so nothing but the drill disturbs one.
   claim every pub method except [tick] {
@@ -75,7 +81,7 @@ spec fn Game.keeps_its_film(self) -> Bool {
 
 pub fn Game.new(take puzzle: Puzzle) -> Game {
   claim identical(result.puzzle, puzzle) and result.wall == wall_with(puzzle.things)
-  claim result.film.shots.is_empty()
+  claim result.film.shots.is_empty() and result.pins.is_empty() and result.guesses.stop is none
 
   Game { wall: wall_with(puzzle.things), guesses: Guesses(puzzle.room), puzzle }
 }
@@ -143,6 +149,18 @@ pub fn Game.demonstrate(edit self) {
 }
 
 pub fn Game.toggle_mark(edit self, kind: Kind, at: Vec2) { @guesses.toggle_mark(kind, at) }
+
+pub fn Game.toggle_plaster_pin(edit self, at: Vec2) {
+  claim identical(self, Game { ..old self, pins: @pins })
+
+  if not @is_drilled() { @pins.toggle_plaster(at) }
+}
+
+pub fn Game.toggle_spot_pin(edit self, at: Vec2) {
+  claim identical(self, Game { ..old self, pins: @pins })
+
+  if not @is_drilled() { @pins.toggle_lettered(at) }
+}
 
 pub fn Game.call(edit self, index: Int, call: Depth?) { @guesses.call(index, call) }
 

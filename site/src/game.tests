@@ -123,3 +123,30 @@ test "drilling puts the lamp out for good" {
   run(edit game, 5)
   expect game == drilled and game.lamp == :off
 }
+
+test "pins change no heat, film or score, outlast a new film, and are fixed by the drill" {
+  set_time_limit(120s)
+  var plain = new_game()
+  var pinned = copy plain
+  for second in 0..36 {
+    pinned.pick_up(:spot_pin)
+    pinned.toggle_spot_pin(center_of(second * 131))
+    if second == 0 { pinned.toggle_plaster_pin(vec2(20, 30)) }
+    if second is 1 | 35 {
+      plain.start_sweep()
+      pinned.start_sweep()
+    }
+
+    run(edit plain, ticks_per_second)
+    run(edit pinned, ticks_per_second)
+    expect pinned.wall == plain.wall and pinned.film == plain.film
+  }
+
+  expect pinned.film.shots.size == 10
+  pins = copy pinned.pins
+  expect pins.plaster == spot_at(20, 30) and pins.lettered.size == 3
+  pinned.drill(vec2(56, 46))
+  pinned.toggle_spot_pin(vec2(5, 5))
+  pinned.toggle_plaster_pin(vec2(5, 5))
+  expect pinned.pins == pins and pinned.guesses.score(pinned.revealed()) == 100
+}

@@ -17,6 +17,8 @@ fn advice(game: Game, is_close: Bool, is_uncovered: Bool) -> Text? {
 fn next_step(game: Game, is_close: Bool) -> Text? {
   match game.tool {
     :marker(kind) => "Click where you think a {kind.name} is."
+    :plaster_pin => "Click sound plaster, away from any trace."
+    :spot_pin => "Click the middle of a trace."
     :probe if is_close => "Point at the wall to bring out faint things."
     :probe => "Point to read a spot, or choose Lamp."
     :drill if game.guesses.stop is some(stop) =>

@@ -19,6 +19,8 @@ const commands: List<Command<Order>> = [
   Command { id: :pick_up(:marker(:pipe)), label: "Mark a pipe", keys: "1" },
   Command { id: :pick_up(:marker(:hollow)), label: "Mark a hollow", keys: "2" },
   Command { id: :pick_up(:marker(:phone)), label: "Mark the phone", keys: "3" },
+  Command { id: :pick_up(:plaster_pin), label: "Pin plaster", keys: "p" },
+  Command { id: :pick_up(:spot_pin), label: "Pin a spot", keys: "a" },
   Command { id: :next_call, label: "Change the call of the mark at the aim", keys: "m" },
   Command { id: :pick_up(:drill), label: "Drill", keys: "d" },
   Command { id: :next_stop, label: "Change the drill's stop", keys: "x" },

@@ -63,6 +63,17 @@ view Tools(room: Room, guesses: Guesses) {
       "Shallow things can turn over from about 13 seconds. Rewind to tell which is which."
     </small>
   </section>
+  <section>
+    <h3>"Read how deep it lies"</h3>
+    <div class="pair">
+      <ToolButton tool={:plaster_pin} label="Pin plaster">
+        <Icon name={icons.pin}/>"Pin plaster"
+      </ToolButton>
+      <ToolButton tool={:spot_pin} label="Pin a spot">
+        <Icon name={icons.map_pin}/>"Pin a spot"
+      </ToolButton>
+    </div>
+  </section>
   if not guesses.marks.is_empty() { <Calls guesses={guesses}/> }
   <section>
     <h3>"Drill once, for the phone"</h3>

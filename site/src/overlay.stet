@@ -4,6 +4,7 @@ import shading { Vec2 }
 import ./badges { BadgeShape, color_of }
 import ./camera
 import ./framing { always_seen }
+import ./grid { Spot, center_of }
 import ./guesses { Guesses, bit_radius }
 import ./lamp { hand_reach }
 import ./play
@@ -27,6 +28,10 @@ pub view Overlay() {
       </g>
     }
     if play.game is some(game) { <Calls guesses={game.guesses}/> }
+    if play.pins.plaster is some(spot) { <Pin spot={spot} label="P" color="white"/> }
+    for pin in play.pins.lettered key pin.letter {
+      <Pin spot={pin.spot} label={pin.letter.label} color={pin.letter.color}/>
+    }
     if play.is_uncovered and not camera.is_up { <Depths/> }
     if camera.is_up and play.game?.lamp.place() is some(at) {
       <circle cx={at.x} cy={at.y} r={hand_reach}/>
@@ -53,6 +58,17 @@ view Calls(guesses: Guesses) {
       }
     </g>
   }
+}
+
+// The head leans away, so that it hides neither its cell nor a mark that's there.
+view Pin(spot: Spot, label: Str, color: Literal) {
+  at = center_of(spot)
+
+  <g class="pin" transform="translate({at.x} {at.y})" fill={color}>
+    <path d="M0 0L-3.2 3.3L-2 4.3z"/>
+    <circle cx="-2.6" cy="3.8" r="1.8"/>
+    <text x="-2.6" y="3.8">{label}</text>
+  </g>
 }
 
 // A label goes below its thing's middle, where it won't cover the thing or a mark on it.

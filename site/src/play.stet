@@ -2,6 +2,7 @@
 import shading { Vec2 }
 import ./game { Game, Tool }
 import ./peel { Peel }
+import ./pins { Pins }
 import ./puzzle { Puzzle }
 import ./things { Depth }
 import ./wall { ticks_per_second }
@@ -17,6 +18,7 @@ var unspent = 0.0
 var seconds_drilled = 0.0
 
 pub live tool: Tool = @game?.tool else :lamp
+pub live pins = @game?.pins else Pins()
 pub live peel = (@game?.guesses.hole).map(hole => Peel { hole, seconds: F32(@seconds_drilled) })
 pub live is_uncovered = @peel?.is_over() == true
 
@@ -48,6 +50,8 @@ pub fn press(at: Vec2) {
       :lamp => game.hold_lamp(at)
       :probe => {}
       :marker(kind) => game.toggle_mark(kind, at)
+      :plaster_pin => game.toggle_plaster_pin(at)
+      :spot_pin => game.toggle_spot_pin(at)
       :drill => game.drill(at)
     }
   }

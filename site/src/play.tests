@@ -101,6 +101,32 @@ test "a marker or the drill stays in hand when the film stops, or is rewound or 
   expect is_chosen(tab, "Drill")
 }
 
+test "pins go in by finger and by keys, add no heat, and stay until the next room" {
+  set_time_limit(8m)
+  tab = open_house()
+  tab.click("Pin plaster")
+  touch(tab, vec2(20.2, 30.8))
+  tab.finger_up()
+  tab.press("a")
+  tab.focus(css("canvas"))
+  for key in ["right", "space", "down", "down", "space"] { tab.press(key) }
+  wait(300ms)
+  expect tab.texts(css(".pin")) == ["P", "A", "B"]
+  places =
+    [0, 1, 2].map(n => tab.attribute(css(":nth-child({n + 1} of .pin)"), "transform") else "")
+  expect places == ["translate(20.5 30.5)", "translate(22.5 30.5)", "translate(22.5 34.5)"]
+  expect tab.is_disabled("Rewind") and warmest(tab) == 20.0
+
+  for key in ["p", "space", "space"] { tab.press(key) }
+  drill_at(tab, patch)
+  tab.set_frame_rate(4)
+  wait(8s)
+  for key in ["a", "space"] { tab.press(key) }
+  expect tab.texts(css(".pin")) == ["A", "B"]
+  tab.click("Next room")
+  expect tab.count(css(".pin")) == 0
+}
+
 test "a drag adds no heat while a running film is replayed or rewound" {
   set_time_limit(8m)
   tab = open_house(rooms_done: 1)

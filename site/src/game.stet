@@ -2,6 +2,7 @@
 import shading { Vec2 }
 import ./fairness { one_tick_on }
 import ./film { Film }
+import ./gaps { Trace }
 import ./grid { spot_count, spot_under }
 import ./guesses { Guesses }
 import ./heat { Heat, degree }
@@ -102,6 +103,16 @@ pub fn Game.surface(self) -> Surface {
 
   @wall.surface()
 }
+
+pub fn Game.traces(self) -> List<Trace> {
+  claim result.size == @pins.lettered.size
+  claim every trace in result { trace.is_true_of(@pins, @film.shots) }
+
+  gaps.traces(@pins, @film.shots)
+}
+
+// The drill stops a film wherever it has got to.
+pub fn Game.is_filming(self) -> Bool { @film.is_running() and not @is_drilled() }
 
 pub fn Game.has_been_warmed(self) -> Bool { @wall.supplied > 0 }
 

@@ -1,0 +1,125 @@
+// What a lettered pin reads against the plaster pin. It's all worked out from the film's shots.
+import ./film { Shot, shots_per_second }
+import ./grid { Spot }
+import ./heat { degree }
+import ./pins { Letter, Pins }
+
+// Gaps begin this many shots after a pin's warmest.
+pub const first_delay = 2 * shots_per_second
+const least_clear_gap = degree / 2
+
+// How much warmer a spot is than the plaster, `delay` shots after each was at its warmest.
+pub data Gap { delay: Int, warmth: Int }
+
+pub type Finding = no_plaster_pin | too_little_film | no_clear_gap | widest(Gap)
+
+pub data Trace { letter: Letter, gaps: List<Gap>, finding: Finding }
+
+// There's one for each lettered pin, from A to C.
+pub fn traces(pins: Pins, shots: [Shot]) -> List<Trace> {
+  claim result.size == pins.lettered.size
+  claim every trace in result { trace.is_true_of(pins, shots) }
+
+  pins.lettered.sorted_by(pin => Int(pin.letter)).map(pin => {
+    plaster = pins.plaster
+      else return Trace { letter: pin.letter, gaps: [], finding: :no_plaster_pin }
+    gaps = gaps_between(shots, pin.spot, plaster)
+    Trace { letter: pin.letter, gaps, finding: finding_in(gaps) }
+  })
+}
+
+pub spec fn Trace.is_true_of(self, pins: Pins, shots: [Shot]) -> Bool {
+  any pin in pins.lettered {
+    pin.letter == @letter
+      and if pins.plaster is some(plaster) {
+        are_gaps_between(@gaps, shots, pin.spot, plaster) and @finding.is_found_in(@gaps)
+      } else {
+        @gaps.is_empty() and @finding is :no_plaster_pin
+      }
+  }
+}
+
+// The sweep reaches the left first, so each spot is timed from its own warmest shot.
+fn gaps_between(shots: [Shot], spot: Spot, plaster: Spot) -> List<Gap> {
+  claim are_gaps_between(result, shots, spot, plaster)
+
+  if shots.is_empty() { return [] }
+  (start, plaster_start) = (warmest_shot(shots, spot), warmest_shot(shots, plaster))
+  count = shots.size - max(start, plaster_start) - first_delay
+  List.filled_by(max(count, 0), index => {
+    delay = first_delay + index
+    warmth = shots[start + delay].surface[spot] - shots[plaster_start + delay].surface[plaster]
+    Gap { delay, warmth }
+  })
+}
+
+spec fn are_gaps_between(gaps: [Gap], shots: [Shot], spot: Spot, plaster: Spot) -> Bool {
+  if shots.is_empty() { return gaps.is_empty() }
+  any start in 0..shots.size {
+    any plaster_start in 0..shots.size {
+      is_first_warmest(shots, spot, start)
+        and is_first_warmest(shots, plaster, plaster_start)
+        and gaps.size == max(shots.size - max(start, plaster_start) - 20, 0)
+        and every index, gap in gaps {
+          gap.delay == 20 + index
+            and gap.warmth
+              == shots[start + 20 + index].surface[spot]
+                - shots[plaster_start + 20 + index].surface[plaster]
+        }
+    }
+  }
+}
+
+fn warmest_shot(shots: [Shot], spot: Spot) -> Int {
+  require not shots.is_empty()
+  claim is_first_warmest(shots, spot, result)
+
+  var warmest = 0
+  for index, shot in shots {
+    if shot.surface[spot] > shots[warmest].surface[spot] { warmest = index }
+  }
+
+  warmest
+}
+
+spec fn is_first_warmest(shots: [Shot], spot: Spot, at: Int) -> Bool {
+  0 <= at < shots.size
+    and (every shot in shots { shot.surface[spot] <= shots[at].surface[spot] })
+    and every earlier in 0..at { shots[earlier].surface[spot] < shots[at].surface[spot] }
+}
+
+fn finding_in(gaps: [Gap]) -> Finding {
+  claim result.is_found_in(gaps)
+
+  widest = gaps.min_by(gap => -gap.warmth.abs()) else return :too_little_film
+  if widest.warmth.abs() < least_clear_gap { :no_clear_gap } else { :widest(widest) }
+}
+
+spec fn Finding.is_found_in(self, gaps: [Gap]) -> Bool {
+  match self {
+    :no_plaster_pin => false
+    :too_little_film => gaps.is_empty()
+    :no_clear_gap => not gaps.is_empty() and every gap in gaps { -500 < gap.warmth < 500 }
+    :widest(widest) => widest.warmth.abs() >= 500
+      and (every gap in gaps { gap.warmth.abs() <= widest.warmth.abs() })
+      and any at in 0..gaps.size {
+        gaps[at] == widest
+          and every earlier in 0..at { gaps[earlier].warmth.abs() < widest.warmth.abs() }
+      }
+  }
+}
+
+pub fn Finding.words(self, is_filming: Bool) -> Text {
+  so_far = if is_filming { " so far" } else { "" }
+  match self {
+    :no_plaster_pin => "needs the plaster pin"
+    :too_little_film => "not enough film"
+    :no_clear_gap => "no clear gap{so_far}"
+    :widest(gap) => {
+      degrees = (F64(gap.warmth.abs()) / F64(degree)).to_fixed(1)
+      seconds = (F64(gap.delay) / F64(shots_per_second)).to_fixed(1)
+      side = if gap.warmth > 0 { "warmer" } else { "cooler" }
+      "{degrees} °C {side} at {seconds} s{so_far}"
+    }
+  }
+}

@@ -1,0 +1,81 @@
+import shading { Vec2, vec2 }
+import ./game { Game }
+import ./grid { spot_count }
+import ./heat { Warmth }
+import ./puzzle { Puzzle }
+import ./rooms { Room }
+
+// A film of 30 shots, in which spot 0 is the plaster and spot 1 is pinned. Both read 5 °C above
+// the room, except in the shots that are listed.
+fn finding_for(plaster: [(Int, Int)], spot: [(Int, Int)]) -> Text {
+  shots = List.filled_by(30, number => {
+    var surface: List<Warmth> = List.filled(spot_count, 0)
+    surface[0] = plaster.first_where(change => change.0 == number)?.1 else 5000
+    surface[1] = spot.first_where(change => change.0 == number)?.1 else 5000
+    Shot { surface: Frozen.of(surface), average: 0 }
+  })
+
+  finding_in(gaps_between(shots, 1, 0)).words(false)
+}
+
+test finding_for {
+  [], []                             => "no clear gap"
+  [], [(25, 4501)]                   => "no clear gap"
+  [], [(25, 4500)]                   => "0.5 °C cooler at 2.5 s"
+  [], [(19, 0), (20, 4000)]          => "1.0 °C cooler at 2.0 s"
+  [], [(22, 3990), (29, 3989)]       => "1.0 °C cooler at 2.9 s"
+  [(22, 4000)], [(24, 4000)]         => "1.0 °C warmer at 2.2 s"
+  [(1, 9000)], [(4, 9000), (6, 9000), (27, 3000)] => "2.0 °C cooler at 2.3 s"
+  [(9, 9000), (29, 4000)], [(21, 0)] => "1.0 °C warmer at 2.0 s"
+  [(10, 9000)], []                   => "not enough film"
+  [], [(10, 9000)]                   => "not enough film"
+}
+
+fn pinned(room: Room, plaster: Vec2, spots: [Vec2]) -> Game {
+  var game = Game(Puzzle(1, room))
+  game.toggle_plaster_pin(plaster + 0.5)
+  for at in spots { game.toggle_spot_pin(at + 0.5) }
+  game
+}
+
+fn sweep_and_wait(edit game: Game, seconds: Int) {
+  game.start_sweep()
+  for _ in 0..seconds * 30 { game.tick() }
+}
+
+fn readings(game: Game) -> List<Text> {
+  game.traces().map(trace => trace.finding.words(game.is_filming()))
+}
+
+test "the swept hallway's pins read its pipe, its hollow, its phone and bare plaster" {
+  set_time_limit(120s)
+  var game = pinned(:hallway, vec2(20, 30), [vec2(50, 10), vec2(76, 31), vec2(56, 46)])
+  sweep_and_wait(edit game, 35)
+  (hollow, phone) = ("17.4 °C warmer at 2.0 s", "4.4 °C cooler at 3.2 s")
+  expect readings(game) == ["4.3 °C cooler at 3.2 s", hollow, phone]
+  game.toggle_spot_pin(vec2(20.5, 50.5))
+  expect readings(game) == ["no clear gap", hollow, phone]
+}
+
+test "the swept attic's pins read as deep as the peel shows" {
+  set_time_limit(120s)
+  places = [vec2(18, 26), vec2(65, 47), vec2(11, 11)]
+  var game = pinned(:attic, vec2(91, 45), places)
+  sweep_and_wait(edit game, 35)
+  game.drill(vec2(5, 5))
+  expect readings(game)
+    == ["1.5 °C warmer at 9.6 s", "1.0 °C cooler at 10.1 s", "2.2 °C cooler at 6.3 s"]
+  found =
+    places.map(at => game.revealed().first_where(thing => thing.distance(at) < 0)?.depth else 0)
+  expect found == [4, 4, 3]
+}
+
+test "a reading is only so far until the film stops, or the drill stops it" {
+  set_time_limit(120s)
+  var game = pinned(:hallway, vec2(20, 30), [vec2(50, 10), vec2(20, 50)])
+  expect readings(game) == ["not enough film", "not enough film"]
+  sweep_and_wait(edit game, 10)
+  expect readings(game) == ["4.3 °C cooler at 3.2 s so far", "no clear gap so far"]
+  game.drill(vec2(5, 5))
+  expect readings(game) == ["4.3 °C cooler at 3.2 s", "no clear gap"]
+}

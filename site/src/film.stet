@@ -4,7 +4,7 @@ import ./wall { Surface, Wall, ticks_per_second }
 
 pub const shots_per_second = 10
 const ticks_per_shot = ticks_per_second / shots_per_second
-const most_shots = 45 * shots_per_second
+pub const most_shots = 45 * shots_per_second
 
 // The film stops this long after the lamp goes out, or a long wait would push out all that's of
 // use.

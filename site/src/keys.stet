@@ -75,6 +75,12 @@ pub view Help() {
         "A close look spends them all on what's near the pointer."
       </p>
       <p>
+        "To read a depth, pin sound plaster, and up to three spots over traces. "
+        "The chart shows each spot's gap from the plaster, timed from when each pin was warmest, "
+        "and the guide under it turns the time of the widest gap into a depth. "
+        "Press a pin again to take it away. One too many moves the oldest."
+      </p>
+      <p>
         "A right mark earns a point for each millimeter of depth. Drilling to the phone earns 100, and a pipe costs 50."
       </p>
       <p>

@@ -2,6 +2,7 @@
 import icons { Icon }
 import ./badges { Badge }
 import ./game { Tool }
+import ./gap_chart { GapChart }
 import ./guesses { Guesses }
 import ./house
 import ./keys { Help }
@@ -35,6 +36,9 @@ pub view Notebook() {
       <p role="status" class="muted">"Stand back…"</p>
     } else {
       <Tools room={@room} guesses={@guesses}/>
+    }
+    if play.peel is not none and not play.pins.lettered.is_empty() {
+      <section><h3>"What the pins read"</h3><GapChart/></section>
     }
     <Help/>
   </aside>
@@ -73,6 +77,11 @@ view Tools(room: Room, guesses: Guesses) {
         <Icon name={icons.map_pin}/>"Pin a spot"
       </ToolButton>
     </div>
+    if not play.pins.lettered.is_empty() {
+      <GapChart/>
+    } else if play.pins.plaster is not none {
+      <small>"Pin a spot, to chart its gap from the plaster."</small>
+    }
   </section>
   if not guesses.marks.is_empty() { <Calls guesses={guesses}/> }
   <section>

@@ -4,8 +4,10 @@ text { font-size: 2px; font-weight: 600; font-variant-numeric: tabular-nums; tex
 .left { text-anchor: end; }
 .wrong { stroke: #ff5a4d; stroke-width: 2.6; stroke-linecap: round; }
 circle { fill: none; stroke: #fff9; stroke-width: 0.18; }
-.pin path, .pin circle { fill: inherit; stroke: #15110e; stroke-width: 0.25; stroke-linejoin: round; }
-.pin text { font-size: 2.6px; fill: #15110e; stroke: none; dominant-baseline: central; }
+.pin circle { stroke: #15110e; stroke-width: 0.3; }
+.pin .edge { stroke-width: 0.7; }
+.pin .point { fill: inherit; }
+.pin text { font-size: 3.2px; fill: inherit; dominant-baseline: central; }
 .aim { fill: #0005; stroke: white; }
 
 @media (width < 40rem) {

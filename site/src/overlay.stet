@@ -60,14 +60,15 @@ view Calls(guesses: Guesses) {
   }
 }
 
-// The head leans away, so that it hides neither its cell nor a mark that's there.
+// A pin's ring goes round a mark that's in the same place, so both show.
 view Pin(spot: Spot, label: Str, color: Literal) {
   at = center_of(spot)
 
   <g class="pin" transform="translate({at.x} {at.y})" fill={color}>
-    <path d="M0 0L-3.2 3.3L-2 4.3z"/>
-    <circle cx="-2.6" cy="3.8" r="1.8"/>
-    <text x="-2.6" y="3.8">{label}</text>
+    <circle class="edge" r="2.3"/>
+    <circle r="2.3" style.stroke={color}/>
+    <circle class="point" r="0.4"/>
+    <text x="-2.9" y="3">{label}</text>
   </g>
 }
 

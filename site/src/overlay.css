@@ -1,6 +1,8 @@
 svg { position: absolute; inset: 0; width: 100%; height: 100%; pointer-events: none; user-select: none; }
 text { font-size: 2px; font-weight: 600; font-variant-numeric: tabular-nums; text-anchor: middle; fill: white; stroke: #15110e; stroke-width: 0.5px; stroke-linejoin: round; paint-order: stroke; }
 .beside { fill: inherit; text-anchor: start; dominant-baseline: central; }
+.depth { dominant-baseline: central; }
+line { stroke: white; stroke-width: 0.2; stroke-linecap: round; }
 .left { text-anchor: end; }
 .wrong { stroke: #ff5a4d; stroke-width: 2.6; stroke-linecap: round; }
 circle { fill: none; stroke: #fff9; stroke-width: 0.18; }

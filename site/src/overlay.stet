@@ -1,15 +1,16 @@
 // What the player puts over the picture. It's kept out of the canvas, so that the thermal view has
 // only temperatures in it.
-import shading { Vec2 }
+import shading { Vec2, vec2 }
 import ./badges { BadgeShape, color_of }
 import ./camera
 import ./framing { always_seen }
 import ./grid { Spot, center_of }
 import ./guesses { Guesses, bit_radius }
+import ./labels { is_called_on_the_left, labels_for }
 import ./lamp { hand_reach }
 import ./play
 import ./scale { celsius }
-import ./things { millimeters }
+import ./things { Thing, millimeters }
 
 live things = play.game?.revealed() else []
 
@@ -32,7 +33,9 @@ pub view Overlay() {
     for pin in play.pins.lettered key pin.letter {
       <Pin spot={pin.spot} label={pin.letter.label} color={pin.letter.color}/>
     }
-    if play.is_uncovered and not camera.is_up { <Depths/> }
+    if play.is_uncovered and not camera.is_up and play.game is some(game) {
+      <Depths things={@things} guesses={game.guesses}/>
+    }
     if camera.is_up and play.game?.lamp.place() is some(at) {
       <circle cx={at.x} cy={at.y} r={hand_reach}/>
     }
@@ -45,8 +48,8 @@ pub view Overlay() {
 // A mark has its call on one side, and on the other its number in the notebook.
 view Calls(guesses: Guesses) {
   for index, mark in guesses.marks key index {
-    is_flipped = mark.at.x > 80
-    side: F32 = if is_flipped { -2.4 } else { 2.4 }
+    is_flipped = is_called_on_the_left(mark)
+    side: F32 = if is_flipped { -2.9 } else { 2.9 }
     <g transform="translate({mark.at.x} {mark.at.y})" fill={color_of(mark.kind)}>
       if guesses.room.count(mark.kind) > 1 {
         <text class="beside" class.left={not is_flipped} x={-side}>
@@ -72,13 +75,14 @@ view Pin(spot: Spot, label: Str, color: Literal) {
   </g>
 }
 
-// A label goes below its thing's middle, where it won't cover the thing or a mark on it.
-view Depths() {
-  for index, thing in @things key index {
-    below: F32 = if thing.kind == :pipe { 4.2 } else { 7.8 }
-    <text class="depth" x={thing.middle().x} y={thing.middle().y + below}>
-      {millimeters(thing.depth)}
-    </text>
+view Depths(things: List<Thing>, guesses: Guesses) {
+  live labels = labels_for(things, guesses, play.pins)
+
+  for index, label in @labels key index {
+    (at, tip) = (label.center, label.tip)
+    start = tip.max(at - vec2(3.6, 1.3)).min(at + vec2(3.6, 1.3))
+    <line x1={start.x} y1={start.y} x2={tip.x} y2={tip.y}/>
+    <text class="depth" x={at.x} y={at.y}>{millimeters(things[index].depth)}</text>
   }
 }
 

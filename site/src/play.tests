@@ -101,6 +101,27 @@ test "a marker or the drill stays in hand when the film stops, or is rewound or 
   expect is_chosen(tab, "Drill")
 }
 
+test "the longest hints keep clear of the wall and the camera on the floor, in any window" {
+  set_time_limit(8m)
+  tab = surveyed_kitchen()
+  tab.click("Stop: 20 mm")
+  for tool in ["Close look", "Drill"] {
+    tab.click(tool)
+    for (width, height) in [
+      (320, 640), (390, 800), (740, 360), (850, 460), (960, 600), (1280, 720),
+    ] {
+      tab.resize(width, height)
+      (stage, box) = (tab.bounding_box(css("canvas")), tab.bounding_box(css(".hint")))
+
+      // The camera's body begins at 78.8, and the wall ends at 60.
+      (camera, foot) = pixel_of(tab, vec2(78.8, 60))
+      expect hint(tab).ends_with(warning)
+      expect box.x >= stage.x and box.x + box.width <= stage.x + camera
+      expect box.y >= stage.y + foot
+    }
+  }
+}
+
 test "pins go in by finger and by keys, add no heat, and stay until the next room" {
   set_time_limit(8m)
   tab = open_house()

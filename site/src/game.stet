@@ -106,6 +106,10 @@ pub fn Game.surface(self) -> Surface {
 
 pub fn Game.traces(self) -> List<Trace> {
   claim result.size == @pins.lettered.size
+  claim every pin in @pins.lettered {
+    any trace in result { trace.letter == pin.letter }
+  }
+
   claim every trace in result { trace.is_true_of(@pins, @film.shots) }
 
   gaps.traces(@pins, @film.shots)
@@ -221,6 +225,16 @@ pub fn Game.tick(edit self) {
   @wall.tick()
   @film.record(@wall, is_lit)
   if was_filming and @film.has_stopped() and @tool == :lamp { @tool = :probe }
+}
+
+spec fn ticked(game: Game) -> Game {
+  var later = game
+  later.tick()
+  later
+}
+
+pub proof fn pins_change_no_heat_or_film(game: Game, pins: Pins) {
+  claim identical(ticked(Game { ..game, pins }), Game { ..ticked(game), pins })
 }
 
 fn Game.shine(edit self) {

@@ -18,6 +18,10 @@ pub data Trace { letter: Letter, gaps: List<Gap>, finding: Finding }
 // There's one for each lettered pin, from A to C.
 pub fn traces(pins: Pins, shots: [Shot]) -> List<Trace> {
   claim result.size == pins.lettered.size
+  claim every pin in pins.lettered {
+    any trace in result { trace.letter == pin.letter }
+  }
+
   claim every trace in result { trace.is_true_of(pins, shots) }
 
   pins.lettered.sorted_by(pin => Int(pin.letter)).map(pin => {

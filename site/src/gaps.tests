@@ -1,9 +1,12 @@
 import shading { Vec2, vec2 }
+import ./film { Film }
 import ./game { Game }
-import ./grid { spot_count }
+import ./grid { spot_at, spot_count }
 import ./heat { Warmth }
+import ./lamp
 import ./puzzle { Puzzle }
 import ./rooms { Room }
+import ./things { Kind, Thing, depths, wall_with }
 
 // A film of 30 shots, in which spot 0 is the plaster and spot 1 is pinned. Both read 5 °C above
 // the room, except in the shots that are listed.
@@ -78,4 +81,28 @@ test "a reading is only so far until the film stops, or the drill stops it" {
   expect readings(game) == ["4.3 °C cooler at 3.2 s so far", "no clear gap so far"]
   game.drill(vec2(5, 5))
   expect readings(game) == ["4.3 °C cooler at 3.2 s", "no clear gap"]
+}
+
+// The guide is the ticket's, so this checks that it suits the heat. The thing is on the right, and
+// the sweep reaches it about a second after the plaster.
+test "the guide gives the depth of a thing that's alone in a wall" {
+  set_time_limit(8m)
+  (kind, depth) = (Kind.all[each(0..4)], depths[each(0..4)])
+  thing = if kind == :pipe {
+    Thing { ..Thing.centered(kind, depth, vec2(70, -5)), end: vec2(70, 65) }
+  } else {
+    Thing.centered(kind, depth, vec2(70, 27))
+  }
+
+  var wall = wall_with([thing]), film = Film()
+  for tick in 0..33 * 30 {
+    if tick < 60 { lamp.sweep(edit wall, tick) }
+    wall.tick()
+    film.record(wall, tick < 60)
+  }
+
+  :widest(gap) = finding_in(gaps_between(film.shots, spot_at(70, 27), spot_at(20, 30)))
+    else panic("there's no clear gap")
+  expect 1 + [25, 50, 80].count(limit => gap.delay >= limit) == depth
+  expect (gap.warmth > 0) == (kind == :hollow)
 }

@@ -138,6 +138,10 @@ pub fn Guesses.outcome(self, things: [Thing]) -> Outcome {
     any thing in things { thing.kind == :pipe and @reaches(thing) }
   }
 
+  // Only a stop at just the phone's depth earns the most.
+  claim (result.points == 200)
+    == (@struck(things) is some(front) and front.kind == :phone and @stop == front.depth)
+
   thing = @struck(things) else return if @stop is none { :brick } else { :plaster }
   match thing.kind {
     :pipe => :pipe
@@ -166,6 +170,8 @@ pub fn Guesses.marks_for(self, thing: Thing, things: [Thing]) -> List<Mark> {
 
 // A thing earns more the deeper it is, and only for the oldest mark that's on it.
 pub fn Guesses.points_for(self, thing: Thing, things: [Thing]) -> Int {
+  claim if every mark in @marks { mark.points_to(things) != thing } { result == 0 }
+
   // Covering a thing with calls is no help: a later mark's never counts.
   claim every index, mark in @marks {
     is_oldest = every earlier in 0..index { @marks[earlier].points_to(things) != thing }

@@ -79,6 +79,10 @@ test "the help opens at its top, and closes" {
   tab.click("How to read a wall")
   expect tab.is_visible("Eye or thermal")
   expect tab.bounding_box(css("dialog h2")).y > 0.0
+  for topic in ["pin sound plaster", "a right call doubles", "the drill's stop", "Pin a spot"] {
+    expect tab.has_text(css("dialog"), topic)
+  }
+
   tab.click("Back to the wall")
   expect not tab.is_visible("Eye or thermal")
 }

@@ -30,7 +30,7 @@ The wall is 96 by 60 cells, in five layers of plaster and two of brick.
 - Proved: each shade that's handed to the thermal view's drawing code comes from that spot's reading and the camera's scale. The reading is the wall's own, as it is now or in just the shot that the camera is set to.
 - Proved: shades go up evenly along the scale, so a warmer spot never gets a lower one. The whole wall's scale starts at the coolest reading and takes in all the rest. A close look's takes in the spots that were picked for its ring, and picking them is only tested. Spots beyond that scale get its first or last color. An end of the legend is open just when some spot lies beyond it. That it's then written with ≤ or ≥ is only tested.
 - The proofs stop where draw/thermal.stet is given the shades. From there on it's tested: in all three palettes, and in a close look, spots on the screen are read against the legend and compared with a wall that the test warms itself. Also only tested: how often the film takes a shot, which shot the slider picks, and what the probe, the clock, the legend and the chart show.
-- The screen blends between neighboring spots. Your marks, the probe and the lamp's outline are drawn over the picture, outside the canvas.
+- The screen blends between neighboring spots. Your marks and pins, the probe and the lamp's outline are drawn over the picture, outside the canvas.
 
 **Every target leaves a visible trace under the standard sweep** (fairness.stet has the rule, and survey.stet checks it).
 - The cold wall gets the Even sweep, and so does the same wall without each pipe, hollow or phone in turn. Half of the spots over that target have to differ by 0.5 °C and a twelfth of the color scale, at three looks in a row, half a second apart, within 15 seconds of the sweep's start. Steel covers are decoys, and aren't checked.
@@ -39,31 +39,39 @@ The wall is 96 by 60 cells, in five layers of plaster and two of brick.
 - The rule and the check share the code for the sweep, for building a wall and for a thing's outline. So it's only tested that the sweep is even, and that each thing fills the cells where the drill would find it. Also only tested: that a wall is soon found, that nothing lies over the phone, and that every target can be marked.
 
 **A film that has stopped is replaced only if you've since chosen Lamp or Even sweep, or gone to the next room** (game.stet, camera.stet).
-- Rewinding, replaying or the film's stopping puts the lamp away. A marker or the drill stays in hand. With no tool, a press on the wall only points. Only choosing Lamp, or a new room, picks the lamp up again.
+- Rewinding, replaying or the film's stopping puts the lamp away. A marker, a pin or the drill stays in hand. With no tool, a press on the wall only points. Only choosing Lamp, or a new room, picks the lamp up again.
 - Proved: when a game's film stops, the lamp is out and isn't in hand. From then on nothing changes that film, unless the game is told to pick up the lamp or to sweep.
 - Proved: rewinding or replaying a film puts the lamp away and leaves any other tool in hand, and a close look never picks the lamp up.
 - Only tested: that the page's other controls don't ask for the lamp or a sweep, that a press with no tool leaves a running film alone, and that the hint warns of a new film once the old one has stopped.
 
 **Nothing shows to the eye until you drill** (game.stet).
 - Proved: the wall's face is all plaster, and a game's list of what's in the wall is empty until there's a hole. A game's wall and puzzle are private, but any code can make the same puzzle again from its house and room.
-- Only tested: that two walls with different things give the same picture and the same words, when cold, during a sweep, and after it with marks made and the drill in hand. The camera on the floor, the legend and the chart are thermal, so they do differ.
+- Only tested: that two walls with different things give the same picture and the same words, when cold, during a sweep, and after it with marks made and the drill in hand. The camera on the floor, the legend, the charts and the pins' readings are thermal, so they do differ. None of them names a thing's depth.
 
 **You get one hole** (guesses.stet, game.stet, progress.stet).
-- Proved: once you've drilled, nothing in that game changes, including the marks, the heat and the film. There are never more marks of a kind than the room says it has.
-- Proved: a press marks or drills only where the aim already was, and only while there's a GPU to draw the wall. If there's no aim, Space puts one in the middle. That the aim is drawn is only tested.
+- Proved: once you've drilled, nothing in that game changes, including the marks, calls, pins and stop, the heat and the film. There are never more marks of a kind than the room says it has.
+- Proved: a press marks, pins or drills only where the aim already was, and only while there's a GPU to draw the wall. If there's no aim, Space puts one in the middle. That the aim is drawn is only tested.
 - Proved: a score is recorded only for the room that's next, and recording it keeps the earlier rooms' scores and never lowers your best. A finished house counts toward that best, up to 1,000,000. That the page saves nothing else is only tested.
-- Only tested: what the drill strikes, which marks are right, the score, and that a reload or a second tab gives no second score.
+- Only tested: which marks are right, and that a reload or a second tab gives no second score.
 
-**All that pins show comes from the film's true readings, and pins change no heat, film or score.**
-- Pins are placed, removed and moved like marks, keep their letters, and outlast a new film. After the drill they stay, fixed, until the next room.
-- A gap is a lettered pin's reading minus the plaster pin's, with each timed from its own warmest shot, the earliest if tied. Gaps run from 2.0 s after that for as long as both have shots, wherever the film is rewound to.
-- Each pin gives its widest gap of either sign, the earliest if tied, or "no clear gap" under 0.5 °C. The game names no depth before the drill, and only shows the guide.
+**All that pins show comes from the film's true readings, and pins change no heat, film or score** (pins.stet, gaps.stet, game.stet).
+- Proved: each lettered pin's gaps are its readings on the film minus the plaster pin's, with each timed from its own warmest shot, the earliest if tied. They run from 2.0 s after that for as long as both have shots. They're worked out from the pins and the film alone, so rewinding can't change them.
+- Proved: a pin's finding is its widest gap of either sign, the earliest if tied, from unrounded readings. If all its gaps are under 0.5 °C it has no clear gap. If it has none at all, the finding says whether the plaster pin or enough film is missing.
+- Proved: placing, moving or removing a pin changes nothing else in a game, and a tick does the same wherever the pins are. Nothing else moves them, not even a new film, and no two have the same letter. The code that scores is never given them.
+- Only tested: where a press puts a pin and which letter it gets, the words and their "so far", the chart, and that the guide gives the right depth for each kind of thing when it's alone in a wall.
 
-**The bit never strikes anything deeper than its stop.**
-- A set drill strikes the front thing under it, if that's no deeper than the stop, and otherwise stops in plain plaster. Each room begins with no stop.
+**The bit never strikes anything deeper than its stop** (guesses.stet).
+- Proved: it strikes the front thing under it if that's no deeper than the stop, and otherwise nothing. A hole only costs points if a pipe is within its reach, and earns 200 just when it strikes the phone at the stop's own depth. A game begins with no stop.
+- Only tested: the other scores for a hole with a stop, the report's words, the cracked screen, and that no water comes from a pipe that's beyond the stop.
 
-**With no calls and no stop, a survey scores as it did before there were any.**
-- If several marks count for one thing, only the oldest scores. A call doesn't change a mark's age, and a new or moved mark has no call.
+**With no calls and no stop, the same marks and hole on the same wall score as they did before there were any** (guesses.stet).
+- Proved, against a copy of the old rule. The two share the code for a thing's outline, and for which thing a mark counts for.
+- Proved: only the oldest mark on a thing scores. A right call doubles its points, and a wrong one halves them. A call changes nothing else, including the order of the marks, and a new or moved mark has none.
+- Only tested: that the notebook's buttons and the keys call the mark that they're for, and that the wall and the report show each call.
+
+**From house 2 on, the phone may lie at any of its room's depths** (puzzle.stet).
+- Proved: it's at one of those depths, and in house 1 at the greatest.
+- Only tested: that each depth comes up in houses 2 to 41, and that house 1's walls are as they were before this rule.
 
 **Whatever is saved, the page opens and a room can be played** (progress.stet).
 - A save is treated as one that can't be read if its house isn't from 1 to 1,000,000, it has over six scores, or a score or its best is beyond ±1,000,000. Play then begins at house 1, with no best.
@@ -79,6 +87,7 @@ Nothing about what a shader draws is proved. The page tests look in the picture 
 - A target has to change the picture, but needn't stand out from its neighbors within 15 seconds. The deep pipe in house 25's study is only plain to see at 19.
 - Marks, calls, pins and the stop don't outlast a reload. Only scores are saved, so a reload before the drill gives the same wall, cold and unmarked.
 - The Even sweep adds to any heat that's there, including that of the demonstration that a newcomer gets after 2.5 seconds. Traces are only checked on a cold wall.
+- The pins' guide is for one Even sweep on a cold wall, so it can mislead after the demonstration or the hand lamp. It can also mislead at a thing's edge, or near another thing. A pin is timed from the warmest shot that's still on the film.
 
 ## What the brief left open
 
@@ -89,9 +98,15 @@ Nothing about what a shader draws is proved. The page tests look in the picture 
 - The camera comes up when the lamp is first put down, and goes down as the wall goes cold, unless you're looking at the film. The film keeps 45 seconds, and stops 30 seconds after the lamp does. If the shot that you've paused at drops off it, the picture and the clock move on to the oldest one that's left.
 - Lighting a lamp takes the camera off the film, and back to the wall as it is.
 - A mark counts for the nearest thing of its kind, within two cells. Where two pipes cross, a mark or the drill meets the one in front.
+- A pin goes in the middle of the cell that's pressed, and takes the first letter that's free. A pin or a mark that's moved becomes the newest.
+- The drill stops the film, so it ends a reading's "so far". If both the plaster pin and film are missing, the page asks for the pin.
+- The pins' chart has a logarithmic time axis, since the guide's times all come early.
+- Where a room has several marks of a kind, they're numbered from the oldest, on the wall and in the notebook. The report also gives calls that didn't score.
+- A drill that stops in plaster still makes dust. Its hole falls away with the plaster and leaves a ring, as does one that just reaches the phone.
+- Each depth is written in the clear place that's nearest to its thing, with a line to it. The hint keeps to the left of the camera on the floor, and wraps if it has to.
 
 ## The code
 
-It's in site/src. The rules are plain values: start with wall.stet, things.stet and game.stet. laws.stet and fairness.stet are only for claims. play.stet, camera.stet and house.stet have the page's state, and app.stet leads to its views. The shaders are in draw/, starting from scene.stet. There are no images.
+It's in site/src. The rules are plain values: start with wall.stet, things.stet and game.stet. laws.stet and fairness.stet are only for claims. play.stet, camera.stet and house.stet have the page's state, and app.stet leads to its views. The shaders are in draw/, starting from scene.stet. There are no images. Stet has no part for charts, so those are plain SVG.
 
-The page uses Stet's look, icons, dialog and shortcuts. It leaves out extra/data_table, since the report is a few lines with nothing to sort or filter; widgets/tabs, since Eye and Thermal share one canvas and have no panels; and toasts and tooltips, since the hint has to stay until it's acted on and every button has words on it.
+The page uses Stet's look, icons, dialog and shortcuts. It leaves out extra/data_table, since the report and the pins' readings are a few lines with nothing to sort or filter; widgets/menus, since a depth's five choices fit in a row and take one press; widgets/tabs, since Eye and Thermal share one canvas and have no panels; and toasts and tooltips, since the hint has to stay until it's acted on and every button has words on it.

@@ -171,6 +171,9 @@ pub fn Guesses.marks_for(self, thing: Thing, things: [Thing]) -> List<Mark> {
 // A thing earns more the deeper it is, and only for the oldest mark that's on it.
 pub fn Guesses.points_for(self, thing: Thing, things: [Thing]) -> Int {
   claim if every mark in @marks { mark.points_to(things) != thing } { result == 0 }
+  claim if every mark in @marks { mark.call is none } {
+    result == plain_points_for(thing, @marks, things)
+  }
 
   // Covering a thing with calls is no help: a later mark's never counts.
   claim every index, mark in @marks {
@@ -189,24 +192,30 @@ pub fn Guesses.points_for(self, thing: Thing, things: [Thing]) -> Int {
 }
 
 pub fn Guesses.score(self, things: [Thing]) -> Int {
+  // With no calls and no stop, the score is as it was before there were any.
   claim if @stop is none and (every mark in @marks { mark.call is none }) {
-    result == plain_score(@marks, @hole, things)
+    result
+      == things.sum(thing => plain_points_for(thing, @marks, things))
+        + plain_points_for_hole(@hole, things)
+  }
+
+  prove if @stop is none {
+    @outcome(things).points == plain_points_for_hole(@hole, things)
   }
 
   things.sum(thing => @points_for(thing, things)) + @outcome(things).points
 }
 
-// The score as it was before there were calls or a stop.
-spec fn plain_score(marks: [Mark], hole: Vec2?, things: [Thing]) -> Int {
-  for_marks = things.sum(thing => {
-    is_marked = marks.any(mark => mark.points_to(things) == thing)
-    if is_marked and thing.kind != :cover { thing.depth * 10 } else { 0 }
-  })
+spec fn plain_points_for(thing: Thing, marks: [Mark], things: [Thing]) -> Int {
+  is_marked = marks.any(mark => mark.points_to(things) == thing)
+  if is_marked and thing.kind != :cover { thing.depth * 10 } else { 0 }
+}
 
-  at = hole else return for_marks
+spec fn plain_points_for_hole(hole: Vec2?, things: [Thing]) -> Int {
+  at = hole else return 0
   match things.filter(thing => thing.distance(at) <= 0.8).min_by(thing => thing.depth)?.kind {
-    some(:phone) => for_marks + 100
-    some(:pipe) => for_marks - 50
-    else => for_marks
+    some(:phone) => 100
+    some(:pipe) => -50
+    else => 0
   }
 }

@@ -8,6 +8,7 @@ A phone has been plastered into a wall, among pipes, hollows and steel covers. W
 
 - **Warm** the wall by dragging the lamp over it, or press Even sweep.
 - **Watch** it in one of three palettes. Point at a spot for its temperature and its cooling curve, take a close look to bring out faint things, or rewind and replay the film. Those put the lamp away, so choose Lamp to warm the wall again.
+- **Cool** the wall to start again, as often as you like, from when it's first warmed until you drill. That puts the lamp away and stops the film, and the wall is cold within ten seconds.
 - **Mark** the pipes, the hollows and the phone. You have one mark for each, and a right one earns a point for each millimeter of depth.
 - **Pin** sound plaster and up to three spots, A to C, and read how deep each lies from the chart of its gap.
 - **Call** a mark 10, 20, 30 or 40 mm. A right call doubles the thing's points, and a wrong one halves them.
@@ -59,6 +60,14 @@ The wall is 96 by 60 cells, in five layers of plaster and two of brick.
 - Proved: a pin's finding is its widest gap of either sign, the earliest if tied, from unrounded readings. If all its gaps are under 0.5 °C it has no clear gap. If it has none at all, the finding says whether the plaster pin or enough film is missing.
 - Proved: placing, moving or removing a pin changes nothing else in a game, and a tick does the same wherever the pins are. Nothing else moves them, not even a new film, and no two have the same letter. The code that scores is never given them.
 - Only tested: where a press puts a pin and which letter it gets, the words and their "so far", the chart, and that the guide gives the right depth for each kind of thing when it's alone in a wall.
+
+**Cooling changes no mark, call, pin, stop or score, and no shot that's on the film** (game.stet, wall.stet).
+- It puts the lamp out and away, leaves any other tool in hand, stops the film and ends the demonstration. The next warming begins a new film.
+- It ends when the wall is cold, or drilled. Cold means that every spot is less than 0.25 °C above the room, and stays so until it's warmed. Until then there's no Lamp, Even sweep or second cooling.
+- Its heat still leaves only through the wall's faces.
+- An Even sweep that's under way finishes first, and is filmed to its end, since only the drill may stop one.
+
+**If you never cool the wall, it and its film are as they were before there was any cooling** (game.stet).
 
 **The bit never strikes anything deeper than its stop** (guesses.stet).
 - Proved: it strikes the front thing under it if that's no deeper than the stop, and otherwise nothing. A hole only costs points if a pipe is within its reach, and earns 200 just when it strikes the phone at the stop's own depth. A game begins with no stop.

@@ -150,3 +150,34 @@ test "pins change no heat, film or score, outlast a new film, and are fixed by t
   pinned.toggle_plaster_pin(vec2(5, 5))
   expect pinned.pins == pins and pinned.guesses.score(pinned.revealed()) == 100
 }
+
+// One number for every unit of heat in the wall, and every reading on the film.
+fn fingerprint(game: Game) -> Int {
+  var mixed = game.film.first
+  for units in game.wall.heat { mixed = (mixed * 31 + units) % 1_000_000_007 }
+  for shot in game.film.shots {
+    for warmth in shot.surface.value { mixed = (mixed * 31 + warmth) % 1_000_000_007 }
+  }
+
+  mixed
+}
+
+// The numbers were written down before a wall could be cooled.
+test "a wall that's never cooled has the heat and the film that it always had" {
+  set_time_limit(120s)
+  var game = new_game(), found = List<Int>()
+  for second in 0..60 {
+    match second {
+      0 => game.demonstrate()
+      8 | 55 => game.start_sweep()
+      18 => game.hold_lamp(vec2(70, 30))
+      19 => game.put_lamp_down()
+      else => {}
+    }
+
+    run(edit game, ticks_per_second)
+    if second is 6 | 17 | 54 | 59 { found.push(fingerprint(game)) }
+  }
+
+  expect found == [513_412_249, 817_622_588, 183_321_089, 764_401_877]
+}

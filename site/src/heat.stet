@@ -28,8 +28,9 @@ pub table Material | capacity: Capacity | pace: Share {
 }
 
 // The heat that passes in one tick from a cell of material `a` to its neighbor of material `b`.
-// It's negative if it goes the other way. The slower material sets the pace.
-pub fn flow(heat_a: Heat, a: Material, heat_b: Heat, b: Material) -> Int {
+// It's negative if it goes the other way. The slower material sets the pace, unless `least_pace` is
+// faster.
+pub fn flow(heat_a: Heat, a: Material, heat_b: Heat, b: Material, least_pace: Share = 0) -> Int {
   // Heat only goes from the warmer cell to the cooler, and never so much that they change places.
   spec lead_before = heat_a * b.capacity - heat_b * a.capacity
   spec lead_after = (heat_a - result) * b.capacity - (heat_b + result) * a.capacity
@@ -40,7 +41,7 @@ pub fn flow(heat_a: Heat, a: Material, heat_b: Heat, b: Material) -> Int {
   claim if lead_before.abs() >= degree / 5 * a.capacity * b.capacity { result != 0 }
 
   to_level = (heat_a * b.capacity - heat_b * a.capacity) / (a.capacity + b.capacity)
-  to_level * min(a.pace, b.pace) / whole
+  to_level * max(min(a.pace, b.pace), least_pace) / whole
 }
 
 test flow {
@@ -50,3 +51,5 @@ test flow {
   8000, :plaster, 0, :air         => 10
   8000, :plaster, 64_000, :copper => 0
 }
+
+expect flow(8000, :plaster, 0, :plaster, least_pace: whole) == 4000

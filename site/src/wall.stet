@@ -1,7 +1,7 @@
 // The heat in a wall. Other modules can only change a Wall through these methods, so its rules hold
 // whatever they do.
 import ./grid { Cell, Spot, cell_count, columns, layers, rows, spot_count }
-import ./heat { Heat, Material, Share, Warmth, flow, lamp_warmth, whole }
+import ./heat { Heat, Material, Share, Warmth, degree, flow, lamp_warmth, whole }
 import ./laws {
   are_touching, conducts_and_cools, gives, is_one_trade, no_trades, only_conducts, only_faces_lose,
 }
@@ -10,6 +10,10 @@ pub const ticks_per_second = 30
 
 // In each tick, a cell on either face gives the air one part in this many of its heat.
 const loss_divisor = 220
+const chill_divisor = 2
+
+// The most warmth that counts as cold.
+const cold_warmth = degree / 4 - 1
 const first_back_cell = cell_count - spot_count
 
 pub type Materials = List<Material> where it.size == cell_count
@@ -63,8 +67,30 @@ pub fn Wall.tick(edit self) {
   // Nor does it grow a hot spot: no cell ends up warmer than the warmest one was.
   claim grows_no_hot_spot(old self, self)
 
-  @conduct()
-  @cool_faces()
+  @conduct(0)
+  @cool_faces(loss_divisor)
+}
+
+// A tick of a wall that's being cooled. A hot one would take four minutes of plain ticks, and
+// hurrying through those would make the page stutter. This keeps the same laws for the same work,
+// but each trade goes all the way to level, and the faces lose far more.
+pub fn Wall.chill(edit self) {
+  claim @supplied == old @supplied and @heat.sum() <= (old @heat).sum()
+  claim grows_no_hot_spot(old self, self)
+
+  @conduct(whole)
+  @cool_faces(chill_divisor)
+}
+
+// A cold face isn't enough, since heat that's left inside would come back to it.
+pub fn Wall.is_cold(self) -> Bool {
+  claim result == @is_no_warmer_than(249)
+
+  for cell in 0..cell_count {
+    if @heat[cell] > @materials[cell].capacity * cold_warmth { return false }
+  }
+
+  true
 }
 
 spec fn Wall.is_no_warmer_than(self, limit: Int) -> Bool {
@@ -79,56 +105,59 @@ spec fn grows_no_hot_spot(before: Wall, after: Wall) -> Bool {
 
 // Every cell trades with each of its neighbors once. In a layer, the pairs that begin at an even
 // column or row go before the odd ones, so that heat doesn't drift the way that the loops run.
-fn Wall.conduct(edit self) {
+fn Wall.conduct(edit self, least_pace: Share) {
   claim @supplied == old @supplied and @lost == old @lost
   claim only_conducts(@materials, old @heat, @heat) and grows_no_hot_spot(old self, self)
 
   proof no_trades(@materials, @heat)
   for parity in 0..2 {
     for cell in parity..cell_count - 1 by 2 {
-      if cell % columns < columns - 1 { @trade(cell, cell + 1) }
+      if cell % columns < columns - 1 { @trade(cell, cell + 1, least_pace) }
     }
   }
 
   for parity in 0..2 {
     for line in parity..layers * rows by 2 {
       if line % rows == rows - 1 { continue }
-      for cell in line * columns..(line + 1) * columns { @trade(cell, cell + columns) }
+      for cell in line * columns..(line + 1) * columns { @trade(cell, cell + columns, least_pace) }
     }
   }
 
-  for cell in 0..first_back_cell { @trade(cell, cell + spot_count) }
+  for cell in 0..first_back_cell { @trade(cell, cell + spot_count, least_pace) }
 }
 
-fn Wall.trade(edit self, a: Cell, b: Cell) {
+fn Wall.trade(edit self, a: Cell, b: Cell, least_pace: Share) {
   require a != b
   proved require are_touching(a, b)
   claim @supplied == old @supplied and @lost == old @lost
   claim is_one_trade(@materials, old @heat, @heat) and grows_no_hot_spot(old self, self)
 
-  moved = flow(@heat[a], @materials[a], @heat[b], @materials[b])
+  moved = flow(@heat[a], @materials[a], @heat[b], @materials[b], least_pace: least_pace)
   @heat[a] -= moved
   @heat[b] += moved
   prove gives(@materials, old @heat, @heat, a, b) or gives(@materials, old @heat, @heat, b, a)
 }
 
-fn Wall.cool_faces(edit self) {
+fn Wall.cool_faces(edit self, divisor: Int) {
+  proved require divisor >= 1
   claim @supplied == old @supplied and @lost >= old @lost
   claim every cell in spot_count..first_back_cell { @heat[cell] == (old @heat)[cell] }
   claim only_faces_lose(old @heat, @heat)
 
   for spot in 0..spot_count {
-    @cool(spot)
-    @cool(first_back_cell + spot)
+    @cool(spot, divisor)
+    @cool(first_back_cell + spot, divisor)
   }
 }
 
 // The loss is rounded up, so that a face goes on cooling until it has nothing left.
-fn Wall.cool(edit self, cell: Cell) {
+fn Wall.cool(edit self, cell: Cell, divisor: Int) {
+  proved require divisor >= 1
+
   // Only a cell on a face may lose heat.
   proved require cell < spot_count or cell >= first_back_cell
 
-  loss = @heat[cell].ceil_div(loss_divisor)
+  loss = @heat[cell].ceil_div(divisor)
   @heat[cell] -= loss
   @lost += loss
 }

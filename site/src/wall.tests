@@ -1,5 +1,8 @@
 import random
 import ./grid { cell_at, spot_at }
+import ./layout
+import ./rooms { Room }
+import ./things { wall_with }
 
 fn plain_wall() -> Wall { Wall(List.filled(cell_count, Material.plaster)) }
 
@@ -52,7 +55,7 @@ test "an evenly warmed wall cools evenly, since its edges lose nothing" {
 test "both faces lose heat" {
   before = after_a_touch(0, 90)
   var wall = copy before
-  wall.cool_faces()
+  wall.cool_faces(loss_divisor)
   expect wall.heat[0] < before.heat[0]
   expect wall.heat[first_back_cell] < before.heat[first_back_cell]
 }
@@ -101,4 +104,26 @@ test "every two cells that touch trade once in a tick, and all of both faces coo
   expected = plainly_ticked(wall)
   wall.tick()
   for cell, units in expected { expect wall.heat[cell] == units }
+}
+
+test "a wall isn't cold while any cell is a quarter of a degree above the room" {
+  cell = each(0, cell_at(spot_at(40, 30), 3), cell_count - 1)
+  for (warmth, is_cold) in [(249, true), (250, false)] {
+    var heat: List<Heat> = List.filled(cell_count, 0)
+    heat[cell] = warmth * 8
+    expect Wall { ..plain_wall(), heat, supplied: warmth * 8 }.is_cold() == is_cold
+  }
+}
+
+// Every cell begins as hot as the lamp, which is more than any player could manage. The walls are
+// scattered as a puzzle's are, but skip its slow survey.
+test "any room's wall is chilled within five seconds, however hot it is" (room: Room, seed: u32) {
+  set_time_limit(120s)
+  var rng = random.new(seed)
+  things = layout.scatter(room, rng.between(room.shallowest, room.deepest), edit rng) else return
+  materials = wall_with(things).materials
+  heat: List<Heat> = materials.map(material => material.capacity * lamp_warmth)
+  var wall = Wall { materials, supplied: heat.sum(), heat }
+  for _ in 0..5 * ticks_per_second { wall.chill() }
+  expect wall.is_cold()
 }

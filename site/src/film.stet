@@ -80,6 +80,12 @@ pub fn Film.record(edit self, wall: Wall, is_lit: Bool) {
   @ticks += 1
 }
 
+pub fn Film.stop(edit self) {
+  claim not @is_running() and identical(@shots, old @shots) and @first == old @first
+
+  @ticks_left = 0
+}
+
 fn Film.add(edit self, take surface: Surface) {
   average = surface.sum() / spot_count
   @shots.push(Shot { surface: Frozen.of(surface), average })

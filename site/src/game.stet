@@ -47,6 +47,7 @@ pub type Game {
   pub readonly film: Film = Film(),
   pub readonly lamp: Lamp = :off,
   pub readonly tool: Tool = :lamp,
+  pub readonly is_cooling: Bool = false,
 }
   // The wall that's played is the one that was checked, and the marks are those of its room.
   claim @wall.materials == wall_with(@puzzle.things).materials and @guesses.room == @puzzle.room
@@ -56,10 +57,9 @@ pub type Game {
   claim every pub method {
     if old @guesses.hole is not none { identical(self, old self) }
   }
-  // Only time changes the wall or the film.
-  claim every pub method except [tick] {
-    identical(@wall, old @wall) and identical(@film, old @film)
-  }
+  // Only time changes the wall or the film, except that cooling stops the film.
+  claim every pub method except [tick] { identical(@wall, old @wall) }
+  claim every pub method except [tick, cool] { identical(@film, old @film) }
   // Pins stay where they're put, even through a new film.
   claim every pub method except [toggle_plaster_pin, toggle_spot_pin] {
     identical(@pins, old @pins)
@@ -121,10 +121,10 @@ pub fn Game.is_filming(self) -> Bool { @film.is_running() and not @is_drilled() 
 pub fn Game.has_been_warmed(self) -> Bool { @wall.supplied > 0 }
 
 pub fn Game.pick_up(edit self, tool: Tool) {
-  claim @is_drilled() or @tool == tool
+  claim @is_drilled() or @tool == if @is_cooling and tool == :lamp { old @tool } else { tool }
   claim if (old self).keeps_its_film() and tool != :lamp { @keeps_its_film() }
 
-  if @is_drilled() { return }
+  if @is_drilled() or (@is_cooling and tool == :lamp) { return }
   @put_lamp_down()
   @tool = tool
 }
@@ -151,10 +151,26 @@ pub fn Game.put_lamp_down(edit self) {
 }
 
 pub fn Game.start_sweep(edit self) {
-  claim @is_drilled() or old @lamp is :sweeping(_) or @lamp is :sweeping(0)
+  claim @is_drilled() or @is_cooling or old @lamp is :sweeping(_) or @lamp is :sweeping(0)
 
-  if @is_drilled() or @lamp is :sweeping(_) { return }
+  if @is_drilled() or @is_cooling or @lamp is :sweeping(_) { return }
   @lamp = :sweeping(0)
+}
+
+pub fn Game.can_be_cooled(self) -> Bool {
+  @has_been_warmed() and not @is_cooling and not @is_drilled()
+}
+
+// Only the drill may stop a sweep, so one that's under way is shone and filmed to its end first.
+pub fn Game.cool(edit self) {
+  if not @can_be_cooled() { return }
+  @put_lamp_away()
+  if @lamp is not :sweeping(_) {
+    @lamp = :off
+    @film.stop()
+  }
+
+  @is_cooling = true
 }
 
 // This does nothing once the player has made a start of their own.
@@ -187,7 +203,7 @@ pub fn Game.drill(edit self, at: Vec2) {
   }
 
   @guesses.drill(at)
-  if @guesses.hole is not none { @lamp = :off }
+  if @guesses.hole is not none { (@lamp, @is_cooling) = (:off, false) }
 }
 
 pub fn Game.is_drilled(self) -> Bool { @guesses.hole is not none }
@@ -220,10 +236,17 @@ pub fn Game.tick(edit self) {
   }
 
   if @is_drilled() { return }
+  if @is_cooling and @lamp == :off {
+    @wall.chill()
+    @is_cooling = not @wall.is_cold()
+    return
+  }
+
   (is_lit, was_filming) = (@lamp != :off, @film.is_running())
   @shine()
   @wall.tick()
   @film.record(@wall, is_lit)
+  if @is_cooling and @lamp == :off { @film.stop() }
   if was_filming and @film.has_stopped() and @tool == :lamp { @tool = :probe }
 }
 

@@ -181,3 +181,89 @@ test "a wall that's never cooled has the heat and the film that it always had" {
 
   expect found == [513_412_249, 817_622_588, 183_321_089, 764_401_877]
 }
+
+// Returns the number of ticks that it took.
+fn finish_cooling(edit game: Game) -> Int {
+  var ticks = 0
+  while game.is_cooling {
+    game.tick()
+    ticks += 1
+  }
+
+  ticks
+}
+
+test "a cooled wall is soon cold and stays so, and keeps its film until it's next warmed" {
+  set_time_limit(120s)
+  var game = new_game()
+  match each("sweep", "held lamp", "flick", "demonstration") {
+    "sweep" => game.start_sweep()
+    "held lamp" => game.hold_lamp(vec2(50, 10))
+    "flick" => {
+      game.hold_lamp(vec2(50, 10))
+      run(edit game, 30)
+      game.hold_lamp(vec2(80, 30))
+      game.put_lamp_down()
+    }
+    else => game.demonstrate()
+  }
+
+  if game.lamp is not :lifted(_) { run(edit game, 90) }
+  (shots, supplied) = (copy game.film.shots, game.wall.supplied)
+  game.cool()
+  expect game.lamp == :off and game.tool == :probe and game.film.has_stopped()
+  expect 0 < finish_cooling(edit game) <= 3 * ticks_per_second
+  for _ in 0..10 * ticks_per_second {
+    expect game.surface().all(warmth => warmth < 250)
+    game.demonstrate()
+    game.hold_lamp(vec2(50, 10))
+    game.tick()
+  }
+
+  expect game.film.shots == shots and game.wall.supplied == supplied
+  game.pick_up(:lamp)
+  game.hold_lamp(vec2(50, 10))
+  game.tick()
+  expect game.film.shots.size == 1 and game.film.is_running()
+}
+
+test "there's no lamp or sweep while the wall cools, and no cooling before warmth or after a hole" {
+  var game = new_game()
+  untouched = copy game
+  game.cool()
+  expect game == untouched
+
+  game.start_sweep()
+  run(edit game, 70)
+  game.pick_up(:marker(:pipe))
+  game.cool()
+  run(edit game, 5)
+  cooling = copy game
+  game.pick_up(:lamp)
+  game.start_sweep()
+  game.cool()
+  expect game == cooling and game.is_cooling and game.tool == :marker(:pipe)
+
+  game.drill(vec2(5, 5))
+  drilled = copy game
+  game.cool()
+  run(edit game, 5)
+  expect game == drilled and not game.is_cooling and game.wall == cooling.wall
+}
+
+test "a sweep that's under way is shone and filmed to its end, and then the wall is cooled" {
+  set_time_limit(120s)
+  var plain = new_game()
+  plain.start_sweep()
+  done = each(5, 30, 59)
+  run(edit plain, done)
+  var cooled = copy plain
+  cooled.cool()
+  expect cooled.is_cooling and cooled.tool == :probe
+
+  run(edit plain, 60 - done)
+  run(edit cooled, 60 - done)
+  expect cooled.wall == plain.wall and cooled.film.has_stopped()
+  expect finish_cooling(edit cooled) <= 3 * ticks_per_second
+  expect cooled.film.shots == plain.film.shots and cooled.wall.is_cold()
+}

@@ -73,6 +73,26 @@ test "the swept attic's pins read as deep as the peel shows" {
   expect found == [4, 4, 3]
 }
 
+// A cold wall may still hold a little heat, and holds the most on the tick that its cooling ends.
+test "the attic's pins read about as on a new wall, after two sweeps and a cooling" {
+  set_time_limit(120s)
+  var game = pinned(:attic, vec2(91, 45), [vec2(18, 26), vec2(65, 47), vec2(11, 11)])
+  for _ in 0..2 { sweep_and_wait(edit game, 8) }
+  game.cool()
+  if each(true, false) {
+    for _ in 0..10 * 30 { game.tick() }
+  } else {
+    while game.is_cooling { game.tick() }
+  }
+
+  sweep_and_wait(edit game, 35)
+  traces = game.traces()
+  for index, (warmth, delay) in [(1500, 96), (-1000, 101), (-2200, 63)] {
+    :widest(gap) = traces[index].finding else panic("there's no clear gap")
+    expect (gap.warmth - warmth).abs() <= 400 and (gap.delay - delay).abs() <= 3
+  }
+}
+
 test "a reading is only so far until the film stops, or the drill stops it" {
   set_time_limit(120s)
   var game = pinned(:hallway, vec2(20, 30), [vec2(50, 10), vec2(20, 50)])
@@ -95,6 +115,17 @@ test "the guide gives the depth of a thing that's alone in a wall" {
   }
 
   var wall = wall_with([thing]), film = Film()
+
+  // The wall is new, or has been swept and then cooled for no longer than it takes.
+  if each(false, true) {
+    for tick in 0..10 * 30 {
+      if tick < 60 { lamp.sweep(edit wall, tick) }
+      wall.tick()
+    }
+
+    while not wall.is_cold() { wall.chill() }
+  }
+
   for tick in 0..33 * 30 {
     if tick < 60 { lamp.sweep(edit wall, tick) }
     wall.tick()

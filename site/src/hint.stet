@@ -10,6 +10,7 @@ fn advice(game: Game, is_close: Bool, is_uncovered: Bool) -> Text? {
   }
 
   if game.is_drilled() { return none }
+  if game.is_cooling { return "Cooling the wall…" }
   step = try next_step(game, is_close)
   if game.film.has_stopped() { "{step} Warming the wall starts a new film." } else { step }
 }

@@ -8,11 +8,12 @@ import ./guesses { is_within_a_click }
 import ./play
 import ./things { Depth }
 
-type Order = pick_up(Tool) | sweep | switch_view | look_closely | replay | next_call | next_stop
+type Order = pick_up(Tool) | sweep | cool | switch_view | look_closely | replay | next_call | next_stop
 
 const commands: List<Command<Order>> = [
   Command { id: :pick_up(:lamp), label: "Lamp", keys: "l" },
   Command { id: :sweep, label: "Even sweep", keys: "s" },
+  Command { id: :cool, label: "Cool the wall", keys: "k" },
   Command { id: :switch_view, label: "Eye or thermal", keys: "t" },
   Command { id: :look_closely, label: "Close look", keys: "c" },
   Command { id: :replay, label: "Replay", keys: "r" },
@@ -33,6 +34,7 @@ pub fn press(event: KeyEvent) {
   match order {
     :pick_up(tool) => play.pick_up(tool)
     :sweep => play.sweep()
+    :cool => play.cool()
     :switch_view => camera.set_up(not camera.is_up)
     :look_closely => camera.toggle_close()
     :replay => camera.replay()

@@ -48,9 +48,16 @@ view Tools(room: Room, guesses: Guesses) {
   <section>
     <h3>"Warm the wall"</h3>
     <div class="pair">
-      <ToolButton tool={:lamp} label="Lamp"><Icon name={icons.sun}/>"Lamp"</ToolButton>
-      <button on.click={play.sweep()}><Icon name={icons.move_right}/>"Even sweep"</button>
+      <ToolButton tool={:lamp} label="Lamp" disabled={play.is_cooling}>
+        <Icon name={icons.sun}/>"Lamp"
+      </ToolButton>
+      <button disabled={play.is_cooling} on.click={play.sweep()}>
+        <Icon name={icons.move_right}/>"Even sweep"
+      </button>
     </div>
+    <button disabled={not play.can_cool} on.click={play.cool()}>
+      <Icon name={icons.snowflake}/>"Cool the wall"
+    </button>
   </section>
   <section>
     <h3>"Mark what you see"</h3>
@@ -116,8 +123,8 @@ view Entry(kind: Kind, count: Str) {
   <small class="count">{count}</small>
 }
 
-view ToolButton(tool: Tool, label: Str, children: view()) {
-  <button aria-label={label} aria-pressed={play.tool == tool} on.click={play.pick_up(tool)}>
+view ToolButton(tool: Tool, label: Str, children: view(), ...button) {
+  <button aria-label={label} aria-pressed={play.tool == tool} on.click={play.pick_up(tool)} ...>
     children()
   </button>
 }

@@ -19,6 +19,8 @@ var seconds_drilled = 0.0
 
 pub live tool: Tool = @game?.tool else :lamp
 pub live pins = @game?.pins else Pins()
+pub live is_cooling = @game?.is_cooling == true
+pub live can_cool = @game?.can_be_cooled() == true
 pub live peel = (@game?.guesses.hole).map(hole => Peel { hole, seconds: F32(@seconds_drilled) })
 pub live is_uncovered = @peel?.is_over() == true
 
@@ -73,6 +75,10 @@ pub fn release() {
 
 pub fn sweep() {
   if edit @game is some(game) { game.start_sweep() }
+}
+
+pub fn cool() {
+  if edit @game is some(game) { game.cool() }
 }
 
 pub fn demonstrate() {

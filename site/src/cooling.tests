@@ -1,0 +1,179 @@
+// Cooling the wall, as a player meets it.
+import shading { vec2 }
+import test_tabs { BrowserTab, becomes_true, css, wait }
+import ./player { click_at, degrees, hold_at, open_house, point }
+
+with test_tabs
+
+const cooling = "Cooling the wall…"
+const pipe = vec2(50.5, 10.5)
+const hollow = vec2(76.5, 31.5)
+const phone = vec2(56.5, 46.5)
+
+fn hint(tab: BrowserTab) -> Text { tab.texts(css(".hint")).join(" ") }
+
+fn readings(tab: BrowserTab) -> List<Text> { tab.texts(css(".gap span")) }
+
+// A cold wall may still hold a little heat, so a reading may be 0.4 °C and 0.3 s from a new one's.
+fn is_about(reading: Str, gap: F64, side: Str, seconds: F64) -> Bool {
+  [size, "°C", found_side, "at", time, "s"] = reading.words().list() else return false
+  found_side == side
+    and size.to_float() is some(found_gap)
+    and time.to_float() is some(found_seconds)
+    and (found_gap - gap).abs() <= 0.4
+    and (found_seconds - seconds).abs() <= 0.3
+}
+
+fn last_shot(tab: BrowserTab) -> Int? { tab.attribute("Rewind", "max")?.to_int() }
+
+fn unavailable(tab: BrowserTab) -> List<Bool> {
+  ["Lamp", "Even sweep", "Cool the wall"].map(label => tab.is_disabled(label))
+}
+
+// The legend spans at least 2 °C, so its top says nothing of a cold wall. The probe does.
+fn is_cold(tab: BrowserTab) -> Bool {
+  tab.click("Thermal")
+  [pipe, hollow, phone, vec2(20.5, 30.5), vec2(8.5, 3.5), vec2(88.5, 14.5)].all(at => {
+    point(tab, at)
+    degrees(tab, ".probe text") <= 18.2
+  })
+}
+
+fn pin_the_hallway(tab: BrowserTab) {
+  tab.click("Pin plaster")
+  click_at(tab, vec2(20.5, 30.5))
+  tab.click("Pin a spot")
+  for at in [pipe, hollow, phone] { click_at(tab, at) }
+}
+
+test "after the demonstration and a cooling, a sweep's pins read about as on a new wall" {
+  set_time_limit(16m)
+  tab = open_house()
+  tab.set_frame_rate(4)
+  wait(17s)
+  tab.click("Cool the wall")
+  wait(10s)
+  tab.click("Even sweep")
+  wait(35s)
+  pin_the_hallway(tab)
+  found = readings(tab)
+  expect is_about(found[0], 4.3, "cooler", 3.2)
+  expect is_about(found[1], 17.4, "warmer", 2.0)
+  expect is_about(found[2], 4.4, "cooler", 3.2)
+  expect tab.attribute("Rewind", "min") == "0" and last_shot(tab) == 319
+}
+
+test "cooling stops the film, which can still be rewound and read by the pins" {
+  set_time_limit(16m)
+  tab = open_house()
+  tab.click("Even sweep")
+  tab.set_frame_rate(4)
+  wait(10s)
+  pin_the_hallway(tab)
+  expect readings(tab)[0] == "4.3 °C cooler at 3.2 s so far" and not is_cold(tab)
+  (last, so_far) = (last_shot(tab), readings(tab))
+
+  tab.click("Cool the wall")
+  for pause in [0s, 10s, 30s] {
+    wait(pause)
+    expect readings(tab) == so_far.map(words => words.replace(" so far", ""))
+    expect last_shot(tab) == last and (pause == 0s or is_cold(tab))
+    tab.type("Rewind", "40")
+    expect tab.texts(css(".clock, .legend span")) == ["24.1 °C", "46.8 °C", "4.0 s"]
+    tab.click("Go live")
+  }
+
+  expect tab.attribute("Pin a spot", "aria-pressed") == "true"
+}
+
+test "cooling ends the demonstration for good, and a drag then warms nothing until Lamp" {
+  set_time_limit(16m)
+  tab = open_house()
+  tab.click("Thermal")
+  wait(3700ms)
+  lamp_outline = css("circle[r='17']")
+  expect tab.count(lamp_outline) == 1 and not is_cold(tab)
+  tab.click("Cool the wall")
+  expect tab.count(lamp_outline) == 0 and hint(tab) == cooling
+  last = last_shot(tab)
+
+  tab.set_frame_rate(4)
+  for pause in [10s, 60s] {
+    wait(pause)
+    expect is_cold(tab)
+  }
+
+  hold_at(tab, pipe, 1s)
+  expect is_cold(tab) and last_shot(tab) == last
+  expect hint(tab) == "Point to read a spot, or choose Lamp. Warming the wall starts a new film."
+  tab.click("Lamp")
+  hold_at(tab, pipe, 500ms)
+  expect not is_cold(tab) and last_shot(tab) is some(3..=5)
+}
+
+test "marks, calls, the stop and the drill in hand all outlast a cooling, which is free" {
+  set_time_limit(8m)
+  tab = open_house()
+  tab.click("Even sweep")
+  wait(5s)
+  for (kind, at) in [("pipe", pipe), ("hollow", hollow), ("phone", phone)] {
+    tab.click("Mark a {kind}")
+    click_at(tab, at)
+  }
+
+  for label in ["Call pipe: 20 mm", "Call hollow: 30 mm", "Stop: 20 mm", "Drill", "Cool the wall"] {
+    tab.click(label)
+  }
+
+  tab.set_frame_rate(4)
+  wait(10s)
+  click_at(tab, phone)
+  wait(9s)
+  expect tab.texts(css("dd"))[0] == "265"
+}
+
+test "the key cools only a wall that has been warmed, and drilling ends the cooling" {
+  set_time_limit(8m)
+  tab = open_house(rooms_done: 1)
+  tab.press("k")
+  expect unavailable(tab) == [false, false, true]
+  expect hint(tab) == "Drag across the plaster to warm it."
+
+  tab.click("Even sweep")
+  wait(5s)
+  for key in ["k", "d"] { tab.press(key) }
+  expect hint(tab) == cooling
+  click_at(tab, vec2(62, 14))
+  expect hint(tab) == ""
+  wait(9s)
+  expect tab.texts(css(".verdict > *")) == ["You found the phone.", "+100"]
+  before = tab.screen()
+  tab.press("k")
+  wait(3s)
+  expect tab.screen() == before and degrees(tab, ".warmest") > 25.0
+}
+
+test "Lamp, Even sweep and Cool the wall wait until it's cold, by key too, and the rest don't" {
+  set_time_limit(8m)
+  tab = open_house(rooms_done: 1)
+
+  // The second cooling is pressed halfway through its sweep, which is filmed to its end.
+  for (pause, last, marker) in [(5s, 49, "1"), (1s, 19, "2")] {
+    tab.click("Even sweep")
+    wait(pause)
+    tab.click("Cool the wall")
+    wait(200ms)
+    for key in ["l", "s", "k"] { tab.press(key) }
+    expect unavailable(tab) == [true, true, true] and hint(tab) == cooling
+    expect tab.attribute("Lamp", "aria-pressed") == "false"
+
+    // The button that had the focus is disabled now, and mustn't swallow the other keys.
+    marks = tab.count(css(".mark"))
+    tab.press(marker)
+    click_at(tab, pipe)
+    expect tab.count(css(".mark")) == marks + 1 and hint(tab) == cooling
+
+    expect becomes_true(4s, () => hint(tab) != cooling)
+    expect unavailable(tab) == [false, false, false] and is_cold(tab) and last_shot(tab) == last
+  }
+}

@@ -58,7 +58,7 @@ pub view GapChart() {
     }
     <figcaption>
       "After one Even sweep on a cold wall, widest before 2.5 s means 10 mm, before 5 s 20 mm, "
-      "before 8 s 30 mm, and later 40 mm."
+      "before 8 s 30 mm, and later 40 mm. Press Cool the wall before you sweep a warm one."
     </figcaption>
   </figure>
 }

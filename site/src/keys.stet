@@ -83,6 +83,10 @@ pub view Help() {
         "Press a pin again to take it away. One too many moves the oldest."
       </p>
       <p>
+        "The guide needs a cold wall, so press Cool the wall before you sweep a warm one. "
+        "It's free, and keeps your marks and pins. The film stops, and lasts until you next warm the wall."
+      </p>
+      <p>
         "A right mark earns a point for each millimeter of depth. Drilling to the phone earns 100, and a pipe costs 50."
       </p>
       <p>

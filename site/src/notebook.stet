@@ -93,10 +93,10 @@ view Tools(room: Room, guesses: Guesses) {
   if not guesses.marks.is_empty() { <Calls guesses={guesses}/> }
   <section>
     <h3>"Drill once, for the phone"</h3>
-    <ToolButton tool={:drill} label="Drill"><Icon name={icons.drill}/>"Drill"</ToolButton>
     <DepthChoice label="Stop" chosen={guesses.stop} on.choose={play.set_stop(value)}>
       "Stop"
     </DepthChoice>
+    <ToolButton tool={:drill} label="Drill"><Icon name={icons.drill}/>"Drill"</ToolButton>
   </section>
 }
 

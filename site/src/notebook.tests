@@ -47,6 +47,25 @@ test "the report scores the marks and the hole, and leads on to the next room" {
   expect tab.texts(css("dd")) == ["−50", "70"]
 }
 
+test "Stop is above Drill, and Lamp, Even sweep and Cool the wall can be read and pressed" {
+  set_time_limit(8m)
+  tab = open_house(rooms_done: 1)
+  width = each(390, 960)
+  tab.resize(width, 800)
+  stop = tab.bounding_box(css("[aria-label=Stop]"))
+  expect stop.y + stop.height <= tab.bounding_box("Drill").y
+
+  for label in ["Lamp", "Even sweep", "Cool the wall"] {
+    box = tab.bounding_box(label)
+    expect tab.texts(label) == [label] and not tab.overflows_horizontally(label)
+    expect box.x >= 0.0 and box.x + box.width <= F64(width) and box.height >= 40.0
+    tab.click(label)
+    wait(500ms)
+  }
+
+  expect tab.is_visible("Cooling the wall…") and not tab.overflows_horizontally(css("html"))
+}
+
 test "reloading gives no second try at a wall" {
   set_time_limit(8m)
   tab = open_house()

@@ -75,14 +75,41 @@ pub type Game {
   claim every pub method except [pick_up, start_sweep] {
     if (old self).keeps_its_film() { @keeps_its_film() and identical(@film, old @film) }
   }
+  // Only the player begins a cooling, and nothing ends it but a cold wall or the drill.
+  claim every pub method except [cool] {
+    if @is_cooling { old @is_cooling }
+  }
+  claim every pub method {
+    if old @is_cooling and not @is_cooling { @is_drilled() or (@wall.is_cold() and @lamp is :off) }
+  }
+  // While it lasts the lamp is away, and only a sweep that was under way may still be lit.
+  claim if @is_cooling {
+    @tool != :lamp and @lamp is :off | :sweeping(_) and @has_been_warmed() and not @is_drilled()
+  }
+  // The film stops as the lamp goes out, and neither starts again during the cooling.
+  claim every pub method {
+    if @is_chilling() and not (old self).is_chilling() { not @film.is_running() }
+  }
+  claim every pub method {
+    if (old self).is_chilling() { @lamp is :off and identical(@film, old @film) }
+  }
+  // A wall that has been warmed is never taken for a new one, so its demonstration can't come back.
+  claim every pub method {
+    if (old self).has_been_warmed() {
+      @has_been_warmed() and (@lamp is not :demonstrating(_) or old @lamp is :demonstrating(_))
+    }
+  }
 
 spec fn Game.keeps_its_film(self) -> Bool {
   @film.has_stopped() and @lamp is :off and @tool != :lamp
 }
 
+spec fn Game.is_chilling(self) -> Bool { @is_cooling and @lamp is :off }
+
 pub fn Game.new(take puzzle: Puzzle) -> Game {
   claim identical(result.puzzle, puzzle) and result.wall == wall_with(puzzle.things)
   claim result.film.shots.is_empty() and result.pins.is_empty() and result.guesses.stop is none
+  claim not result.is_cooling
 
   Game { wall: wall_with(puzzle.things), guesses: Guesses(puzzle.room), puzzle }
 }
@@ -163,6 +190,15 @@ pub fn Game.can_be_cooled(self) -> Bool {
 
 // Only the drill may stop a sweep, so one that's under way is shone and filmed to its end first.
 pub fn Game.cool(edit self) {
+  claim @is_cooling == (@wall.supplied > 0 and @guesses.hole is none)
+  claim if not @is_cooling or old @is_cooling { identical(self, old self) }
+  claim if @is_cooling { @lamp is :off or old @lamp is :sweeping(_) }
+  claim @tool == if @is_cooling and old @tool == :lamp { Tool.probe } else { old @tool }
+
+  // It costs the player nothing that they've marked, pinned or filmed.
+  claim identical(@guesses, old @guesses) and identical(@pins, old @pins)
+  claim identical(@film.shots, old @film.shots) and @film.first == old @film.first
+
   if not @can_be_cooled() { return }
   @put_lamp_away()
   if @lamp is not :sweeping(_) {
@@ -226,6 +262,14 @@ pub fn Game.tick(edit self) {
 
   claim if old @lamp is :off { @lamp is :off and @wall.supplied == old @wall.supplied }
 
+  // With no lamp, every spot of a cold wall stays under a quarter of a degree above the room.
+  claim if old @lamp is :off and old @wall.is_cold() {
+    @wall.is_cold() and every spot in 0..spot_count { @surface()[spot] < 250 }
+  }
+
+  // Cooling goes on no longer than it has to.
+  claim if old @lamp is :off and @wall.is_cold() { not @is_cooling }
+
   // Nothing gets onto the film but this wall's own face.
   claim @film.only_adds(old @film, @wall.surface())
 
@@ -258,6 +302,22 @@ spec fn ticked(game: Game) -> Game {
 
 pub proof fn pins_change_no_heat_or_film(game: Game, pins: Pins) {
   claim identical(ticked(Game { ..game, pins }), Game { ..ticked(game), pins })
+}
+
+// This is a copy of the tick from before there was any cooling. Only a proof uses it.
+fn ticked_as_before(game: Game) -> Game? {
+  var later = copy game
+  if later.is_drilled() { return later }
+  (is_lit, was_filming) = (later.lamp != :off, later.film.is_running())
+  later.shine()
+  later.wall.tick()
+  later.film.record(later.wall, is_lit)
+  if was_filming and later.film.has_stopped() and later.tool == :lamp { later.tool = :probe }
+  later
+}
+
+pub proof fn an_uncooled_game_ticks_as_before(game: Game) {
+  claim game.is_cooling or identical(some(ticked(game)), ticked_as_before(game))
 }
 
 fn Game.shine(edit self) {

@@ -8,7 +8,15 @@ import ./guesses { is_within_a_click }
 import ./play
 import ./things { Depth }
 
-type Order = pick_up(Tool) | sweep | cool | switch_view | look_closely | replay | next_call | next_stop
+type Order =
+  | pick_up(Tool)
+  | sweep
+  | cool
+  | switch_view
+  | look_closely
+  | replay
+  | next_call
+  | next_stop
 
 const commands: List<Command<Order>> = [
   Command { id: :pick_up(:lamp), label: "Lamp", keys: "l" },

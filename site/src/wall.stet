@@ -36,6 +36,10 @@ pub type Wall {
   claim every pub method except [warm] {
     @supplied == old @supplied and conducts_and_cools(@materials, old @heat, @heat)
   }
+  // A cold wall stays cold until it's warmed.
+  claim every pub method except [warm] {
+    if (old self).is_cold() { @is_cold() }
+  }
 
 pub fn Wall.new(take materials: Materials) -> Wall {
   claim result.materials == materials and result.supplied == 0 and result.lost == 0

@@ -71,8 +71,8 @@ pub fn Wall.tick(edit self) {
   // Nor does it grow a hot spot: no cell ends up warmer than the warmest one was.
   claim grows_no_hot_spot(old self, self)
 
-  @conduct(0)
-  @cool_faces(loss_divisor)
+  @conduct(is_chilled: false)
+  @cool_faces(is_chilled: false)
 }
 
 // A tick of a wall that's being cooled. A hot one would take four minutes of plain ticks, and
@@ -82,8 +82,8 @@ pub fn Wall.chill(edit self) {
   claim @supplied == old @supplied and @heat.sum() <= (old @heat).sum()
   claim grows_no_hot_spot(old self, self)
 
-  @conduct(whole)
-  @cool_faces(chill_divisor)
+  @conduct(is_chilled: true)
+  @cool_faces(is_chilled: true)
 }
 
 // A cold face isn't enough, since heat that's left inside would come back to it.
@@ -109,59 +109,57 @@ spec fn grows_no_hot_spot(before: Wall, after: Wall) -> Bool {
 
 // Every cell trades with each of its neighbors once. In a layer, the pairs that begin at an even
 // column or row go before the odd ones, so that heat doesn't drift the way that the loops run.
-fn Wall.conduct(edit self, least_pace: Share) {
+fn Wall.conduct(edit self, is_chilled: Bool) {
   claim @supplied == old @supplied and @lost == old @lost
   claim only_conducts(@materials, old @heat, @heat) and grows_no_hot_spot(old self, self)
 
   proof no_trades(@materials, @heat)
   for parity in 0..2 {
     for cell in parity..cell_count - 1 by 2 {
-      if cell % columns < columns - 1 { @trade(cell, cell + 1, least_pace) }
+      if cell % columns < columns - 1 { @trade(cell, cell + 1, is_chilled) }
     }
   }
 
   for parity in 0..2 {
     for line in parity..layers * rows by 2 {
       if line % rows == rows - 1 { continue }
-      for cell in line * columns..(line + 1) * columns { @trade(cell, cell + columns, least_pace) }
+      for cell in line * columns..(line + 1) * columns { @trade(cell, cell + columns, is_chilled) }
     }
   }
 
-  for cell in 0..first_back_cell { @trade(cell, cell + spot_count, least_pace) }
+  for cell in 0..first_back_cell { @trade(cell, cell + spot_count, is_chilled) }
 }
 
-fn Wall.trade(edit self, a: Cell, b: Cell, least_pace: Share) {
+fn Wall.trade(edit self, a: Cell, b: Cell, is_chilled: Bool) {
   require a != b
   proved require are_touching(a, b)
   claim @supplied == old @supplied and @lost == old @lost
   claim is_one_trade(@materials, old @heat, @heat) and grows_no_hot_spot(old self, self)
 
-  moved = flow(@heat[a], @materials[a], @heat[b], @materials[b], least_pace: least_pace)
+  moved = flow(@heat[a], @materials[a], @heat[b], @materials[b], is_chilled: is_chilled)
   @heat[a] -= moved
   @heat[b] += moved
   prove gives(@materials, old @heat, @heat, a, b) or gives(@materials, old @heat, @heat, b, a)
 }
 
-fn Wall.cool_faces(edit self, divisor: Int) {
-  proved require divisor >= 1
+fn Wall.cool_faces(edit self, is_chilled: Bool) {
   claim @supplied == old @supplied and @lost >= old @lost
   claim every cell in spot_count..first_back_cell { @heat[cell] == (old @heat)[cell] }
   claim only_faces_lose(old @heat, @heat)
 
   for spot in 0..spot_count {
-    @cool(spot, divisor)
-    @cool(first_back_cell + spot, divisor)
+    @cool(spot, is_chilled)
+    @cool(first_back_cell + spot, is_chilled)
   }
 }
 
 // The loss is rounded up, so that a face goes on cooling until it has nothing left.
-fn Wall.cool(edit self, cell: Cell, divisor: Int) {
-  proved require divisor >= 1
-
+fn Wall.cool(edit self, cell: Cell, is_chilled: Bool) {
   // Only a cell on a face may lose heat.
   proved require cell < spot_count or cell >= first_back_cell
 
-  loss = @heat[cell].ceil_div(divisor)
+  heat = @heat[cell]
+  loss = if is_chilled { heat.ceil_div(chill_divisor) } else { heat.ceil_div(loss_divisor) }
   @heat[cell] -= loss
   @lost += loss
 }

@@ -55,7 +55,7 @@ test "an evenly warmed wall cools evenly, since its edges lose nothing" {
 test "both faces lose heat" {
   before = after_a_touch(0, 90)
   var wall = copy before
-  wall.cool_faces(loss_divisor)
+  wall.cool_faces(is_chilled: false)
   expect wall.heat[0] < before.heat[0]
   expect wall.heat[first_back_cell] < before.heat[first_back_cell]
 }

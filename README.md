@@ -24,7 +24,8 @@ The wall is 96 by 60 cells, in five layers of plaster and two of brick.
 - Proved: every unit that the lamp supplied is in the wall or is counted as lost.
 - Proved of each whole tick, whatever the player does: a lamp may add heat to the front layer, then cells trade, and then the front and back layers may lose some. Nothing else happens. Each trade is between two cells that share a side, goes from the warmer to the cooler, and never makes them change places.
 - Proved: no cell gets hotter than the lamp. Without the lamp, the wall never gains heat, and no cell gets warmer than the warmest one was.
-- Those proofs say what may happen, and a wall that did nothing would pass them. So it's only tested that every two cells that touch trade in each tick, and all of both faces cools; that heat spreads alike in each direction; where a lamp shines, how strongly, and that it reaches the end of each stroke, however many fall within a tick; that hollows show warm at first and metal cool, and that a thing alone in a wall only turns over if it's shallow, and not in the first 13 seconds; and that deeper things show later, fainter and blurrier.
+- Cool the wall keeps those same laws, and the proofs cover its ticks too. In them, each trade goes all the way to level, and each cell on a face loses half of its heat.
+- Those proofs say what may happen, and a wall that did nothing would pass them. So it's only tested that every two cells that touch trade in each ordinary tick, and all of both faces cools; that heat spreads alike in each direction; where a lamp shines, how strongly, and that it reaches the end of each stroke, however many fall within a tick; that hollows show warm at first and metal cool, and that a thing alone in a wall only turns over if it's shallow, and not in the first 13 seconds; and that deeper things show later, fainter and blurrier.
 
 **The thermal view shows only true surface temperatures** (scale.stet, film.stet, camera.stet).
 - Proved: a spot's reading is its surface cell's heat over its capacity. The film gets only the readings of the wall that's being played, and never changes a shot that it has taken. It drops one only when it's full, or when the lamp begins a new film.
@@ -40,7 +41,7 @@ The wall is 96 by 60 cells, in five layers of plaster and two of brick.
 - The rule and the check share the code for the sweep, for building a wall and for a thing's outline. So it's only tested that the sweep is even, and that each thing fills the cells where the drill would find it. Also only tested: that a wall is soon found, that nothing lies over the phone, and that every target can be marked.
 
 **A film that has stopped is replaced only if you've since chosen Lamp or Even sweep, or gone to the next room** (game.stet, camera.stet).
-- Rewinding, replaying or the film's stopping puts the lamp away. A marker, a pin or the drill stays in hand. With no tool, a press on the wall only points. Only choosing Lamp, or a new room, picks the lamp up again.
+- Rewinding, replaying, cooling or the film's stopping puts the lamp away. A marker, a pin or the drill stays in hand. With no tool, a press on the wall only points. Only choosing Lamp, or a new room, picks the lamp up again.
 - Proved: when a game's film stops, the lamp is out and isn't in hand. From then on nothing changes that film, unless the game is told to pick up the lamp or to sweep.
 - Proved: rewinding or replaying a film puts the lamp away and leaves any other tool in hand, and a close look never picks the lamp up.
 - Only tested: that the page's other controls don't ask for the lamp or a sweep, that a press with no tool leaves a running film alone, and that the hint warns of a new film once the old one has stopped.
@@ -62,12 +63,15 @@ The wall is 96 by 60 cells, in five layers of plaster and two of brick.
 - Only tested: where a press puts a pin and which letter it gets, the words and their "so far", the chart, and that the guide gives the right depth for each kind of thing when it's alone in a wall.
 
 **Cooling changes no mark, call, pin, stop or score, and no shot that's on the film** (game.stet, wall.stet).
-- It puts the lamp out and away, leaves any other tool in hand, stops the film and ends the demonstration. The next warming begins a new film.
-- It ends when the wall is cold, or drilled. Cold means that every spot is less than 0.25 °C above the room, and stays so until it's warmed. Until then there's no Lamp, Even sweep or second cooling.
-- Its heat still leaves only through the wall's faces.
+- Cooling puts the lamp out and away, stops the film and ends the demonstration. It lasts until the wall is cold, which means that every spot is less than 0.25 °C above the room, and stays so until it's warmed.
 - An Even sweep that's under way finishes first, and is filmed to its end, since only the drill may stop one.
+- Proved: a game can be cooled just when its wall has been warmed and not drilled. That changes no mark, call, pin, stop or shot, and leaves any tool but the lamp in hand. The film stops as the lamp goes out, and neither starts again during the cooling. The demonstration never comes back on that wall.
+- Proved: cooling ends as soon as the lamp is out and every cell in every layer is cold, and otherwise only by the drill. A cold wall stays cold until a lamp is lit.
+- Only tested: how long it takes. That's about two seconds after a sweep, and under five for a wall that's as hot as the lamp all through. Also only tested: the button, its key and the hint, and that the pins' guide gives the right depth on a wall that has just been cooled.
 
 **If you never cool the wall, it and its film are as they were before there was any cooling** (game.stet).
+- Proved: nothing else that a game does begins a cooling, and without one its tick equals a copy of the old tick. The two share the code for the lamps, the wall and the film.
+- Only tested: that a minute's play gives the very heat and film that were written down before the change, and that the page asks for a cooling only from its button and key.
 
 **The bit never strikes anything deeper than its stop** (guesses.stet).
 - Proved: it strikes the front thing under it if that's no deeper than the stop, and otherwise nothing. A hole only costs points if a pipe is within its reach, and earns 200 just when it strikes the phone at the stop's own depth. A game begins with no stop.
@@ -94,21 +98,22 @@ Nothing about what a shader draws is proved. The page tests look in the picture 
 ## Limits
 
 - A target has to change the picture, but needn't stand out from its neighbors within 15 seconds. The deep pipe in house 25's study is only plain to see at 19.
+- Like all of a game's time, cooling waits while the tab is hidden or there's no GPU.
 - Marks, calls, pins and the stop don't outlast a reload. Only scores are saved, so a reload before the drill gives the same wall, cold and unmarked.
-- The Even sweep adds to any heat that's there, including that of the demonstration that a newcomer gets after 2.5 seconds. Traces are only checked on a cold wall.
-- The pins' guide is for one Even sweep on a cold wall, so it can mislead after the demonstration or the hand lamp. It can also mislead at a thing's edge, or near another thing. A pin is timed from the warmest shot that's still on the film.
+- The Even sweep adds to any heat that's there, including that of the demonstration that a newcomer gets after 2.5 seconds, so cool the wall first. Traces are only checked on a wall with no heat in it.
+- The pins' guide is for one Even sweep on a cold wall, so it can mislead after the demonstration or the hand lamp, unless you cool the wall. A cooled wall may keep up to 0.25 °C, which can move a reading by about 0.1 °C and 0.1 s. The guide can also mislead at a thing's edge, or near another thing. A pin is timed from the warmest shot that's still on the film.
 
 ## What the brief left open
 
 - The wall's faces are its front and its back. Its four edges lose nothing, even where a pipe passes through one.
 - Only the lamps give heat. The sun from the window is scenery.
-- There's one hand lamp, and it follows the finger that pressed last. A stroke that an Even sweep or the drill follows within its tick is dropped, since nothing may disturb a sweep or warm a drilled wall.
+- There's one hand lamp, and it follows the finger that pressed last. A stroke that an Even sweep, a cooling or the drill follows within its tick is dropped, since nothing may disturb a sweep or warm a wall that's cooling or drilled.
 - The color scale follows the wall's coolest and warmest spots, but spans at least 2 °C, or 0.5 °C in a close look.
-- The camera comes up when the lamp is first put down, and goes down as the wall goes cold, unless you're looking at the film. The film keeps 45 seconds, and stops 30 seconds after the lamp does. If the shot that you've paused at drops off it, the picture and the clock move on to the oldest one that's left.
+- The camera comes up when the lamp is first put down, and goes down as the wall goes cold, unless you're looking at the film. The film keeps 45 seconds, and stops 30 seconds after the lamp does, unless you cool the wall sooner. If the shot that you've paused at drops off it, the picture and the clock move on to the oldest one that's left.
 - Lighting a lamp takes the camera off the film, and back to the wall as it is.
 - A mark counts for the nearest thing of its kind, within two cells. Where two pipes cross, a mark or the drill meets the one in front.
 - A pin goes in the middle of the cell that's pressed, and takes the first letter that's free. A pin or a mark that's moved becomes the newest.
-- The drill stops the film, so it ends a reading's "so far". If both the plaster pin and film are missing, the page asks for the pin.
+- Cooling and the drill both stop the film, so they end a reading's "so far". If both the plaster pin and film are missing, the page asks for the pin.
 - The pins' chart has a logarithmic time axis, since the guide's times all come early.
 - Where a room has several marks of a kind, they're numbered from the oldest, on the wall and in the notebook. The report also gives calls that didn't score.
 - A drill that stops in plaster still makes dust. Its hole falls away with the plaster and leaves a ring, as does one that just reaches the phone.

@@ -18,17 +18,21 @@ A house has six rooms, which get deeper and more crowded, and there's always ano
 
 ## The rules that it keeps
 
-The wall is 96 by 60 cells, in five layers of plaster and two of brick.
+The wall is 96 by 60 cells, in five layers of plaster and two of brick. A tick is one step of the game's time, a thirtieth of a second. The film is the camera's recording, and a shot is one picture on it.
 
 **Heat moves in whole units, and is lost only through the wall's faces** (laws.stet has the rules, and wall.stet keeps them).
 - Proved: every unit that the lamp supplied is in the wall or is counted as lost.
 - Proved of each whole tick, whatever the player does: a lamp may add heat to the front layer, then cells trade, and then the front and back layers may lose some. Nothing else happens. Each trade is between two cells that share a side, goes from the warmer to the cooler, and never makes them change places.
 - Proved: no cell gets hotter than the lamp. Without the lamp, the wall never gains heat, and no cell gets warmer than the warmest one was.
-- Cool the wall keeps those same laws, and the proofs cover its ticks too. In them, each trade goes all the way to level, and each cell on a face loses half of its heat.
-- Those proofs say what may happen, and a wall that did nothing would pass them. So it's only tested that every two cells that touch trade in each ordinary tick, and all of both faces cools; that heat spreads alike in each direction; where a lamp shines, how strongly, and that it reaches the end of each stroke, however many fall within a tick; that hollows show warm at first and metal cool, and that a thing alone in a wall only turns over if it's shallow, and not in the first 13 seconds; and that deeper things show later, fainter and blurrier.
+- Those proofs hold during Cool the wall too, when heat just moves much faster.
+- The proofs say what may happen, and a wall that did nothing would pass them. So these are only tested:
+  - Every two cells that touch trade in each ordinary tick, all of both faces cools, and heat spreads alike in each direction.
+  - Where a lamp shines, how strongly, and that it reaches the end of each stroke, however many fall within a tick.
+  - Hollows show warm at first and metal cool. A thing alone in a wall only turns over if it's shallow, and not in the first 13 seconds.
+  - Deeper things show later, fainter and blurrier.
 
 **The thermal view shows only true surface temperatures** (scale.stet, film.stet, camera.stet).
-- Proved: a spot's reading is its surface cell's heat over its capacity. The film gets only the readings of the wall that's being played, and never changes a shot that it has taken. It drops one only when it's full, or when the lamp begins a new film.
+- Proved: a spot's reading is its surface cell's heat over its capacity. The film gets only the readings of the wall that's being played, and never changes a shot that it has taken. It drops one only when it's full, or when the lamp begins a new film. That last rule isn't proved for a sweep that's finishing after Cool the wall.
 - Proved: each shade that's handed to the thermal view's drawing code comes from that spot's reading and the camera's scale. The reading is the wall's own, as it is now or in just the shot that the camera is set to.
 - Proved: shades go up evenly along the scale, so a warmer spot never gets a lower one. The whole wall's scale starts at the coolest reading and takes in all the rest. A close look's takes in the spots that were picked for its ring, and picking them is only tested. Spots beyond that scale get its first or last color. An end of the legend is open just when some spot lies beyond it. That it's then written with ≤ or ≥ is only tested.
 - The proofs stop where draw/thermal.stet is given the shades. From there on it's tested: in all three palettes, and in a close look, spots on the screen are read against the legend and compared with a wall that the test warms itself. Also only tested: how often the film takes a shot, which shot the slider picks, and what the probe, the clock, the legend and the chart show.
@@ -52,9 +56,9 @@ The wall is 96 by 60 cells, in five layers of plaster and two of brick.
 
 **You get one hole** (guesses.stet, game.stet, progress.stet).
 - Proved: once you've drilled, nothing in that game changes, including the marks, calls, pins and stop, the heat and the film. There are never more marks of a kind than the room says it has.
-- Proved: a press marks, pins or drills only where the aim already was, and only while there's a GPU to draw the wall. If there's no aim, Space puts one in the middle. That the aim is drawn is only tested.
-- Proved: a score is recorded only for the room that's next, and recording it keeps the earlier rooms' scores and never lowers your best. A finished house counts toward that best, up to 1,000,000. That the page saves nothing else is only tested.
-- Only tested: which marks are right, and that a reload or a second tab gives no second score.
+- Proved: a press marks, pins or drills only at the aim, and only while there's a GPU to draw the wall. A click or a tap moves the aim and presses at once, so a single tap drills. If there's no aim, Space just puts one in the middle. That the aim is drawn is only tested.
+- Proved: a score is recorded only for the first room that has none, and the house's earlier rooms keep theirs. Your best never falls, and is at least a finished house's total, up to 1,000,000.
+- Only tested: which marks are right, that the page saves the score that you earned and nothing else, that your best is no more than you earned, and that a reload or a second tab gives no second score.
 
 **All that pins show comes from the film's true readings, and pins change no heat, film or score** (pins.stet, gaps.stet, game.stet).
 - Proved: each lettered pin's gaps are its readings on the film minus the plaster pin's, with each timed from its own warmest shot, the earliest if tied. They run from 2.0 s after that for as long as both have shots. They're worked out from the pins and the film alone, so rewinding can't change them.
@@ -64,10 +68,11 @@ The wall is 96 by 60 cells, in five layers of plaster and two of brick.
 
 **Cooling changes no mark, call, pin, stop or score, and no shot that's on the film** (game.stet, wall.stet).
 - Cooling puts the lamp out and away, stops the film and ends the demonstration. It lasts until the wall is cold, which means that every spot is less than 0.25 °C above the room, and stays so until it's warmed.
-- An Even sweep that's under way finishes first, and is filmed to its end, since only the drill may stop one.
-- Proved: a game can be cooled just when its wall has been warmed and not drilled. That changes no mark, call, pin, stop or shot, and leaves any tool but the lamp in hand. The film stops as the lamp goes out, and neither starts again during the cooling. The demonstration never comes back on that wall.
+- An Even sweep that's under way finishes first, and is filmed to its end, since only the drill may stop one. Its shots can change or wipe out the pins' readings, and push the oldest shots off a full film (see REVIEWS.md).
+- Proved: a wall can be cooled whenever it has been warmed and not drilled, and only then. Cooling changes no mark, call, pin or stop, and leaves any tool but the lamp in hand. The demonstration doesn't come back unless you reload.
+- Proved: the press itself changes no shot. Once the lamp is out, the film has stopped, and neither changes during the rest of the cooling. That the film is kept while a sweep finishes is only tested.
 - Proved: cooling ends as soon as the lamp is out and every cell in every layer is cold, and otherwise only by the drill. A cold wall stays cold until a lamp is lit.
-- Only tested: how long it takes. That's about two seconds after a sweep, and under five for a wall that's as hot as the lamp all through. Also only tested: the button, its key and the hint, and that the pins' guide gives the right depth on a wall that has just been cooled.
+- Only tested: that the wall does go cold, and how soon. That's about two seconds after a sweep, and under five for a wall that's as hot as the lamp all through. Also only tested: the button, its key and the hint, and that the pins' guide gives the right depth on a wall that has just been cooled.
 
 **If you never cool the wall, it and its film are as they were before there was any cooling** (game.stet).
 - Proved: nothing else that a game does begins a cooling, and without one its tick equals a copy of the old tick. The two share the code for the lamps, the wall and the film.
@@ -80,7 +85,7 @@ The wall is 96 by 60 cells, in five layers of plaster and two of brick.
 **With no calls and no stop, the same marks and hole on the same wall score as they did before there were any** (guesses.stet).
 - Proved, against a copy of the old rule. The two share the code for a thing's outline, and for which thing a mark counts for.
 - Proved: only the oldest mark on a thing scores. A right call doubles its points, and a wrong one halves them. A call changes nothing else, including the order of the marks, and a new or moved mark has none.
-- Only tested: that the notebook's buttons and the keys call the mark that they're for, and that the wall and the report show each call.
+- Only tested: that a room's score adds up its marks and its hole when there's a call or a stop, that the notebook's buttons and the keys call the mark that they're for, and that the wall and the report show each call.
 
 **From house 2 on, the phone may lie at any of its room's depths** (puzzle.stet).
 - Proved: it's at one of those depths, and in house 1 at the greatest.
@@ -88,10 +93,11 @@ The wall is 96 by 60 cells, in five layers of plaster and two of brick.
 
 **Whatever is saved, the page opens and a room can be played** (progress.stet).
 - A save is treated as one that can't be read if its house isn't from 1 to 1,000,000, it has over six scores, or a score or its best is beyond ±1,000,000. Play then begins at house 1, with no best.
-- Proved: no save beyond those limits is accepted. From one within them, finding the next room, adding up a house and recording a score can't panic, and the save stays within them. So a best stops at ±1,000,000, which only scores that were written by hand can reach.
+- Those limits are checked on every load. The proofs use that same check, so it's only tested that it has the right limits.
+- Proved: from a save that passes the check, finding the next room, adding up a house and recording a score can't panic, and the save still passes. So a best stops at ±1,000,000, which only scores that were written by hand can reach.
 - Only tested: that every save within the limits is accepted as it stands, that the page reads its save through that check, and that a room can then be played to its report.
 
-The other proofs say nothing of a call that panics. Those about the camera rest on Stet's experimental model of a page's state.
+The other proofs say nothing of code that panics, which means that it stops on an error. Those about the camera rest on Stet's experimental model of a page's state.
 
 Nothing about what a shader draws is proved. The page tests look in the picture for the room, both lamps, the thermal view, the drill, the peel, each kind of thing and what comes out of it. They use a software GPU, so the frame rate on a real one hasn't been measured.
 
@@ -101,7 +107,7 @@ Nothing about what a shader draws is proved. The page tests look in the picture 
 - Like all of a game's time, cooling waits while the tab is hidden or there's no GPU.
 - Marks, calls, pins and the stop don't outlast a reload. Only scores are saved, so a reload before the drill gives the same wall, cold and unmarked.
 - The Even sweep adds to any heat that's there, including that of the demonstration that a newcomer gets after 2.5 seconds, so cool the wall first. Traces are only checked on a wall with no heat in it.
-- The pins' guide is for one Even sweep on a cold wall, so it can mislead after the demonstration or the hand lamp, unless you cool the wall. A cooled wall may keep up to 0.25 °C, which can move a reading by about 0.1 °C and 0.1 s. The guide can also mislead at a thing's edge, or near another thing. A pin is timed from the warmest shot that's still on the film.
+- The pins' guide is for one Even sweep on a cold wall, so it can mislead after the demonstration or the hand lamp, unless you cool the wall. A cooled wall may keep up to 0.25 °C, which can move a reading by about 0.2 °C, and a 40 mm thing's time by about half a second. A film that's stopped early can make a deep thing read as shallower. The guide can also mislead at a thing's edge, or near another thing. A pin is timed from the warmest shot that's still on the film.
 
 ## What the brief left open
 

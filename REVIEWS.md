@@ -21,3 +21,11 @@ I found one bug. The examples are in house 1, and were seen on the page in Chrom
 3. **Cooling shows the deep things at once.** Sweep the attic, and cool it 2.6 s after the sweep starts. In the thermal view 0.2 s later, the 40 mm hollow at (18, 26) is the brightest thing on the wall, and the 40 mm trace at (65, 47) can be seen. Their gaps are otherwise widest after about 10 s. The temperatures are true, but it's a free way round "deeper things appear later".
 4. **One tap spends the hole.** With Drill in hand on a touch screen, the first tap drills, with no aim shown before it. Only Space shows the aim first. README.md's proved rule read as if every press did.
 5. **The guide can be wrong beside another thing,** as README.md warns but the page doesn't. A pin in a thing's middle gave the wrong depth for 9 of the 1,480. All were pipes within about three cells of something else, as is the bathroom's 30 mm pipe at (38, 24), which reads as 10 mm. This one was seen on the rules.
+
+### The gate can fail by chance on a busy machine
+
+It failed once on this review, which changes no code, with "waited 30000 ms for load" in play.tests. Any test that opens the page in Chromium could fail that way. Players aren't affected, since the built page loads in about 0.1 s.
+
+- **Why.** A test's tab runs `worker.run` on the page's own thread, so the first wall is checked before the page has loaded. That takes 2 s on an idle machine, and took up to 11 s beside the other tests. A load has 30 s, whatever `set_time_limit` says.
+- **To see it.** Run a test that calls `open_house` beside 80 busy loops, on 4 cores.
+- **A cure, not made here.** In a scratch copy, `await sleep(1ms)` before `worker.run` in house.stet cut the load to 0.2 s, and that test then passed beside the same loops. The rest of the tests weren't run with it. A test can't provide its own `Workers`, so I found no cure that leaves the program alone.

@@ -1,7 +1,7 @@
 // What's in the player's hand, and what a press on the wall then does to the heat and the film.
 import shading { Vec2, vec2 }
 import test_tabs { BrowserTab, css, wait }
-import ./player { click_at, degrees, drill_at, open_house, pixel_of, point }
+import ./player { click_at, degrees, drill_at, open_house, pixel_of, point, touch }
 
 with test_tabs
 
@@ -16,11 +16,6 @@ fn last_shot(tab: BrowserTab) -> Int? { tab.attribute("Rewind", "max")?.to_int()
 fn is_chosen(tab: BrowserTab, tool: Str) -> Bool { tab.attribute(tool, "aria-pressed") == "true" }
 
 fn hint(tab: BrowserTab) -> Text { tab.texts(css(".hint")).join(" ") }
-
-fn touch(tab: BrowserTab, at: Vec2, finger: Int = 1) {
-  (x, y) = pixel_of(tab, at)
-  tab.finger_down(css("canvas"), x, y, finger: finger)
-}
 
 fn reading(tab: BrowserTab, at: Vec2) -> F64 {
   point(tab, at)

@@ -12,16 +12,29 @@ pub fn open_house(rooms_done: Int = 0, house: Int = 1) -> BrowserTab {
   open_save(json.encode(Progress { house, scores: List.filled(rooms_done, 10) }))
 }
 
+// The kitchen, on a touch screen of this size.
+pub fn open_phone(width: Int, height: Int) -> BrowserTab {
+  tab = open_blank_tab()
+  tab.add_touch_screen()
+  tab.resize(width, height)
+  load(tab, json.encode(Progress { scores: [10] }))
+  tab
+}
+
 pub fn open_save(save: Str) -> BrowserTab {
   tab = open_blank_tab()
-  tab.add_gpu()
   tab.resize(960, 600)
+  load(tab, save)
+  tab
+}
+
+fn load(tab: BrowserTab, save: Str) {
+  tab.add_gpu()
   tab.set_frame_rate(10)
   tab.store(:local, "progress", save)
   tab.visit("/")
   tab.set_gpu_drawing(false)
   wait(300ms)
-  tab
 }
 
 pub fn look(tab: BrowserTab) {
@@ -40,6 +53,11 @@ pub fn pixel_of(tab: BrowserTab, at: Vec2) -> (F64, F64) {
 pub fn point(tab: BrowserTab, at: Vec2) {
   (x, y) = pixel_of(tab, at)
   tab.point_at(css("canvas"), x, y)
+}
+
+pub fn touch(tab: BrowserTab, at: Vec2, finger: Int = 1) {
+  (x, y) = pixel_of(tab, at)
+  tab.finger_down(css("canvas"), x, y, finger: finger)
 }
 
 pub fn color(tab: BrowserTab, at: Vec2) -> TestColor {

@@ -12,6 +12,11 @@ fn Phone.new(width: Int, height: Int) -> Phone {
   Phone { tab: open_phone(width, height), width: F64(width), height: F64(height) }
 }
 
+fn Phone.turn_to(edit self, width: Int, height: Int) {
+  @tab.resize(width, height)
+  (@width, @height) = (F64(width), F64(height))
+}
+
 fn Phone.holds(self, box: BoundingBox) -> Bool {
   box.x >= 0.0
     and box.y >= -1.0
@@ -25,10 +30,10 @@ fn Phone.shows(self, box: BoundingBox) -> Bool {
   @holds(box) and (box.x >= picture.x + picture.width or box.y >= picture.y + picture.height - 1.0)
 }
 
-// A swipe up the right of the screen, or down it if `distance` is negative.
+// A swipe up from the screen's bottom right corner, or down to it if `distance` is negative.
 fn Phone.swipe(self, distance: F64) {
   page = @tab.bounding_box(css("main"))
-  (x, y) = (@width - 8.0, @height - 110.0 - page.y)
+  (x, y) = (@width - 8.0, @height - 8.0 + min(distance, 0.0) - page.y)
   @tab.finger_down(css("main"), x, y)
   @tab.finger_move(css("main"), x, y - distance)
   @tab.finger_up()
@@ -38,7 +43,7 @@ fn Phone.reach(self, target: Str) {
   for _ in 0..30 {
     box = @tab.bounding_box(target)
     if @shows(box) { break }
-    @swipe(if box.y + box.height > @height { 100.0 } else { -100.0 })
+    @swipe(if box.y + box.height > @height { 150.0 } else { -70.0 })
   }
 
   expect @shows(@tab.bounding_box(target))
@@ -82,4 +87,26 @@ test "the kitchen can be played by fingers alone on a screen that's held sideway
   expect tab.texts(css(".verdict span")) == ["You found the phone."]
   phone.press("Next room")
   expect tab.texts(css(".job")) == ["House 1, room 3 of 6"]
+}
+
+// These lie on both sides of each size at which the styles change.
+const short_sides = [320, 447, 448, 600]
+const long_sides = [568, 831, 832, 1024]
+
+test "on any screen, either way up, fingers reach every control with the whole wall in view" {
+  set_time_limit(32m)
+  var phone = Phone(390, 844)
+  for short in short_sides {
+    for long in long_sides {
+      for (width, height) in [(short, long), (long, short)] {
+        phone.turn_to(width, height)
+        phone.reach("Eye")
+        controls = phone.tab.bounding_boxes(css("button, input, select"))
+        expect controls.all(box => box.x >= 0.0 and box.x + box.width <= phone.width)
+
+        // Every other control lies between the first and the last.
+        phone.reach("How to read a wall")
+      }
+    }
+  }
 }

@@ -120,6 +120,7 @@ Nothing about what a shader draws is proved. The page tests look in the picture 
 - A mark counts for the nearest thing of its kind, within two cells. Where two pipes cross, a mark or the drill meets the one in front.
 - A pin goes in the middle of the cell that's pressed, and takes the first letter that's free. A pin or a mark that's moved becomes the newest.
 - Cooling and the drill both stop the film, so they end a reading's "so far". If both the plaster pin and film are missing, the page asks for the pin.
+- On a small screen the whole wall stays in view, and the controls scroll under it, or beside it if the screen is held sideways. A swipe that begins on the picture doesn't scroll.
 - The pins' chart has a logarithmic time axis, since the guide's times all come early.
 - Where a room has several marks of a kind, they're numbered from the oldest, on the wall and in the notebook. The report also gives calls that didn't score.
 - A drill that stops in plaster still makes dust. Its hole falls away with the plaster and leaves a ring, as does one that just reaches the phone.

@@ -6,6 +6,11 @@ main { display: grid; grid-template: "stage notebook" minmax(0, 1fr) "camera not
 .help { margin-top: auto; }
 .kind-badge { flex: none; width: 1.8rem; height: 1.8rem; }
 
+/* The picture takes every swipe that begins on it, so it must always leave room for the controls. */
 @media (width < 52rem), (height < 28rem) {
-  main { grid-template: "stage" min(80vw, 100dvh) "camera" auto "notebook" auto / minmax(0, 1fr); height: auto; }
+  main { grid-template: "stage" 80vw "camera" auto "notebook" auto / minmax(0, 1fr); height: auto; }
+
+  @media (orientation: landscape) {
+    main { grid-template: "stage camera" auto "stage notebook" 1fr / minmax(0, 1fr) 20rem; }
+  }
 }

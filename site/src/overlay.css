@@ -12,6 +12,6 @@ circle { fill: none; stroke: #fff9; stroke-width: 0.18; }
 .pin text { font-size: 3.2px; fill: inherit; dominant-baseline: central; }
 .aim { fill: #0005; stroke: white; }
 
-@media (width < 40rem) {
+@media (width < 40rem), (width < 52rem) and (orientation: landscape) {
   text { font-size: 3.2px; stroke-width: 0.8px; }
 }

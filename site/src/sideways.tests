@@ -40,10 +40,10 @@ fn Phone.swipe(self, distance: F64) {
 }
 
 fn Phone.reach(self, target: Str) {
-  for _ in 0..30 {
+  for _ in 0..10 {
     box = @tab.bounding_box(target)
     if @shows(box) { break }
-    @swipe(if box.y + box.height > @height { 150.0 } else { -70.0 })
+    @swipe((box.y - @height / 2.0).clamp(16.0 - @height, @height - 16.0))
   }
 
   expect @shows(@tab.bounding_box(target))
@@ -100,7 +100,8 @@ test "on any screen, either way up, fingers reach every control with the whole w
     for long in long_sides {
       for (width, height) in [(short, long), (long, short)] {
         phone.turn_to(width, height)
-        phone.reach("Eye")
+        phone.tab.scroll_by(css("canvas"), 0.0, -2000.0)
+        expect phone.shows(phone.tab.bounding_box("Eye"))
         controls = phone.tab.bounding_boxes(css("button, input, select"))
         expect controls.all(box => box.x >= 0.0 and box.x + box.width <= phone.width)
 

@@ -15,3 +15,9 @@ input:disabled { opacity: 0; cursor: default; }
 @media (width < 40rem) {
   small { display: none; }
 }
+
+/* Beside the wall, the slider needs a line of its own to be wide enough for a finger. */
+@media ((width < 52rem) or (height < 28rem)) and (orientation: landscape) {
+  .timeline { flex-wrap: wrap; justify-content: space-between; }
+  .reel { flex-basis: 100%; order: 1; }
+}

@@ -1,4 +1,6 @@
 // What a finger does with the drill in hand.
+import math { pi }
+import random { Rng }
 import shading { Vec2, vec2 }
 import test_tabs { BrowserTab, css, wait }
 import ./player { open_phone, pixel_of, touch }
@@ -53,4 +55,54 @@ test "a swipe, two fingers or an interrupted touch doesn't drill, and a tap that
   tab.set_frame_rate(4)
   wait(9s)
   expect tab.texts(css(".verdict > *")) == ["You found the phone.", "+100"]
+}
+
+// Each of these makes a touch something other than a tap.
+type Spoiler = strays | is_joined | joins | is_interrupted
+
+fn wobble(tab: BrowserTab, edit rng: Rng, at: Vec2, least: F64, most: F64) {
+  (angle, distance) = (rng.float() * 2.0 * pi, least + rng.float() * (most - least))
+  slide(tab, at, distance * angle.cos(), distance * angle.sin())
+}
+
+// The other finger may be anywhere: on the wall, on some words, or on a button that's unavailable.
+fn touch_elsewhere(tab: BrowserTab, turn: Int) {
+  target = [css("canvas"), css("h2"), "Cool the wall"][turn % 3]
+  tab.finger_down(target, 20.0, 20.0, finger: 2)
+}
+
+test "whatever fingers do, only a lone one that keeps within 10 pixels drills, where it landed" {
+  set_time_limit(32m)
+  tab = open_phone(800, 700)
+  save = tab.stored(:local, "progress")
+  tab.press("d")
+  var rng = random.new(1)
+  for turn in 0..6 {
+    for spoiler in Spoiler.all {
+      at = vec2(F32(rng.between(20, 76)), F32(rng.between(15, 45)))
+      if spoiler == :joins { touch_elsewhere(tab, turn) }
+      touch(tab, at)
+      if spoiler == :is_joined { touch_elsewhere(tab, turn) }
+      if spoiler == :strays { wobble(tab, edit rng, at, 10.5, 11.0 + 20.0 * F64(turn / 2)) }
+      if rng.chance(0.5) { wobble(tab, edit rng, at, 0.0, 9.5) }
+      match spoiler {
+        :strays => tab.finger_up()
+        :is_interrupted => tab.cancel_touch()
+        :joins | :is_joined => for finger in if turn < 3 { [1, 2] } else { [2, 1] } {
+          tab.finger_up(finger: finger)
+        }
+      }
+
+      expect_no_hole(tab, save)
+    }
+  }
+
+  // This one lands just inside the wall's edge, rests there, and is lifted from outside it.
+  edge = vec2(0.5, 30)
+  touch(tab, edge)
+  wait(1s)
+  slide(tab, edge, -9.5, 0.0)
+  expect_no_hole(tab, save)
+  tab.finger_up()
+  expect tab.is_visible("Stand back…")
 }

@@ -81,6 +81,9 @@ fn press(at: Vec2) {
 
 // Another finger's stroke ends first, or the lamp would be dragged from there to here.
 fn press_pointer(event: PointerEvent) {
+  // A finger or a pen that has only just landed may be the start of a swipe.
+  claim before play.press(_) { not (event.touch or event.pen) or old play.tool != :drill }
+
   play.release()
   @pressing_id = event.id
   play.move_to(place_of(event))

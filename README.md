@@ -56,9 +56,14 @@ The wall is 96 by 60 cells, in five layers of plaster and two of brick. A tick i
 
 **You get one hole** (guesses.stet, game.stet, progress.stet).
 - Proved: once you've drilled, nothing in that game changes, including the marks, calls, pins and stop, the heat and the film. There are never more marks of a kind than the room says it has.
-- Proved: a press marks, pins or drills only at the aim, and only while there's a GPU to draw the wall. A click or a tap moves the aim and presses at once, so a single tap drills. If there's no aim, Space just puts one in the middle. That the aim is drawn is only tested.
+- Proved: a press marks, pins or drills only at the aim, and only while there's a GPU to draw the wall. A click or a tap moves the aim and presses, so a single tap drills. If there's no aim, Space just puts one in the middle. That the aim is drawn is only tested.
 - Proved: a score is recorded only for the first room that has none, and the house's earlier rooms keep theirs. Your best never falls, and is at least a finished house's total, up to 1,000,000.
 - Only tested: which marks are right, that the page saves the score that you earned and nothing else, that your best is no more than you earned, and that a reload or a second tab gives no second score.
+
+**A swipe never spends your hole** (stage.stet).
+- A finger drills where it landed, as it lifts, and only if it stayed within 10 pixels of there and no other finger was anywhere on the page. A touch that's interrupted drills nothing. A pen counts as a finger. The mouse and Space drill as they're pressed.
+- Proved: a finger or a pen that lands with the drill in hand doesn't press the wall.
+- Only tested: which touches drill as they lift, and where. No test has a pen.
 
 **All that pins show comes from the film's true readings, and pins change no heat, film or score** (pins.stet, gaps.stet, game.stet).
 - Proved: each lettered pin's gaps are its readings on the film minus the plaster pin's, with each timed from its own warmest shot, the earliest if tied. They run from 2.0 s after that for as long as both have shots. They're worked out from the pins and the film alone, so rewinding can't change them.

@@ -65,9 +65,9 @@ fn wobble(tab: BrowserTab, edit rng: Rng, at: Vec2, least: F64, most: F64) {
   slide(tab, at, distance * angle.cos(), distance * angle.sin())
 }
 
-// The other finger may be anywhere: on the wall, on some words, or on a button that's unavailable.
+// The other finger may be anywhere: on the wall, on some words, or on Replay, which is disabled.
 fn touch_elsewhere(tab: BrowserTab, turn: Int) {
-  target = [css("canvas"), css("h2"), "Cool the wall"][turn % 3]
+  target = [css("canvas"), css("h2"), css(".timeline")][turn % 3]
   tab.finger_down(target, 20.0, 20.0, finger: 2)
 }
 

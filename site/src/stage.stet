@@ -15,12 +15,19 @@ import ./play
 // A hidden tab gets no frames, so the gap between two is limited to this.
 const longest_frame_seconds = 0.25
 const cells_per_key: F32 = 2
+const most_slip_pixels: F32 = 10
 
 var screen: HTMLCanvasElement? = none
 var has_gpu: Bool? = none
 
 // Of several fingers on the wall, only the one that pressed last is followed.
 var pressing_id: Int? = none
+
+// A finger that has landed with the drill in hand, and so far has been alone and kept still. `at`
+// is where it landed on the wall, and `pixel` where that is in the window.
+data Tap { id: Int, at: Vec2, pixel: Vec2 }
+
+var tap: Tap? = none
 
 // A browser may take its GPU away, as after a long sleep, and then have none for a while.
 task find_gpu {
@@ -65,6 +72,8 @@ fn place_of(event: PointerEvent) -> Vec2 {
   framing.place_of(vec2(F32(event.x), F32(event.y)), vec2(F32(event.width), F32(event.height)))
 }
 
+fn pixel_of(event: PointerEvent) -> Vec2 { vec2(F32(event.client_x), F32(event.client_y)) }
+
 fn press(at: Vec2) {
   // Nothing is marked or drilled unless the wall is being drawn, and the aim was already there.
   claim before play.press(place) {
@@ -84,15 +93,45 @@ fn press_pointer(event: PointerEvent) {
   // A finger or a pen that has only just landed may be the start of a swipe.
   claim before play.press(_) { not (event.touch or event.pen) or old play.tool != :drill }
 
+  (at, must_wait) = (place_of(event), play.tool == :drill and (event.touch or event.pen))
   play.release()
   @pressing_id = event.id
-  play.move_to(place_of(event))
-  press(place_of(event))
+  play.move_to(at)
+  if must_wait { @tap = Tap { id: event.id, at, pixel: pixel_of(event) } } else { press(at) }
+}
+
+// The other finger needn't be on the wall. One that lands while another is down isn't primary.
+task watch_for_a_second_finger {
+  document.on_pointerdown(event => {
+    if not event.is_primary or @tap?.id != event.pointer_id { @tap = none }
+  })
+}
+
+fn drop_tap_if_it_has_slipped(event: PointerEvent) {
+  if @tap is some(tap) and tap.id == event.id {
+    if (pixel_of(event) - tap.pixel).length() > most_slip_pixels { @tap = none }
+  }
 }
 
 fn is_followed(event: PointerEvent) -> Bool { @pressing_id is none or @pressing_id == event.id }
 
+fn move_pointer(event: PointerEvent) {
+  drop_tap_if_it_has_slipped(event)
+  if is_followed(event) { play.move_to(place_of(event)) }
+}
+
 fn lift_pointer(event: PointerEvent) {
+  drop_tap_if_it_has_slipped(event)
+  if @tap is some(tap) and tap.id == event.id and play.tool == :drill {
+    play.move_to(tap.at)
+    press(tap.at)
+  }
+
+  end_press(event)
+}
+
+fn end_press(event: PointerEvent) {
+  @tap = none
   if not is_followed(event) { return }
   @pressing_id = none
   play.release()
@@ -124,9 +163,9 @@ pub view Stage() {
       aria-label="A patch of fresh plaster. Drag across it to warm it, or hold Space and use the arrow keys."
       on.mount={@screen = element}
       on.pointerdown={if event.button == 0 { press_pointer(event) }}
-      on.pointermove={if is_followed(event) { play.move_to(place_of(event)) }}
+      on.pointermove={move_pointer(event)}
       on.pointerup={lift_pointer(event)}
-      on.pointercancel={lift_pointer(event)}
+      on.pointercancel={end_press(event)}
       on.pointerleave={if not event.touch { play.leave() }}
       tabindex="0"
       on.keydown={steer(event)}

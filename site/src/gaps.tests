@@ -41,9 +41,29 @@ fn pinned(room: Room, plaster: Vec2, spots: [Vec2]) -> Game {
   game
 }
 
+fn pinned_attic() -> Game {
+  pinned(:attic, vec2(91, 45), [vec2(18, 26), vec2(65, 47), vec2(11, 11)])
+}
+
+const attic_readings: List<Text> = [
+  "1.5 °C warmer at 9.6 s",
+  "1.0 °C cooler at 10.1 s",
+  "2.2 °C cooler at 6.3 s",
+]
+
+fn run(edit game: Game, ticks: Int) {
+  for _ in 0..ticks { game.tick() }
+}
+
 fn sweep_and_wait(edit game: Game, seconds: Int) {
   game.start_sweep()
-  for _ in 0..seconds * 30 { game.tick() }
+  run(edit game, seconds * 30)
+}
+
+fn click_with_lamp(edit game: Game, at: Vec2) {
+  game.pick_up(:lamp)
+  game.hold_lamp(at)
+  game.put_lamp_down()
 }
 
 fn readings(game: Game) -> List<Text> {
@@ -76,7 +96,7 @@ test "the swept attic's pins read as deep as the peel shows" {
 // A cold wall may still hold a little heat, and holds the most on the tick that its cooling ends.
 test "the attic's pins read about as on a new wall, after two sweeps and a cooling" {
   set_time_limit(120s)
-  var game = pinned(:attic, vec2(91, 45), [vec2(18, 26), vec2(65, 47), vec2(11, 11)])
+  var game = pinned_attic()
   for _ in 0..2 { sweep_and_wait(edit game, 8) }
   game.cool()
   if each(true, false) {
@@ -101,6 +121,24 @@ test "a reading is only so far until the film stops, or the drill stops it" {
   expect readings(game) == ["4.3 °C cooler at 3.2 s so far", "no clear gap so far"]
   game.drill(vec2(5, 5))
   expect readings(game) == ["4.3 °C cooler at 3.2 s", "no clear gap"]
+}
+
+test "a click on the floor leaves the attic's film alone, and a drag up from there begins a new one" {
+  set_time_limit(4m)
+  floor = vec2(20, 77.5)
+  var game = pinned_attic()
+  sweep_and_wait(edit game, 25)
+  for seconds in [35, 1] {
+    click_with_lamp(edit game, floor)
+    run(edit game, seconds * 30)
+    expect (game.film.first, game.film.last()) == (0, 319) and readings(game) == attic_readings
+  }
+
+  game.hold_lamp(floor)
+  run(edit game, 30)
+  game.hold_lamp(vec2(20, 50))
+  game.tick()
+  expect game.film.shots.size == 1 and game.is_filming()
 }
 
 // The guide is the ticket's, so this checks that it suits the heat. The thing is on the right, and

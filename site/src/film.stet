@@ -39,6 +39,11 @@ pub spec fn Film.only_adds(self, earlier: Film, surface: Surface) -> Bool {
   }
 }
 
+// It's just as it was, or else it was running and is now nearer to its end.
+pub spec fn Film.only_runs_out(self, earlier: Film) -> Bool {
+  identical(self, earlier) or @ticks_left < earlier.ticks_left
+}
+
 pub fn Film.new() -> Film {
   claim result.shots.is_empty()
 

@@ -75,6 +75,12 @@ pub type Game {
   claim every pub method except [pick_up, start_sweep] {
     if (old self).keeps_its_film() { @keeps_its_film() and identical(@film, old @film) }
   }
+  // Nothing but a sweep, or heat that reaches the wall, begins, lengthens or replaces a film.
+  claim every pub method {
+    old @lamp is :sweeping(_)
+      or @wall.supplied > old @wall.supplied
+      or @film.only_runs_out(old @film)
+  }
   // Only the player begins a cooling, and nothing ends it but a cold wall or the drill.
   claim every pub method except [cool] {
     if @is_cooling { old @is_cooling }

@@ -85,6 +85,27 @@ test "however many strokes fall within a tick, each is shone just as it would be
   }
 }
 
+test "whatever the lamp does out of the wall's reach, the film is as it would be without it" {
+  set_time_limit(4m)
+  var plain = new_game(), rng = random.new(3)
+  var stray = copy plain
+  for tick in 0..36 * ticks_per_second {
+    if tick == 30 {
+      plain.start_sweep()
+      stray.start_sweep()
+    }
+
+    if rng.chance(0.1) { stray.pick_up(:lamp) }
+    if rng.chance(0.5) { stray.hold_lamp(vec2(F32(rng.between(-6, 102)), 77.5)) }
+    if rng.chance(0.2) { stray.put_lamp_down() }
+    plain.tick()
+    stray.tick()
+    expect stray.film.last() == plain.film.last() and stray.is_filming() == plain.is_filming()
+  }
+
+  expect stray.film == plain.film and plain.film.has_stopped()
+}
+
 test "the player's sweep is the standard one that the wall was checked with" {
   var game = new_game(), wall = wall_with(game.puzzle.things)
   game.start_sweep()

@@ -50,6 +50,10 @@ The wall is 96 by 60 cells, in five layers of plaster and two of brick. A tick i
 - Proved: rewinding or replaying a film puts the lamp away and leaves any other tool in hand, and a close look never picks the lamp up.
 - Only tested: that the page's other controls don't ask for the lamp or a sweep, that a press with no tool leaves a running film alone, and that the hint warns of a new film once the old one has stopped.
 
+**While the hand lamp warms nothing, it doesn't begin, lengthen or replace a film** (game.stet).
+- Proved: unless a sweep is under way or the wall gains heat, a film stays just as it is or runs nearer to its end.
+- Only tested: that the film then has just the shots that it would have without the lamp, and that a drag from the floor onto the wall begins a new one.
+
 **Nothing shows to the eye until you drill** (game.stet).
 - Proved: the wall's face is all plaster, and a game's list of what's in the wall is empty until there's a hole. A game's wall and puzzle are private, but any code can make the same puzzle again from its house and room.
 - Only tested: that two walls with different things give the same picture and the same words, when cold, during a sweep, and after it with marks made and the drill in hand. The camera on the floor, the legend, the charts and the pins' readings are thermal, so they do differ. None of them names a thing's depth.
@@ -79,8 +83,8 @@ The wall is 96 by 60 cells, in five layers of plaster and two of brick. A tick i
 - Proved: cooling ends as soon as the lamp is out and every cell in every layer is cold, and otherwise only by the drill. A cold wall stays cold until a lamp is lit.
 - Only tested: that the wall does go cold, and how soon. That's about two seconds after a sweep, and under five for a wall that's as hot as the lamp all through. Also only tested: the button, its key and the hint, and that the pins' guide gives the right depth on a wall that has just been cooled.
 
-**If you never cool the wall, it and its film are as they were before there was any cooling** (game.stet).
-- Proved: nothing else that a game does begins a cooling, and without one its tick equals a copy of the old tick. The two share the code for the lamps, the wall and the film.
+**If you never cool the wall, it and its film are as they were before there was any cooling,** except that a hand lamp that warms nothing isn't filmed (game.stet).
+- Proved: nothing else that a game does begins a cooling, and without one its tick gives the same wall as a copy of the old tick. It gives the same whole game unless the hand lamp is lit and warms nothing. The two share the code for the lamps, the wall and the film.
 - Only tested: that a minute's play gives the very heat and film that were written down before the change, and that the page asks for a cooling only from its button and key.
 
 **The bit never strikes anything deeper than its stop** (guesses.stet).
@@ -120,7 +124,7 @@ Nothing about what a shader draws is proved. The page tests look in the picture 
 - Only the lamps give heat. The sun from the window is scenery.
 - There's one hand lamp, and it follows the finger that pressed last. A stroke that an Even sweep, a cooling or the drill follows within its tick is dropped, since nothing may disturb a sweep or warm a wall that's cooling or drilled.
 - The color scale follows the wall's coolest and warmest spots, but spans at least 2 °C, or 0.5 °C in a close look.
-- The camera comes up when the lamp is first put down, and goes down as the wall goes cold, unless you're looking at the film. The film keeps 45 seconds, and stops 30 seconds after the lamp does, unless you cool the wall sooner. If the shot that you've paused at drops off it, the picture and the clock move on to the oldest one that's left.
+- The camera comes up when the lamp is first put down after warming the wall, and goes down as the wall goes cold, unless you're looking at the film. The film keeps 45 seconds, and stops 30 seconds after the last warming, unless you cool the wall sooner. That puts out a lamp that's being held off the wall. If the shot that you've paused at drops off it, the picture and the clock move on to the oldest one that's left.
 - Lighting a lamp takes the camera off the film, and back to the wall as it is.
 - A mark counts for the nearest thing of its kind, within two cells. Where two pipes cross, a mark or the drill meets the one in front.
 - A pin goes in the middle of the cell that's pressed, and takes the first letter that's free. A pin or a mark that's moved becomes the newest.

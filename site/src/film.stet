@@ -6,8 +6,7 @@ pub const shots_per_second = 10
 const ticks_per_shot = ticks_per_second / shots_per_second
 pub const most_shots = 45 * shots_per_second
 
-// The film stops this long after the lamp goes out, or a long wait would push out all that's of
-// use.
+// The film stops this long after the last warming, or a long wait would push out all that's of use.
 const run_on_ticks = 30 * ticks_per_second
 
 pub data Shot { surface: Frozen<Surface>, average: Int }
@@ -65,21 +64,21 @@ pub fn Film.nearest(self, number: Int) -> Int {
 
 pub fn Film.shot(self, number: Int) -> Shot? { @shots.get(@nearest(number) - @first) }
 
-// This is called at each tick. Lighting the lamp after the film has stopped begins a new one.
-pub fn Film.record(edit self, wall: Wall, is_lit: Bool) {
+// This is called at each tick. Warming the wall after the film has stopped begins a new one.
+pub fn Film.record(edit self, wall: Wall, is_warming: Bool) {
   claim @only_adds(old self, wall.surface())
 
   // A shot only goes to make room on a full film, or when the lamp begins a new one.
-  claim (is_lit and not (old self).is_running())
+  claim (is_warming and not (old self).is_running())
     or (@first == old @first and @shots.size >= old @shots.size)
     or (@first == old @first + 1 and @shots.size == 450)
 
   // The film does run, and takes the wall as it is.
-  claim if is_lit { @is_running() }
+  claim if is_warming { @is_running() }
   claim if @is_running() and @ticks % ticks_per_shot == 1 { @readings(@last()) == wall.surface() }
 
-  if is_lit and not @is_running() { self = Film() }
-  @ticks_left = if is_lit { run_on_ticks } else { max(@ticks_left - 1, 0) }
+  if is_warming and not @is_running() { self = Film() }
+  @ticks_left = if is_warming { run_on_ticks } else { max(@ticks_left - 1, 0) }
   if not @is_running() { return }
   if @ticks % ticks_per_shot == 0 { @add(wall.surface()) }
   @ticks += 1

@@ -292,12 +292,16 @@ pub fn Game.tick(edit self) {
     return
   }
 
-  (is_lit, was_filming) = (@lamp != :off, @film.is_running())
+  // A sweep starts and ends out of the wall's reach, and is filmed from end to end all the same.
+  (is_sweeping, supplied, was_filming) = (@lamp is :sweeping(_), @wall.supplied, @film.is_running())
   @shine()
   @wall.tick()
-  @film.record(@wall, is_lit)
+  @film.record(@wall, is_sweeping or @wall.supplied > supplied)
   if @is_cooling and @lamp == :off { @film.stop() }
-  if was_filming and @film.has_stopped() and @tool == :lamp { @tool = :probe }
+  if was_filming and @film.has_stopped() {
+    @lamp = :off
+    if @tool == :lamp { @tool = :probe }
+  }
 }
 
 spec fn ticked(game: Game) -> Game {
@@ -323,7 +327,13 @@ fn ticked_as_before(game: Game) -> Game? {
 }
 
 pub proof fn an_uncooled_game_ticks_as_before(game: Game) {
-  claim game.is_cooling or identical(some(ticked(game)), ticked_as_before(game))
+  claim game.is_cooling or ticked_as_before(game)?.wall == ticked(game).wall
+
+  // The old tick also filmed a hand lamp that warmed nothing.
+  claim if not game.is_cooling
+      and (game.lamp is :off | :sweeping(_) or ticked(game).wall.supplied > game.wall.supplied) {
+    identical(some(ticked(game)), ticked_as_before(game))
+  }
 }
 
 fn Game.shine(edit self) {

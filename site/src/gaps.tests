@@ -70,6 +70,22 @@ fn readings(game: Game) -> List<Text> {
   game.traces().map(trace => trace.finding.words(game.is_filming()))
 }
 
+// The words are the same, and the figures are within 0.2 °C and 0.3 s.
+fn is_about(reading: Str, wanted: Str) -> Bool {
+  (words, wanted_words) = (reading.words().list(), wanted.words().list())
+  words.size == wanted_words.size and every index, word in wanted_words {
+    if word.to_float() is some(figure) and words[index].to_float() is some(found) {
+      (found - figure).abs() < if index == 0 { 0.21 } else { 0.31 }
+    } else {
+      words[index] == word
+    }
+  }
+}
+
+fn expect_about(game: Game, wanted: [Text]) {
+  for index, reading in readings(game) { expect is_about(reading, wanted[index]) }
+}
+
 test "the swept hallway's pins read its pipe, its hollow, its phone and bare plaster" {
   set_time_limit(120s)
   var game = pinned(:hallway, vec2(20, 30), [vec2(50, 10), vec2(76, 31), vec2(56, 46)])
@@ -139,6 +155,29 @@ test "a click on the floor leaves the attic's film alone, and a drag up from the
   game.hold_lamp(vec2(20, 50))
   game.tick()
   expect game.film.shots.size == 1 and game.is_filming()
+}
+
+test "once a click on the wall has overfilled the attic's film, no pin reads it until a new one" {
+  set_time_limit(4m)
+  var game = pinned_attic()
+  sweep_and_wait(edit game, 25)
+  click_with_lamp(edit game, vec2(92, 4))
+  run(edit game, 15 * 30)
+  expect readings(game) == attic_readings.map(words => "{words} so far")
+  for _ in 0..2 {
+    run(edit game, 10 * 30)
+    expect readings(game) == List.filled(3, Text("film has lost its start"))
+    expect game.traces().all(trace => trace.gaps.is_empty())
+  }
+
+  game.toggle_plaster_pin(vec2(91.5, 45.5))
+  expect readings(game) == List.filled(3, Text("needs the plaster pin"))
+  game.toggle_plaster_pin(vec2(91.5, 45.5))
+
+  game.cool()
+  while game.is_cooling { game.tick() }
+  sweep_and_wait(edit game, 35)
+  expect_about(game, attic_readings)
 }
 
 // The guide is the ticket's, so this checks that it suits the heat. The thing is on the right, and

@@ -73,6 +73,9 @@ pub fn Film.record(edit self, wall: Wall, is_warming: Bool) {
     or (@first == old @first and @shots.size >= old @shots.size)
     or (@first == old @first + 1 and @shots.size == 450)
 
+  // A new film's shots are numbered from 0, so it has lost none for as long as it has that one.
+  claim if is_warming and not (old self).is_running() { @first == 0 and @shots.size == 1 }
+
   // The film does run, and takes the wall as it is.
   claim if is_warming { @is_running() }
   claim if @is_running() and @ticks % ticks_per_shot == 1 { @readings(@last()) == wall.surface() }

@@ -145,6 +145,11 @@ pub fn Game.traces(self) -> List<Trace> {
 
   claim every trace in result { trace.is_true_of(@pins, @film.shots) }
 
+  // No pin gives a time, or a curve to read one from, unless the film still has its first shot.
+  claim every trace in result {
+    if trace.finding is :widest(_) or not trace.gaps.is_empty() { @film.readings(0) is not none }
+  }
+
   gaps.traces(@pins, @film.shots)
 }
 

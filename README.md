@@ -70,10 +70,14 @@ The wall is 96 by 60 cells, in five layers of plaster and two of brick. A tick i
 - Only tested: which touches drill as they lift, and where. No test has a pen.
 
 **All that pins show comes from the film's true readings, and pins change no heat, film or score** (pins.stet, gaps.stet, game.stet).
-- Proved: each lettered pin's gaps are its readings on the film minus the plaster pin's, with each timed from its own warmest shot, the earliest if tied. They run from 2.0 s after that for as long as both have shots. They're worked out from the pins and the film alone, so rewinding can't change them.
+- Proved: each lettered pin's gaps are its readings on the film minus the plaster pin's, with each timed from its own warmest shot, the earliest if tied. They run from 2.0 s after that for as long as both have shots, unless the film has lost its start. They're worked out from the pins and the film alone, so rewinding can't change them.
 - Proved: a pin's finding is its widest gap of either sign, the earliest if tied, from unrounded readings. If all its gaps are under 0.5 °C it has no clear gap. If it has none at all, the finding says whether the plaster pin or enough film is missing.
 - Proved: placing, moving or removing a pin changes nothing else in a game, and a tick does the same wherever the pins are. Nothing else moves them, not even a new film, and no two have the same letter. The code that scores is never given them.
 - Only tested: where a press puts a pin and which letter it gets, the words and their "so far", the chart, and that the guide gives the right depth for each kind of thing when it's alone in a wall.
+
+**A pin never gives a time from a film that has lost shots** (gaps.stet, game.stet).
+- Once a film has dropped a shot, every lettered pin reads "film has lost its start" and has no curve, until a new film begins. "needs the plaster pin" comes first.
+- Proved: that's each pin's finding just when there's a plaster pin and the film's first shot has gone, and a pin has no widest gap or curve unless that shot is still there. The words and the chart are only tested.
 
 **Cooling changes no mark, call, pin, stop or score, and no shot that's on the film** (game.stet, wall.stet).
 - Cooling puts the lamp out and away, stops the film and ends the demonstration. It lasts until the wall is cold, which means that every spot is less than 0.25 °C above the room, and stays so until it's warmed.
@@ -116,7 +120,8 @@ Nothing about what a shader draws is proved. The page tests look in the picture 
 - Like all of a game's time, cooling waits while the tab is hidden or there's no GPU.
 - Marks, calls, pins and the stop don't outlast a reload. Only scores are saved, so a reload before the drill gives the same wall, cold and unmarked.
 - The Even sweep adds to any heat that's there, including that of the demonstration that a newcomer gets after 2.5 seconds, so cool the wall first. Traces are only checked on a wall with no heat in it.
-- The pins' guide is for one Even sweep on a cold wall, so it can mislead after the demonstration or the hand lamp, unless you cool the wall. A cooled wall may keep up to 0.25 °C, which can move a reading by about 0.2 °C, and a 40 mm thing's time by about half a second. A film that's stopped early can make a deep thing read as shallower. The guide can also mislead at a thing's edge, or near another thing. A pin is timed from the warmest shot that's still on the film.
+- The pins' guide is for one Even sweep on a cold wall, so it can mislead after the demonstration or the hand lamp, unless you cool the wall. A cooled wall may keep up to 0.25 °C, which can move a reading by about 0.2 °C, and a 40 mm thing's time by about half a second. A film that's stopped early can make a deep thing read as shallower. The guide can also mislead at a thing's edge, or near another thing.
+- Warming the wall more than 15 seconds into a film overfills it, unless you cool or drill before it's 45 seconds long. Any heat counts, even a click that's far from every pin. The pins' readings are then gone, though the rest of the film can still be rewound.
 
 ## What the brief left open
 

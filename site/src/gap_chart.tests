@@ -95,6 +95,29 @@ test "on a phone the chart is readable below the wall, and the drill ends its so
   expect tab.bounding_box(css(".verdict")).y >= wall.height
 }
 
+test "a film that has lost its start gives no reading or curve, and the help says why" {
+  set_time_limit(16m)
+  tab = open_house()
+  for (tool, at) in [("Pin plaster", vec2(20.5, 30.5)), ("Pin a spot", vec2(50.5, 10.5))] {
+    tab.click(tool)
+    click_at(tab, at)
+  }
+
+  tab.click("Lamp")
+  tab.click("Even sweep")
+  tab.set_frame_rate(4)
+  wait(25s)
+  click_at(tab, vec2(92, 4))
+  wait(19s)
+  expect readings(tab) == ["4.3 °C cooler at 3.2 s so far"] and tab.count(css(".pin-a circle")) == 1
+  wait(2s)
+  expect readings(tab) == ["film has lost its start"] and tab.count(css(".pin-a circle")) == 0
+  expect tab.attribute(css(".pin-a polyline"), "points") == ""
+
+  tab.click("How to read a wall")
+  expect tab.has_text(css("dialog"), "film has lost its start")
+}
+
 type Difference = Int where -60_000 <= it <= 60_000
 
 test "the axis takes in every gap, in a few steps" (warmths: List<Difference>) {

@@ -1,5 +1,5 @@
 // What a lettered pin reads against the plaster pin. It's all worked out from the film's shots.
-import ./film { Shot, shots_per_second }
+import ./film { Film, Shot, shots_per_second }
 import ./grid { Spot }
 import ./heat { degree }
 import ./pins { Letter, Pins }
@@ -11,32 +11,40 @@ const least_clear_gap = degree / 2
 // How much warmer a spot is than the plaster, `delay` shots after each was at its warmest.
 pub data Gap { delay: Int, warmth: Int }
 
-pub type Finding = no_plaster_pin | too_little_film | no_clear_gap | widest(Gap)
+pub type Finding = no_plaster_pin | lost_start | too_little_film | no_clear_gap | widest(Gap)
 
 pub data Trace { letter: Letter, gaps: List<Gap>, finding: Finding }
 
 // There's one for each lettered pin, from A to C.
-pub fn traces(pins: Pins, shots: [Shot]) -> List<Trace> {
+pub fn traces(pins: Pins, film: Film) -> List<Trace> {
   claim result.size == pins.lettered.size
   claim every pin in pins.lettered {
     any trace in result { trace.letter == pin.letter }
   }
 
-  claim every trace in result { trace.is_true_of(pins, shots) }
+  claim every trace in result { trace.is_true_of(pins, film) }
 
   pins.lettered.sorted_by(pin => Int(pin.letter)).map(pin => {
     plaster = pins.plaster
       else return Trace { letter: pin.letter, gaps: [], finding: :no_plaster_pin }
-    gaps = gaps_between(shots, pin.spot, plaster)
+    if film.first > 0 {
+      return Trace { letter: pin.letter, gaps: [], finding: :lost_start }
+    }
+
+    gaps = gaps_between(film.shots, pin.spot, plaster)
     Trace { letter: pin.letter, gaps, finding: finding_in(gaps) }
   })
 }
 
-pub spec fn Trace.is_true_of(self, pins: Pins, shots: [Shot]) -> Bool {
+pub spec fn Trace.is_true_of(self, pins: Pins, film: Film) -> Bool {
   any pin in pins.lettered {
     pin.letter == @letter
       and if pins.plaster is some(plaster) {
-        are_gaps_between(@gaps, shots, pin.spot, plaster) and @finding.is_found_in(@gaps)
+        if film.first == 0 {
+          are_gaps_between(@gaps, film.shots, pin.spot, plaster) and @finding.is_found_in(@gaps)
+        } else {
+          @gaps.is_empty() and @finding is :lost_start
+        }
       } else {
         @gaps.is_empty() and @finding is :no_plaster_pin
       }
@@ -101,7 +109,7 @@ fn finding_in(gaps: [Gap]) -> Finding {
 
 spec fn Finding.is_found_in(self, gaps: [Gap]) -> Bool {
   match self {
-    :no_plaster_pin => false
+    :no_plaster_pin | :lost_start => false
     :too_little_film => gaps.is_empty()
     :no_clear_gap => not gaps.is_empty() and every gap in gaps { -500 < gap.warmth < 500 }
     :widest(widest) => widest.warmth.abs() >= 500
@@ -117,6 +125,7 @@ pub fn Finding.words(self, is_filming: Bool) -> Text {
   so_far = if is_filming { " so far" } else { "" }
   match self {
     :no_plaster_pin => "needs the plaster pin"
+    :lost_start => "film has lost its start"
     :too_little_film => "not enough film"
     :no_clear_gap => "no clear gap{so_far}"
     :widest(gap) => {

@@ -91,6 +91,11 @@ pub view Help() {
         "Press a pin again to take it away. One too many moves the oldest."
       </p>
       <p>
+        "The film keeps 45 seconds, and runs for 30 after you last warm the wall. "
+        "If more warming pushes its first shot off, the pins read “film has lost its start”. "
+        "Cool the wall and sweep again."
+      </p>
+      <p>
         "The guide needs a cold wall, so press Cool the wall before you sweep a warm one. "
         "It's free, and keeps your marks and pins. The film stops, and lasts until you next warm the wall."
       </p>

@@ -180,6 +180,46 @@ test "once a click on the wall has overfilled the attic's film, no pin reads it 
   expect_about(game, attic_readings)
 }
 
+fn stopped(game: Game, how: Str) -> Game {
+  var later = copy game
+  if how == "drill" { later.drill(vec2(5, 5)) } else { later.cool() }
+  later
+}
+
+test "a film of the attic that's stopped early says or later, or that there isn't enough" {
+  set_time_limit(4m)
+  how = each("cool", "drill")
+  var game = pinned_attic()
+  game.start_sweep()
+  run(edit game, 135)
+  expect_about(stopped(game, how), [
+    "not enough film",
+    "not enough film",
+    "0.8 °C cooler at 2.5 s or later",
+  ])
+
+  run(edit game, 8 * 30 - 135)
+  expect_about(stopped(game, how), [
+    "1.2 °C warmer at 6.0 s or later",
+    "0.7 °C cooler at 6.0 s or later",
+    "2.2 °C cooler at 6.0 s or later",
+  ])
+
+  run(edit game, 7 * 30)
+  expect readings(stopped(game, how)) == attic_readings
+}
+
+test "sound plaster only has no clear gap for good once its gaps reach ten seconds" {
+  set_time_limit(4m)
+  var game = pinned(:hallway, vec2(20, 30), [vec2(50, 10), vec2(76, 31), vec2(10, 50)])
+  sweep_and_wait(edit game, 10)
+  expect readings(game)[2] == "no clear gap so far"
+  expect readings(stopped(game, "cool"))
+    == ["4.3 °C cooler at 3.2 s", "17.4 °C warmer at 2.0 s", "not enough film"]
+  run(edit game, 5 * 30)
+  expect readings(stopped(game, "cool"))[2] == "no clear gap"
+}
+
 // The guide is the ticket's, so this checks that it suits the heat. The thing is on the right, and
 // the sweep reaches it about a second after the plaster.
 test "the guide gives the depth of a thing that's alone in a wall" {

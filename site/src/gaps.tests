@@ -220,6 +220,40 @@ test "sound plaster only has no clear gap for good once its gaps reach ten secon
   expect readings(stopped(game, "cool"))[2] == "no clear gap"
 }
 
+// What a player would make of a reading, going by the guide. Sound plaster has none.
+fn depth_in(reading: Str) -> Int? {
+  [_, "°C", _, "at", time, ..] = reading.words().list() else return none
+  seconds = try time.to_float()
+  1 + [2.5, 5.0, 8.0].count(limit => seconds >= limit)
+}
+
+test "wherever a film is stopped, each pin gives the whole film's depth or warns that it may not" {
+  set_time_limit(8m)
+  var game = if each(true, false) {
+    pinned_attic()
+  } else {
+    pinned(:hallway, vec2(20, 30), [vec2(50, 10), vec2(76, 31), vec2(10, 50)])
+  }
+
+  var cut_short = List<List<Text>>()
+  game.start_sweep()
+  for shot in 0..320 {
+    run(edit game, 3)
+    cut_short.push(readings(stopped(game, if shot % 2 == 0 { "drill" } else { "cool" })))
+  }
+
+  whole = readings(game).map(reading => depth_in(reading))
+  for early in cut_short {
+    for pin, reading in early {
+      if reading.ends_with(" or later") {
+        expect depth_in(reading) is some(least) and whole[pin] is some(depth) and least <= depth
+      } else {
+        expect reading == "not enough film" or depth_in(reading) == whole[pin]
+      }
+    }
+  }
+}
+
 // The guide is the ticket's, so this checks that it suits the heat. The thing is on the right, and
 // the sweep reaches it about a second after the plaster.
 test "the guide gives the depth of a thing that's alone in a wall" {

@@ -71,9 +71,10 @@ The wall is 96 by 60 cells, in five layers of plaster and two of brick. A tick i
 
 **All that pins show comes from the film's true readings, and pins change no heat, film or score** (pins.stet, gaps.stet, game.stet).
 - Proved: each lettered pin's gaps are its readings on the film minus the plaster pin's, with each timed from its own warmest shot, the earliest if tied. They run from 2.0 s after that for as long as both have shots, unless the film has lost its start. They're worked out from the pins and the film alone, so rewinding can't change them.
-- Proved: a pin's finding is its widest gap of either sign, the earliest if tied, from unrounded readings. If all its gaps are under 0.5 °C it has no clear gap. If it has none at all, the finding says whether the plaster pin or enough film is missing.
+- Proved: a pin's finding is its widest gap of either sign, the earliest if tied, from unrounded readings. If all its gaps are under 0.5 °C it has no clear gap. If it has none at all, the finding says why.
+- Proved: once the film has stopped, by itself or by cooling or the drill, a clear finding is marked "or later" just when the pin's last gap is as wide as its widest. A pin with no clear gap then has "not enough film" unless its gaps reach 10.0 s.
 - Proved: placing, moving or removing a pin changes nothing else in a game, and a tick does the same wherever the pins are. Nothing else moves them, not even a new film, and no two have the same letter. The code that scores is never given them.
-- Only tested: where a press puts a pin and which letter it gets, the words and their "so far", the chart, and that the guide gives the right depth for each kind of thing when it's alone in a wall.
+- Only tested: where a press puts a pin and which letter it gets, the words and their "so far", the chart, and that the guide gives the right depth for each kind of thing when it's alone in a wall. Also only tested, with six pins in two rooms: that wherever a film is stopped, a reading has the whole film's depth or one of those two warnings.
 
 **A pin never gives a time from a film that has lost shots** (gaps.stet, game.stet).
 - Once a film has dropped a shot, every lettered pin reads "film has lost its start" and has no curve, until a new film begins. "needs the plaster pin" comes first.
@@ -120,7 +121,8 @@ Nothing about what a shader draws is proved. The page tests look in the picture 
 - Like all of a game's time, cooling waits while the tab is hidden or there's no GPU.
 - Marks, calls, pins and the stop don't outlast a reload. Only scores are saved, so a reload before the drill gives the same wall, cold and unmarked.
 - The Even sweep adds to any heat that's there, including that of the demonstration that a newcomer gets after 2.5 seconds, so cool the wall first. Traces are only checked on a wall with no heat in it.
-- The pins' guide is for one Even sweep on a cold wall, so it can mislead after the demonstration or the hand lamp, unless you cool the wall. A cooled wall may keep up to 0.25 °C, which can move a reading by about 0.2 °C, and a 40 mm thing's time by about half a second. A film that's stopped early can make a deep thing read as shallower. The guide can also mislead at a thing's edge, or near another thing.
+- The pins' guide is for one Even sweep on a cold wall, so it can mislead after the demonstration or the hand lamp, unless you cool the wall. A cooled wall may keep up to 0.25 °C, which can move a reading by about 0.2 °C, and a 40 mm thing's time by about half a second. The guide can also mislead at a thing's edge, or near another thing.
+- "or later" only gives the least depth. It goes by the last gap alone, so it's there even if the film stopped just at the widest, and isn't there if a gap narrowed and would have widened again. "no clear gap" on a stopped film may rest on as little as 10.0 s of gaps.
 - Warming the wall more than 15 seconds into a film overfills it, unless you cool or drill before it's 45 seconds long. Any heat counts, even a click that's far from every pin. The pins' readings are then gone, though the rest of the film can still be rewound.
 
 ## What the brief left open

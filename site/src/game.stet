@@ -143,14 +143,14 @@ pub fn Game.traces(self) -> List<Trace> {
     any trace in result { trace.letter == pin.letter }
   }
 
-  claim every trace in result { trace.is_true_of(@pins, @film) }
+  claim every trace in result { trace.is_true_of(@pins, @film, @film.is_running() and @guesses.hole is none) }
 
   // No pin gives a time, or a curve to read one from, unless the film still has its first shot.
   claim every trace in result {
-    if trace.finding is :widest(_) or not trace.gaps.is_empty() { @film.readings(0) is not none }
+    if trace.finding is :widest(_, _) or not trace.gaps.is_empty() { @film.readings(0) is not none }
   }
 
-  gaps.traces(@pins, @film)
+  gaps.traces(@pins, @film, @is_filming())
 }
 
 // The drill stops a film wherever it has got to.

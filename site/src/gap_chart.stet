@@ -81,7 +81,7 @@ view Plot(traces: List<Trace>) {
     for trace in traces key trace.letter {
       <g class="pin-{trace.letter.name}" stroke={trace.letter.color}>
         <polyline points={curve(trace.gaps, @axis)}/>
-        if trace.finding is :widest(gap) {
+        if trace.finding is :widest(gap, _) {
           <circle cx={x_of(gap.delay)} cy={@axis.y_of(gap.warmth)} r="3.5"/>
         }
       </g>

@@ -118,6 +118,26 @@ test "a film that has lost its start gives no reading or curve, and the help say
   expect tab.has_text(css("dialog"), "film has lost its start")
 }
 
+test "a film that's stopped early warns of it, keeps its curves, and the help says why" {
+  set_time_limit(8m)
+  tab = open_house()
+  tab.click("Pin plaster")
+  click_at(tab, vec2(20.5, 30.5))
+  tab.click("Pin a spot")
+  for at in [vec2(50.5, 10.5), vec2(10.5, 50.5)] { click_at(tab, at) }
+  tab.click("Even sweep")
+  wait(4s)
+  tab.click("Cool the wall")
+
+  // The pipe's pin was warmest at 1.2 s, and the film's last shot is at 3.9 s.
+  expect readings(tab) == ["4.2 °C cooler at 2.7 s or later", "not enough film"]
+  expect tab.count(css(".pin-a circle")) == 1
+  expect tab.attribute(css(".pin-b polyline"), "points") is some(points) and not points.is_empty()
+
+  tab.click("How to read a wall")
+  for words in ["or later", "not enough film"] { expect tab.has_text(css("dialog"), words) }
+}
+
 type Difference = Int where -60_000 <= it <= 60_000
 
 test "the axis takes in every gap, in a few steps" (warmths: List<Difference>) {

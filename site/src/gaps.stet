@@ -8,21 +8,30 @@ import ./pins { Letter, Pins }
 pub const first_delay = 2 * shots_per_second
 const least_clear_gap = degree / 2
 
+// The deepest things may have no clear gap until this many shots after a pin's warmest.
+const settling_delay = 10 * shots_per_second
+
 // How much warmer a spot is than the plaster, `delay` shots after each was at its warmest.
 pub data Gap { delay: Int, warmth: Int }
 
-pub type Finding = no_plaster_pin | lost_start | too_little_film | no_clear_gap | widest(Gap)
+// A gap `may_be_later` if the film stopped before it had begun to close.
+pub type Finding =
+  | no_plaster_pin
+  | lost_start
+  | too_little_film
+  | no_clear_gap
+  | widest(gap: Gap, may_be_later: Bool)
 
 pub data Trace { letter: Letter, gaps: List<Gap>, finding: Finding }
 
 // There's one for each lettered pin, from A to C.
-pub fn traces(pins: Pins, film: Film) -> List<Trace> {
+pub fn traces(pins: Pins, film: Film, is_filming: Bool) -> List<Trace> {
   claim result.size == pins.lettered.size
   claim every pin in pins.lettered {
     any trace in result { trace.letter == pin.letter }
   }
 
-  claim every trace in result { trace.is_true_of(pins, film) }
+  claim every trace in result { trace.is_true_of(pins, film, is_filming) }
 
   pins.lettered.sorted_by(pin => Int(pin.letter)).map(pin => {
     plaster = pins.plaster
@@ -32,16 +41,17 @@ pub fn traces(pins: Pins, film: Film) -> List<Trace> {
     }
 
     gaps = gaps_between(film.shots, pin.spot, plaster)
-    Trace { letter: pin.letter, gaps, finding: finding_in(gaps) }
+    Trace { letter: pin.letter, gaps, finding: finding_in(gaps, is_filming) }
   })
 }
 
-pub spec fn Trace.is_true_of(self, pins: Pins, film: Film) -> Bool {
+pub spec fn Trace.is_true_of(self, pins: Pins, film: Film, is_filming: Bool) -> Bool {
   any pin in pins.lettered {
     pin.letter == @letter
       and if pins.plaster is some(plaster) {
         if film.first == 0 {
-          are_gaps_between(@gaps, film.shots, pin.spot, plaster) and @finding.is_found_in(@gaps)
+          are_gaps_between(@gaps, film.shots, pin.spot, plaster)
+            and @finding.is_found_in(@gaps, is_filming)
         } else {
           @gaps.is_empty() and @finding is :lost_start
         }
@@ -100,24 +110,35 @@ spec fn is_first_warmest(shots: [Shot], spot: Spot, at: Int) -> Bool {
     and every earlier in 0..at { shots[earlier].surface[spot] < shots[at].surface[spot] }
 }
 
-fn finding_in(gaps: [Gap]) -> Finding {
-  claim result.is_found_in(gaps)
+fn finding_in(gaps: [Gap], is_filming: Bool) -> Finding {
+  claim result.is_found_in(gaps, is_filming)
 
   widest = gaps.min_by(gap => -gap.warmth.abs()) else return :too_little_film
-  if widest.warmth.abs() < least_clear_gap { :no_clear_gap } else { :widest(widest) }
+  last = gaps[gaps.size - 1]
+  if widest.warmth.abs() >= least_clear_gap {
+    :widest(widest, may_be_later: not is_filming and last.warmth.abs() == widest.warmth.abs())
+  } else if is_filming or last.delay >= settling_delay {
+    :no_clear_gap
+  } else {
+    :too_little_film
+  }
 }
 
-spec fn Finding.is_found_in(self, gaps: [Gap]) -> Bool {
+spec fn Finding.is_found_in(self, gaps: [Gap], is_filming: Bool) -> Bool {
+  are_faint = every gap in gaps { -500 < gap.warmth < 500 }
+  are_enough = not gaps.is_empty() and (is_filming or gaps[gaps.size - 1].delay >= 100)
   match self {
     :no_plaster_pin | :lost_start => false
-    :too_little_film => gaps.is_empty()
-    :no_clear_gap => not gaps.is_empty() and every gap in gaps { -500 < gap.warmth < 500 }
-    :widest(widest) => widest.warmth.abs() >= 500
+    :too_little_film => are_faint and not are_enough
+    :no_clear_gap => are_faint and are_enough
+    :widest(widest, may_be_later) => widest.warmth.abs() >= 500
       and (every gap in gaps { gap.warmth.abs() <= widest.warmth.abs() })
-      and any at in 0..gaps.size {
+      and (any at in 0..gaps.size {
         gaps[at] == widest
           and every earlier in 0..at { gaps[earlier].warmth.abs() < widest.warmth.abs() }
-      }
+      })
+      and may_be_later
+        == (not is_filming and gaps[gaps.size - 1].warmth.abs() >= widest.warmth.abs())
   }
 }
 
@@ -128,11 +149,12 @@ pub fn Finding.words(self, is_filming: Bool) -> Text {
     :lost_start => "film has lost its start"
     :too_little_film => "not enough film"
     :no_clear_gap => "no clear gap{so_far}"
-    :widest(gap) => {
+    :widest(gap, may_be_later) => {
       degrees = (F64(gap.warmth.abs()) / F64(degree)).to_fixed(1)
       seconds = (F64(gap.delay) / F64(shots_per_second)).to_fixed(1)
       side = if gap.warmth > 0 { "warmer" } else { "cooler" }
-      "{degrees} °C {side} at {seconds} s{so_far}"
+      ending = if may_be_later { " or later" } else { so_far }
+      "{degrees} °C {side} at {seconds} s{ending}"
     }
   }
 }

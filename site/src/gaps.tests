@@ -8,30 +8,50 @@ import ./puzzle { Puzzle }
 import ./rooms { Room }
 import ./things { Kind, Thing, depths, wall_with }
 
-// A film of 30 shots, in which spot 0 is the plaster and spot 1 is pinned. Both read 5 °C above
-// the room, except in the shots that are listed.
-fn finding_for(plaster: [(Int, Int)], spot: [(Int, Int)]) -> Text {
-  shots = List.filled_by(30, number => {
+// A film in which spot 0 is the plaster and spot 1 is pinned. Both read 5 °C above the room, except
+// in the shots that are listed.
+fn words_for(size: Size, plaster: [(Int, Int)], spot: [(Int, Int)], is_filming: Bool) -> Text {
+  shots = List.filled_by(size, number => {
     var surface: List<Warmth> = List.filled(spot_count, 0)
     surface[0] = plaster.first_where(change => change.0 == number)?.1 else 5000
     surface[1] = spot.first_where(change => change.0 == number)?.1 else 5000
     Shot { surface: Frozen.of(surface), average: 0 }
   })
 
-  finding_in(gaps_between(shots, 1, 0)).words(false)
+  finding_in(gaps_between(shots, 1, 0), is_filming).words(is_filming)
 }
 
-test finding_for {
-  [], []                             => "no clear gap"
-  [], [(25, 4501)]                   => "no clear gap"
-  [], [(25, 4500)]                   => "0.5 °C cooler at 2.5 s"
-  [], [(19, 0), (20, 4000)]          => "1.0 °C cooler at 2.0 s"
-  [], [(22, 3990), (29, 3989)]       => "1.0 °C cooler at 2.9 s"
-  [(22, 4000)], [(24, 4000)]         => "1.0 °C warmer at 2.2 s"
-  [(1, 9000)], [(4, 9000), (6, 9000), (27, 3000)] => "2.0 °C cooler at 2.3 s"
-  [(9, 9000), (29, 4000)], [(21, 0)] => "1.0 °C warmer at 2.0 s"
+fn running_finding(plaster: [(Int, Int)], spot: [(Int, Int)]) -> Text {
+  words_for(30, plaster, spot, true)
+}
+
+test running_finding {
+  [], []                             => "no clear gap so far"
+  [], [(25, 4501)]                   => "no clear gap so far"
+  [], [(25, 4500)]                   => "0.5 °C cooler at 2.5 s so far"
+  [], [(19, 0), (20, 4000)]          => "1.0 °C cooler at 2.0 s so far"
+  [], [(22, 3990), (29, 3989)]       => "1.0 °C cooler at 2.9 s so far"
+  [(22, 4000)], [(24, 4000)]         => "1.0 °C warmer at 2.2 s so far"
+  [(1, 9000)], [(4, 9000), (6, 9000), (27, 3000)] => "2.0 °C cooler at 2.3 s so far"
+  [(9, 9000), (29, 4000)], [(21, 0)] => "1.0 °C warmer at 2.0 s so far"
   [(10, 9000)], []                   => "not enough film"
   [], [(10, 9000)]                   => "not enough film"
+}
+
+fn stopped_finding(size: Size, plaster: [(Int, Int)], spot: [(Int, Int)]) -> Text {
+  words_for(size, plaster, spot, false)
+}
+
+test stopped_finding {
+  100, [], []                      => "not enough film"
+  101, [], []                      => "no clear gap"
+  101, [(1, 9000)], []             => "not enough film"
+  30, [], [(29, 4501)]             => "not enough film"
+  30, [], [(29, 4500)]             => "0.5 °C cooler at 2.9 s or later"
+  30, [], [(22, 4000), (29, 4001)] => "1.0 °C cooler at 2.2 s"
+  30, [], [(22, 4000), (29, 4000)] => "1.0 °C cooler at 2.2 s or later"
+  30, [(29, 4000)], [(22, 4000)]   => "1.0 °C cooler at 2.2 s or later"
+  320, [], [(319, 4000)]           => "1.0 °C cooler at 31.9 s or later"
 }
 
 fn pinned(room: Room, plaster: Vec2, spots: [Vec2]) -> Game {
@@ -124,7 +144,7 @@ test "the attic's pins read about as on a new wall, after two sweeps and a cooli
   sweep_and_wait(edit game, 35)
   traces = game.traces()
   for index, (warmth, delay) in [(1500, 96), (-1000, 101), (-2200, 63)] {
-    :widest(gap) = traces[index].finding else panic("there's no clear gap")
+    :widest(gap, false) = traces[index].finding else panic("there's no clear gap")
     expect (gap.warmth - warmth).abs() <= 400 and (gap.delay - delay).abs() <= 3
   }
 }
@@ -136,7 +156,7 @@ test "a reading is only so far until the film stops, or the drill stops it" {
   sweep_and_wait(edit game, 10)
   expect readings(game) == ["4.3 °C cooler at 3.2 s so far", "no clear gap so far"]
   game.drill(vec2(5, 5))
-  expect readings(game) == ["4.3 °C cooler at 3.2 s", "no clear gap"]
+  expect readings(game) == ["4.3 °C cooler at 3.2 s", "not enough film"]
 }
 
 test "a click on the floor leaves the attic's film alone, and a drag up from there begins a new one" {
@@ -283,8 +303,10 @@ test "the guide gives the depth of a thing that's alone in a wall" {
     film.record(wall, tick < 60)
   }
 
-  :widest(gap) = finding_in(gaps_between(film.shots, spot_at(70, 27), spot_at(20, 30)))
-    else panic("there's no clear gap")
+  :widest(gap, false) = finding_in(
+    gaps_between(film.shots, spot_at(70, 27), spot_at(20, 30)),
+    false,
+  ) else panic("there's no clear gap")
   expect 1 + [25, 50, 80].count(limit => gap.delay >= limit) == depth
   expect (gap.warmth > 0) == (kind == :hollow)
 }

@@ -91,6 +91,11 @@ pub view Help() {
         "Press a pin again to take it away. One too many moves the oldest."
       </p>
       <p>
+        "A reading is “so far” while the film runs. If the film stops before a gap has begun to close, "
+        "it ends with “or later”, and the thing may be deeper than the guide says. "
+        "With no clear gap and under 10 seconds of gaps, a stopped film reads “not enough film”."
+      </p>
+      <p>
         "The film keeps 45 seconds, and runs for 30 after you last warm the wall. "
         "If more warming pushes its first shot off, the pins read “film has lost its start”. "
         "Cool the wall and sweep again."

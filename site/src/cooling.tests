@@ -86,6 +86,36 @@ test "cooling stops the film, which can still be rewound and read by the pins" {
   expect tab.attribute("Pin a spot", "aria-pressed") == "true"
 }
 
+test "cooling during a sweep stops the film at the press, and it can be rewound and replayed at once" {
+  set_time_limit(16m)
+  tab = open_house()
+  pin_the_hallway(tab)
+  tab.click("Even sweep")
+  wait(15s)
+  tab.click("Even sweep")
+  wait(200ms)
+  tab.click("Cool the wall")
+  expect readings(tab)[0] == "4.3 °C cooler at 3.2 s" and last_shot(tab) == 151
+
+  // A press on the wall mustn't take the camera off the film either.
+  tab.type("Rewind", "40")
+  click_at(tab, vec2(48, 70))
+  wait(500ms)
+  expect tab.texts(css(".clock, .legend span")) == ["24.1 °C", "46.8 °C", "4.0 s"]
+  tab.click("Replay")
+  expect tab.texts(css(".clock")) == ["0.0 s"]
+  wait(1s)
+  expect tab.texts(css(".clock"))[0] is "0.9 s" | "1.0 s"
+
+  // The sweep has gone on, and is now on the right of the wall.
+  tab.click("Go live")
+  point(tab, vec2(80.5, 50.5))
+  expect degrees(tab, ".probe text") > 45.0
+  wait(8s)
+  expect hint(tab) != cooling and is_cold(tab)
+  expect readings(tab)[0] == "4.3 °C cooler at 3.2 s" and last_shot(tab) == 151
+}
+
 test "cooling ends the demonstration for good, and a drag then warms nothing until Lamp" {
   set_time_limit(16m)
   tab = open_house()

@@ -143,7 +143,9 @@ pub fn Game.traces(self) -> List<Trace> {
     any trace in result { trace.letter == pin.letter }
   }
 
-  claim every trace in result { trace.is_true_of(@pins, @film, @film.is_running() and @guesses.hole is none) }
+  claim every trace in result {
+    trace.is_true_of(@pins, @film, @film.is_running() and @guesses.hole is none)
+  }
 
   // No pin gives a time, or a curve to read one from, unless the film still has its first shot.
   claim every trace in result {

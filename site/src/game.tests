@@ -288,3 +288,18 @@ test "a sweep that's under way is shone and filmed to its end, and then the wall
   expect finish_cooling(edit cooled) <= 3 * ticks_per_second
   expect cooled.film.shots == plain.film.shots and cooled.wall.is_cold()
 }
+
+test "a full film loses no shot to a sweep that's finishing after Cool the wall" {
+  set_time_limit(120s)
+  var game = new_game()
+  for ticks in [20 * ticks_per_second, 25 * ticks_per_second, 6] {
+    game.start_sweep()
+    run(edit game, ticks)
+  }
+
+  game.cool()
+  film = copy game.film
+  expect (film.first, film.last()) == (2, 451)
+  expect finish_cooling(edit game) <= 10 * ticks_per_second
+  expect game.film.first == 2 and game.film == film
+}

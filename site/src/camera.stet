@@ -115,11 +115,13 @@ fn turn_to_the_film() {
 }
 
 pub fn follow_the_lamp() {
-  // A lit lamp takes the camera off the film. One that's been let go, or put away, doesn't.
+  // A lit lamp takes the camera off the film. One that's been let go or put away doesn't, and nor
+  // does a sweep that's finishing after Cool the wall.
   claim if play.game is some(game) {
     match game.lamp {
-      :held(_, _, _) | :sweeping(_) | :demonstrating(_) => @playback is :present
-      :off | :lifted(_) => identical(@playback, old @playback)
+      :held(_, _, _) | :sweeping(_) | :demonstrating(_) if not game.is_cooling =>
+        @playback is :present
+      else => identical(@playback, old @playback)
     }
   }
 

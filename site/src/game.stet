@@ -92,12 +92,12 @@ pub type Game {
   claim if @is_cooling {
     @tool != :lamp and @lamp is :off | :sweeping(_) and @has_been_warmed() and not @is_drilled()
   }
-  // The film stops as the lamp goes out, and neither starts again during the cooling.
+  // The film has stopped from the press on, and a lamp that has gone out stays out.
+  claim if @is_cooling { not @film.is_running() }
   claim every pub method {
-    if @is_chilling() and not (old self).is_chilling() { not @film.is_running() }
-  }
-  claim every pub method {
-    if (old self).is_chilling() { @lamp is :off and identical(@film, old @film) }
+    if old @is_cooling {
+      identical(@film, old @film) and (@lamp is :off or old @lamp is not :off)
+    }
   }
   // A wall that has been warmed is never taken for a new one, so its demonstration can't come back.
   claim every pub method {
@@ -109,8 +109,6 @@ pub type Game {
 spec fn Game.keeps_its_film(self) -> Bool {
   @film.has_stopped() and @lamp is :off and @tool != :lamp
 }
-
-spec fn Game.is_chilling(self) -> Bool { @is_cooling and @lamp is :off }
 
 pub fn Game.new(take puzzle: Puzzle) -> Game {
   claim identical(result.puzzle, puzzle) and result.wall == wall_with(puzzle.things)

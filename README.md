@@ -32,7 +32,7 @@ The wall is 96 by 60 cells, in five layers of plaster and two of brick. A tick i
   - Deeper things show later, fainter and blurrier.
 
 **The thermal view shows only true surface temperatures** (scale.stet, film.stet, camera.stet).
-- Proved: a spot's reading is its surface cell's heat over its capacity. The film gets only the readings of the wall that's being played, and never changes a shot that it has taken. It drops one only when it's full, or when the lamp begins a new film. That last rule isn't proved for a sweep that's finishing after Cool the wall.
+- Proved: a spot's reading is its surface cell's heat over its capacity. The film gets only the readings of the wall that's being played, and never changes a shot that it has taken. It drops one only when it's full, or when the lamp begins a new film.
 - Proved: each shade that's handed to the thermal view's drawing code comes from that spot's reading and the camera's scale. The reading is the wall's own, as it is now or in just the shot that the camera is set to.
 - Proved: shades go up evenly along the scale, so a warmer spot never gets a lower one. The whole wall's scale starts at the coolest reading and takes in all the rest. A close look's takes in the spots that were picked for its ring, and picking them is only tested. Spots beyond that scale get its first or last color. An end of the legend is open just when some spot lies beyond it. That it's then written with ≤ or ≥ is only tested.
 - The proofs stop where draw/thermal.stet is given the shades. From there on it's tested: in all three palettes, and in a close look, spots on the screen are read against the legend and compared with a wall that the test warms itself. Also only tested: how often the film takes a shot, which shot the slider picks, and what the probe, the clock, the legend and the chart show.
@@ -46,7 +46,7 @@ The wall is 96 by 60 cells, in five layers of plaster and two of brick. A tick i
 
 **A film that has stopped is replaced only if you've since chosen Lamp or Even sweep, or gone to the next room** (game.stet, camera.stet).
 - Rewinding, replaying, cooling or the film's stopping puts the lamp away. A marker, a pin or the drill stays in hand. With no tool, a press on the wall only points. Only choosing Lamp, or a new room, picks the lamp up again.
-- Proved: when a game's film stops, the lamp is out and isn't in hand. From then on nothing changes that film, unless the game is told to pick up the lamp or to sweep.
+- Proved: when a game's film stops, the lamp isn't in hand, and is out unless a sweep is finishing after Cool the wall. From then on nothing changes that film, unless the game is told to pick up the lamp or to sweep.
 - Proved: rewinding or replaying a film puts the lamp away and leaves any other tool in hand, and a close look never picks the lamp up.
 - Only tested: that the page's other controls don't ask for the lamp or a sweep, that a press with no tool leaves a running film alone, and that the hint warns of a new film once the old one has stopped.
 
@@ -82,9 +82,9 @@ The wall is 96 by 60 cells, in five layers of plaster and two of brick. A tick i
 
 **Cooling changes no mark, call, pin, stop or score, and no shot that's on the film** (game.stet, wall.stet).
 - Cooling puts the lamp out and away, stops the film and ends the demonstration. It lasts until the wall is cold, which means that every spot is less than 0.25 °C above the room, and stays so until it's warmed.
-- An Even sweep that's under way finishes first, and is filmed to its end, since only the drill may stop one. Its shots can change or wipe out the pins' readings, and push the oldest shots off a full film (see REVIEWS.md).
+- An Even sweep that's under way finishes first, since only the drill may stop one. The film still stops at the press, and can be rewound and replayed at once.
 - Proved: a wall can be cooled whenever it has been warmed and not drilled, and only then. Cooling changes no mark, call, pin or stop, and leaves any tool but the lamp in hand. The demonstration doesn't come back unless you reload.
-- Proved: the press itself changes no shot. Once the lamp is out, the film has stopped, and neither changes during the rest of the cooling. That the film is kept while a sweep finishes is only tested.
+- Proved: the press itself changes no shot. The film has stopped from then on, and doesn't change during the cooling, or after it until there's a new sweep or the hand lamp warms the wall. A sweep that's finishing doesn't take the camera off the film, and once it's out no lamp is lit until the cooling ends.
 - Proved: cooling ends as soon as the lamp is out and every cell in every layer is cold, and otherwise only by the drill. A cold wall stays cold until a lamp is lit.
 - Only tested: that the wall does go cold, and how soon. That's about two seconds after a sweep, and under five for a wall that's as hot as the lamp all through. Also only tested: the button, its key and the hint, and that the pins' guide gives the right depth on a wall that has just been cooled.
 
@@ -132,7 +132,7 @@ Nothing about what a shader draws is proved. The page tests look in the picture 
 - There's one hand lamp, and it follows the finger that pressed last. A stroke that an Even sweep, a cooling or the drill follows within its tick is dropped, since nothing may disturb a sweep or warm a wall that's cooling or drilled.
 - The color scale follows the wall's coolest and warmest spots, but spans at least 2 °C, or 0.5 °C in a close look.
 - The camera comes up when the lamp is first put down after warming the wall, and goes down as the wall goes cold, unless you're looking at the film. The film keeps 45 seconds, and stops 30 seconds after the last warming, unless you cool the wall sooner. That puts out a lamp that's being held off the wall. If the shot that you've paused at drops off it, the picture and the clock move on to the oldest one that's left.
-- Lighting a lamp takes the camera off the film, and back to the wall as it is.
+- Lighting a lamp takes the camera off the film, and back to the wall as it is, until you cool the wall.
 - A mark counts for the nearest thing of its kind, within two cells. Where two pipes cross, a mark or the drill meets the one in front.
 - A pin goes in the middle of the cell that's pressed, and takes the first letter that's free. A pin or a mark that's moved becomes the newest.
 - Cooling and the drill both stop the film, so they end a reading's "so far". If both the plaster pin and film are missing, the page asks for the pin.

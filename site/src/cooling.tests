@@ -187,8 +187,8 @@ test "Lamp, Even sweep and Cool the wall wait until it's cold, by key too, and t
   set_time_limit(8m)
   tab = open_house(rooms_done: 1)
 
-  // The second cooling is pressed halfway through its sweep, which is filmed to its end.
-  for (pause, last, marker) in [(5s, 49, "1"), (1s, 19, "2")] {
+  // The second cooling is pressed halfway through its sweep, and the film ends there.
+  for (pause, last, marker) in [(5s, 49, "1"), (1s, 9, "2")] {
     tab.click("Even sweep")
     wait(pause)
     tab.click("Cool the wall")

@@ -107,7 +107,7 @@ pub type Game {
   }
 
 spec fn Game.keeps_its_film(self) -> Bool {
-  @film.has_stopped() and @lamp is :off and @tool != :lamp
+  @film.has_stopped() and (@lamp is :off or @is_cooling) and @tool != :lamp
 }
 
 pub fn Game.new(take puzzle: Puzzle) -> Game {
@@ -199,7 +199,7 @@ pub fn Game.can_be_cooled(self) -> Bool {
   @has_been_warmed() and not @is_cooling and not @is_drilled()
 }
 
-// Only the drill may stop a sweep, so one that's under way is shone and filmed to its end first.
+// Only the drill may stop a sweep, so one that's under way is shone to its end first, unfilmed.
 pub fn Game.cool(edit self) {
   claim @is_cooling == (@wall.supplied > 0 and @guesses.hole is none)
   claim if not @is_cooling or old @is_cooling { identical(self, old self) }
@@ -212,11 +212,8 @@ pub fn Game.cool(edit self) {
 
   if not @can_be_cooled() { return }
   @put_lamp_away()
-  if @lamp is not :sweeping(_) {
-    @lamp = :off
-    @film.stop()
-  }
-
+  if @lamp is not :sweeping(_) { @lamp = :off }
+  @film.stop()
   @is_cooling = true
 }
 
@@ -301,8 +298,8 @@ pub fn Game.tick(edit self) {
   (is_sweeping, supplied, was_filming) = (@lamp is :sweeping(_), @wall.supplied, @film.is_running())
   @shine()
   @wall.tick()
+  if @is_cooling { return }
   @film.record(@wall, is_sweeping or @wall.supplied > supplied)
-  if @is_cooling and @lamp == :off { @film.stop() }
   if was_filming and @film.has_stopped() {
     @lamp = :off
     if @tool == :lamp { @tool = :probe }

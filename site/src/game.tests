@@ -272,7 +272,7 @@ test "there's no lamp or sweep while the wall cools, and no cooling before warmt
   expect game == drilled and not game.is_cooling and game.wall == cooling.wall
 }
 
-test "a sweep that's under way is shone and filmed to its end, and then the wall is cooled" {
+test "a sweep that's under way is shone to its end but not filmed, and then the wall is cooled" {
   set_time_limit(120s)
   var plain = new_game()
   plain.start_sweep()
@@ -280,13 +280,14 @@ test "a sweep that's under way is shone and filmed to its end, and then the wall
   run(edit plain, done)
   var cooled = copy plain
   cooled.cool()
-  expect cooled.is_cooling and cooled.tool == :probe
+  expect cooled.is_cooling and cooled.tool == :probe and cooled.film.has_stopped()
 
+  shots = copy plain.film.shots
   run(edit plain, 60 - done)
   run(edit cooled, 60 - done)
   expect cooled.wall == plain.wall and cooled.film.has_stopped()
   expect finish_cooling(edit cooled) <= 3 * ticks_per_second
-  expect cooled.film.shots == plain.film.shots and cooled.wall.is_cold()
+  expect cooled.film.shots == shots and cooled.wall.is_cold()
 }
 
 test "a full film loses no shot to a sweep that's finishing after Cool the wall" {

@@ -20,6 +20,9 @@ task prepare {
   restart on @next_job
 
   @prepared = none
+
+  // A test's tab has no other core, so this lets its page finish loading first.
+  await sleep(1ms)
   (house, room) = (@next_job.house, @next_job.room)
   puzzle = await worker.run(() => Puzzle(house, room)) else Puzzle(house, room)
   @prepared = (Job { house, room }, puzzle)

@@ -74,8 +74,6 @@ test "reloading gives no second try at a wall" {
   expect tab.texts(css("h2")) == ["The kitchen"]
 }
 
-// A page has 30 real seconds to load, which includes checking its wall. House 3's attic takes a
-// third less than house 1's, and that matters while other tests are drawing.
 test "the attic ends a house, and the next one begins in its hallway" {
   set_time_limit(8m)
   tab = open_house(rooms_done: 5, house: 3)

@@ -1,6 +1,6 @@
 import shading { Vec2, vec2 }
 import test_tabs { BrowserTab, css, wait }
-import ./player { color, degrees, hold_at, look, middle_of, open_house, point }
+import ./player { choose_palette, color, degrees, hold_at, look, middle_of, open_house, point }
 
 with test_tabs
 
@@ -8,7 +8,7 @@ const bare_place = vec2(20, 30)
 
 fn swept_in_gray() -> BrowserTab {
   tab = open_house()
-  tab.type("Palette", "Gray")
+  choose_palette(tab, :gray)
   tab.click("Even sweep")
   wait(6s)
   tab

@@ -3,7 +3,7 @@
 import test_tabs { BrowserTab, TestColor, css, wait }
 import ./grid { Spot, center_of, columns, rows, spot_at, spot_under, spots_near }
 import ./lamp
-import ./player { color, degrees, look, middle_of, open_house, point }
+import ./player { choose_palette, chosen_palette, color, degrees, look, middle_of, open_house, point }
 import ./puzzle { Puzzle }
 import ./things { wall_with }
 
@@ -67,9 +67,9 @@ test "in each palette, a spot's color read against the legend is its true temper
   corners = [spot_at(0, 0), spot_at(95, 0), spot_at(0, 59), spot_at(95, 59)]
   (halfway, cooling) = (true_degrees(10), true_degrees(50))
 
-  expect tab.value("Palette") == "iron"
+  expect chosen_palette(tab) == Palette.iron
   for palette in Palette.all {
-    tab.type("Palette", palette.label)
+    choose_palette(tab, palette)
     legend = legend_of(tab)
 
     // Halfway through the sweep, one row runs through the whole scale.

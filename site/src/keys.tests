@@ -1,6 +1,7 @@
 import shading { vec2 }
 import test_tabs { css, open_tab, wait }
-import ./player { click_at, middle_of, open_house, point }
+import ./palettes { Palette }
+import ./player { choose_palette, chosen_palette, click_at, middle_of, open_house, point }
 
 with test_tabs
 
@@ -60,6 +61,22 @@ test "a key calls the mark at the aim, and no other" {
   expect tab.texts(css(".call")) == ["20 mm?", "10 mm?"]
   for key in ["up", "up", "m", "m", "m"] { tab.press(key) }
   expect tab.texts(css(".call")) == ["10 mm?"]
+}
+
+test "straight after a palette is chosen, 1 picks up the pipe's marker and R replays" {
+  set_time_limit(8m)
+  tab = open_house()
+  tab.click("Even sweep")
+  wait(5s)
+  tab.click("Drill")
+  choose_palette(tab, :rainbow)
+  tab.press("1")
+  click_at(tab, vec2(50, 10))
+  expect tab.count(css(".mark.pipe")) == 1 and not tab.is_visible("Stand back…")
+
+  choose_palette(tab, :iron)
+  tab.press("r")
+  expect tab.texts(css(".clock")) == ["0.0 s"] and chosen_palette(tab) == Palette.iron
 }
 
 test "a wall that can't be drawn can't be drilled" {

@@ -2,6 +2,7 @@
 import json
 import shading { Vec2, direction }
 import test_tabs { BrowserTab, TestColor, css, open_blank_tab, wait }
+import ./palettes { Palette }
 import ./progress { Progress }
 import ./puzzle { Puzzle }
 import ./rooms { Room }
@@ -83,6 +84,10 @@ pub fn hold_at(tab: BrowserTab, at: Vec2, time: Duration) {
 }
 
 pub fn click_at(tab: BrowserTab, at: Vec2) { hold_at(tab, at, 0s) }
+
+pub fn choose_palette(tab: BrowserTab, palette: Palette) { tab.type("Palette", palette.label) }
+
+pub fn chosen_palette(tab: BrowserTab) -> Palette? { Palette.from_name(tab.value("Palette")) }
 
 // The middle of the first thing of this kind in a room.
 pub fn middle_of(kind: Kind, room: Room = :hallway, house: Int = 1) -> Vec2 {

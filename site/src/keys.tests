@@ -1,5 +1,5 @@
 import shading { vec2 }
-import test_tabs { css, open_tab, wait }
+import test_tabs { BrowserTab, css, open_tab, wait }
 import ./palettes { Palette }
 import ./player { choose_palette, chosen_palette, click_at, middle_of, open_house, point }
 
@@ -77,6 +77,45 @@ test "straight after a palette is chosen, 1 picks up the pipe's marker and R rep
   choose_palette(tab, :iron)
   tab.press("r")
   expect tab.texts(css(".clock")) == ["0.0 s"] and chosen_palette(tab) == Palette.iron
+}
+
+test "no control keeps the keys from the game while it has the focus" {
+  set_time_limit(8m)
+  tab = open_house()
+  tab.click("Even sweep")
+  wait(500ms)
+  tab.focus(css("canvas"))
+  for _ in 0..tab.count(css(":is(button, input, select, textarea):enabled")) {
+    tab.press("tab")
+    for (key, tool) in [("d", "Drill"), ("1", "Mark a pipe")] {
+      tab.press(key)
+      expect tab.attribute(tool, "aria-pressed") == "true"
+    }
+  }
+
+  expect tab.is_focused("How to read a wall")
+}
+
+// All that a key can change.
+fn state_of(tab: BrowserTab) -> List<Text> {
+  aim = tab.attribute(css(".probe"), "transform") else "no aim"
+  tab.texts(css("[aria-pressed=true], .stage, .clock, .count")) + [aim]
+}
+
+test "straight after a palette is chosen, each key does just what it does on the wall" {
+  set_time_limit(16m)
+  (plain, tab) = (open_house(), open_house())
+  keys: List<Text> = ["right", "down", "3", "space", "up", "g", "i", "down", "left"]
+  for index, key in keys + commands.map(command => Text(command.keys)) {
+    // Each palette is chosen twice running, and only the second time is it already in use.
+    palette = Palette.all[index / 2 % Palette.all.size]
+    choose_palette(plain, palette)
+    plain.press_in(css("canvas"), key)
+    choose_palette(tab, palette)
+    tab.press(key)
+    wait(200ms)
+    expect chosen_palette(tab) == palette and state_of(tab) == state_of(plain)
+  }
 }
 
 test "a wall that can't be drawn can't be drilled" {

@@ -137,6 +137,7 @@ Nothing about what a shader draws is proved. The page tests look in the picture 
 - A pin goes in the middle of the cell that's pressed, and takes the first letter that's free. A pin or a mark that's moved becomes the newest.
 - Cooling and the drill both stop the film, so they end a reading's "so far". If both the plaster pin and film are missing, the page asks for the pin.
 - On a small screen the whole wall stays in view, and the controls scroll under it, or beside it if the screen is held sideways. A swipe that begins on the picture doesn't scroll.
+- Choosing a palette gives the wall the focus, so that every key works at once, including the arrows and Space. The palettes are three buttons, which Tab reaches.
 - The pins' chart has a logarithmic time axis, since the guide's times all come early.
 - Where a room has several marks of a kind, they're numbered from the oldest, on the wall and in the notebook. The report also gives calls that didn't score.
 - A drill that stops in plaster still makes dust. Its hole falls away with the plaster and leaves a ring, as does one that just reaches the phone.
@@ -146,4 +147,4 @@ Nothing about what a shader draws is proved. The page tests look in the picture 
 
 It's in site/src. The rules are plain values: start with wall.stet, things.stet and game.stet. laws.stet and fairness.stet are only for claims. play.stet, camera.stet and house.stet have the page's state, and app.stet leads to its views. The shaders are in draw/, starting from scene.stet. There are no images. Stet has no part for charts, so those are plain SVG.
 
-The page uses Stet's look, icons, dialog and shortcuts. It leaves out extra/data_table, since the report and the pins' readings are a few lines with nothing to sort or filter; widgets/menus, since a depth's five choices fit in a row and take one press; widgets/tabs, since Eye and Thermal share one canvas and have no panels; and toasts and tooltips, since the hint has to stay until it's acted on and every button has words on it.
+The page uses Stet's look, icons, dialog and shortcuts. It leaves out extra/data_table, since the report and the pins' readings are a few lines with nothing to sort or filter; widgets/menus, since a depth's five choices and the three palettes fit in a row and take one press; widgets/tabs, since Eye and Thermal share one canvas and have no panels; and toasts and tooltips, since the hint has to stay until it's acted on and every button has words on it.

@@ -21,13 +21,24 @@ pub view CameraBar() {
       <button aria-pressed={camera.is_close} on.click={camera.toggle_close()}>
         <Icon name={icons.scan_search}/>"Close look"
       </button>
-      <select aria-label="Palette" value={camera.palette} on.change={camera.set_palette(value)}>
-        for palette in Palette.all { <option value={palette.name}>{palette.label}</option> }
-      </select>
+      // A select would keep the game's keys for itself.
+      <div class="segmented" role="group" aria-label="Palette">
+        for palette in Palette.all {
+          <button aria-pressed={camera.palette == palette} on.click={choose(palette)}>
+            {palette.label}
+          </button>
+        }
+      </div>
       <Legend/>
     </div>
     <Timeline/>
   </section>
+}
+
+// The arrow keys and Space need the focus to be on the wall.
+fn choose(palette: Palette) {
+  camera.set_palette(palette)
+  Window.focus("wall")
 }
 
 view Legend() {

@@ -96,6 +96,23 @@ test "no control keeps the keys from the game while it has the focus" {
   expect tab.is_focused("How to read a wall")
 }
 
+test "each palette can be chosen by keys alone, and the keys then aim" {
+  set_time_limit(8m)
+  tab = open_house()
+  tab.focus(css("canvas"))
+  for (palette, key) in [(Palette.gray, "enter"), (:rainbow, "space"), (:iron, "enter")] {
+    for _ in 0..6 {
+      if not tab.is_focused(palette.label) { tab.press("tab") }
+    }
+
+    tab.press(key)
+    expect chosen_palette(tab) == palette and tab.count(css(".aim")) == 0
+  }
+
+  tab.press("right")
+  expect tab.attribute(css(".probe"), "transform") == "translate(50 30)"
+}
+
 // All that a key can change.
 fn state_of(tab: BrowserTab) -> List<Text> {
   aim = tab.attribute(css(".probe"), "transform") else "no aim"

@@ -159,6 +159,7 @@ fn steer(event: KeyEvent) {
 pub view Stage() {
   <div class="stage">
     <canvas
+      id="wall"
       role="application"
       aria-label="A patch of fresh plaster. Drag across it to warm it, or hold Space and use the arrow keys."
       on.mount={@screen = element}

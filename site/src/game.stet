@@ -318,6 +318,8 @@ pub proof fn pins_change_no_heat_or_film(game: Game, pins: Pins) {
 
 // This is a copy of the tick from before there was any cooling. Only a proof uses it.
 fn ticked_as_before(game: Game) -> Game? {
+  require not game.is_cooling
+
   var later = copy game
   if later.is_drilled() { return later }
   (is_lit, was_filming) = (later.lamp != :off, later.film.is_running())

@@ -81,6 +81,21 @@ test "a film that has stopped outlasts a tap and Space, and an Even sweep begins
   expect hint(tab) == "Point to read a spot, or choose Lamp."
 }
 
+test "a film that has stopped outlasts the lamp on the floor, until it's dragged up onto the wall" {
+  set_time_limit(8m)
+  tab = surveyed_kitchen()
+  floor = vec2(20, 77.5)
+  tab.click("Lamp")
+  click_at(tab, floor)
+  tab.pointer_down()
+  wait(300ms)
+  expect last_shot(tab) == whole_film and is_chosen(tab, "Lamp")
+
+  point(tab, patch)
+  wait(300ms)
+  expect last_shot(tab) is some(1..=3)
+}
+
 test "a marker or the drill stays in hand when the film stops, or is rewound or replayed" {
   set_time_limit(8m)
   tab = surveyed_kitchen(tool: "Mark a pipe")

@@ -66,7 +66,7 @@ The wall is 96 by 60 cells, in five layers of plaster and two of brick. A tick i
 
 **A swipe never spends your hole** (stage.stet).
 - A finger drills where it landed, as it lifts, and only if it stayed within 10 pixels of there and no other finger was anywhere on the page. A touch that's interrupted drills nothing. A pen counts as a finger. The mouse and Space drill as they're pressed.
-- Proved: a finger or a pen that lands with the drill in hand doesn't press the wall.
+- Proved: with the drill in hand, a finger or a pen doesn't press the wall as it lands.
 - Only tested: which touches drill as they lift, and where. No test has a pen.
 
 **All that pins show comes from the film's true readings, and pins change no heat, film or score** (pins.stet, gaps.stet, game.stet).
@@ -131,13 +131,13 @@ Nothing about what a shader draws is proved. The page tests look in the picture 
 - Only the lamps give heat. The sun from the window is scenery.
 - There's one hand lamp, and it follows the finger that pressed last. A stroke that an Even sweep, a cooling or the drill follows within its tick is dropped, since nothing may disturb a sweep or warm a wall that's cooling or drilled.
 - The color scale follows the wall's coolest and warmest spots, but spans at least 2 °C, or 0.5 °C in a close look.
-- The camera comes up when the lamp is first put down after warming the wall, and goes down as the wall goes cold, unless you're looking at the film. The film keeps 45 seconds, and stops 30 seconds after the last warming, unless you cool the wall sooner. That puts out a lamp that's being held off the wall. If the shot that you've paused at drops off it, the picture and the clock move on to the oldest one that's left.
+- The camera comes up when the lamp is first put down after warming the wall, and goes down as the wall goes cold, unless you're looking at the film. The film keeps 45 seconds, and stops 30 seconds after the last warming, unless you cool the wall sooner. A lamp that's being held off the wall goes out as the film stops. If the shot that you've paused at drops off it, the picture and the clock move on to the oldest one that's left.
 - Lighting a lamp takes the camera off the film, and back to the wall as it is, until you cool the wall.
 - A mark counts for the nearest thing of its kind, within two cells. Where two pipes cross, a mark or the drill meets the one in front.
 - A pin goes in the middle of the cell that's pressed, and takes the first letter that's free. A pin or a mark that's moved becomes the newest.
 - Cooling and the drill both stop the film, so they end a reading's "so far". If both the plaster pin and film are missing, the page asks for the pin.
-- On a small screen the whole wall stays in view, and the controls scroll under it, or beside it if the screen is held sideways. A swipe that begins on the picture doesn't scroll.
-- Choosing a palette gives the wall the focus, so that every key works at once, including the arrows and Space. The palettes are three buttons, which Tab reaches.
+- On a small screen the whole wall stays in view, and the controls scroll under it, or beside it if the screen is held sideways. A swipe that begins on the picture doesn't scroll. Reaching them by finger is tested on screens from 320 by 568 to 600 by 1024, either way up, but not on a real phone.
+- Choosing a palette gives the wall the focus, so that every key works at once, including the arrows and Space. The palettes are three buttons, which Tab reaches. That's only tested.
 - The pins' chart has a logarithmic time axis, since the guide's times all come early.
 - Where a room has several marks of a kind, they're numbered from the oldest, on the wall and in the notebook. The report also gives calls that didn't score.
 - A drill that stops in plaster still makes dust. Its hole falls away with the plaster and leaves a ring, as does one that just reaches the phone.

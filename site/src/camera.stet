@@ -125,7 +125,9 @@ pub fn follow_the_lamp() {
     }
   }
 
-  if play.game is some(game) and not game.is_cooling and game.lamp is not :off | :lifted(_) { go_live() }
+  if play.game is some(game) and not game.is_cooling and game.lamp is not :off | :lifted(_) {
+    go_live()
+  }
 }
 
 pub fn advance(elapsed: F64) {

@@ -3,7 +3,9 @@
 import test_tabs { BrowserTab, TestColor, css, wait }
 import ./grid { Spot, center_of, columns, rows, spot_at, spot_under, spots_near }
 import ./lamp
-import ./player { choose_palette, chosen_palette, color, degrees, look, middle_of, open_house, point }
+import ./player {
+  choose_palette, chosen_palette, color, degrees, look, middle_of, open_house, point,
+}
 import ./puzzle { Puzzle }
 import ./things { wall_with }
 

@@ -87,7 +87,9 @@ pub fn click_at(tab: BrowserTab, at: Vec2) { hold_at(tab, at, 0s) }
 
 pub fn choose_palette(tab: BrowserTab, palette: Palette) { tab.click(palette.label) }
 
-pub fn chosen_palette(tab: BrowserTab) -> Palette? { Palette.all.first_where(palette => tab.attribute(palette.label, "aria-pressed") == "true") }
+pub fn chosen_palette(tab: BrowserTab) -> Palette? {
+  Palette.all.first_where(palette => tab.attribute(palette.label, "aria-pressed") == "true")
+}
 
 // The middle of the first thing of this kind in a room.
 pub fn middle_of(kind: Kind, room: Room = :hallway, house: Int = 1) -> Vec2 {

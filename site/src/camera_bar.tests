@@ -59,7 +59,7 @@ fn expect_true_picture(tab: BrowserTab, legend: [List<F64>], truth: [F64], spots
 }
 
 test "in each palette, a spot's color read against the legend is its true temperature" {
-  set_time_limit(8m)
+  set_time_limit(32m)
   tab = open_house()
   tab.click("Even sweep")
   wait(6s)

@@ -110,6 +110,8 @@ pub fn replay() {
 
 // On a touch screen, pointing at a spot to read it is also a press, which mustn't warm the wall.
 fn turn_to_the_film() {
+  claim has_put_the_lamp_away(old play.game, play.game)
+
   set_up(true)
   if not @film.shots.is_empty() { play.put_lamp_away() }
 }

@@ -1,6 +1,8 @@
 import shading { vec2 }
 import test_tabs { TestColor, css, open_tab, wait }
-import ./player { any_color_near, brightness, color, hold_at, look, middle_of, open_house, point }
+import ./player {
+  any_color_near, brightness, color, hint, hold_at, is_chosen, look, middle_of, open_house, point,
+}
 
 with test_tabs
 
@@ -57,7 +59,7 @@ test "the camera comes up when the lamp is put down, and shows a warm patch that
 
   // Once the wall is cold the camera goes down, though it can still be raised.
   wait(100s)
-  expect tab.attribute("Eye", "aria-pressed") == "true"
+  expect is_chosen(tab, "Eye")
   tab.click("Thermal")
   wait(1s)
   look(tab)
@@ -67,10 +69,10 @@ test "the camera comes up when the lamp is put down, and shows a warm patch that
 test "a newcomer who waits is shown how to warm the wall" {
   set_time_limit(8m)
   tab = open_house()
-  expect tab.texts(css(".hint")) == ["Drag across the plaster to warm it."]
+  expect hint(tab) == "Drag across the plaster to warm it."
   wait(9s)
   look(tab)
-  expect tab.texts(css(".hint")) == ["Watch it cool. Deeper things come later."]
+  expect hint(tab) == "Watch it cool. Deeper things come later."
   expect brightness(tab, middle_of(:hollow)) > 600
 }
 

@@ -1,6 +1,9 @@
 import shading { Vec2, vec2 }
 import test_tabs { BrowserTab, css, wait }
-import ./player { choose_palette, color, degrees, hold_at, look, middle_of, open_house, point }
+import ./player {
+  choose_palette, clock, color, degrees, hold_at, look, middle_of, open_house, point,
+  use_few_frames,
+}
 
 with test_tabs
 
@@ -53,29 +56,29 @@ test "rewinding shows the wall as it was, a replay moves on from there, and the 
   tab.type("Rewind", "8")
   wait(1s)
   look(tab)
-  expect tab.texts(css(".clock")) == ["0.8 s"]
+  expect clock(tab) == "0.8 s"
   expect color(tab, vec2(28, 10)).g > 200 and color(tab, middle_of(:hollow)).g < 10
 
   tab.click("Replay")
   wait(2s)
-  expect tab.texts(css(".clock"))[0] is "1.9 s" | "2.0 s"
+  expect clock(tab) is "1.9 s" | "2.0 s"
   tab.click("Even sweep")
   wait(200ms)
-  expect tab.texts(css(".clock")) == ["Live"]
+  expect clock(tab) == "Live"
 }
 
 test "when a paused shot drops off the film, the clock moves on with the picture" {
   set_time_limit(8m)
   tab = open_house()
-  tab.set_frame_rate(4)
+  use_few_frames(tab)
   hold_at(tab, bare_place, 18s)
   wait(500ms)
   tab.type("Rewind", "8")
-  expect tab.texts(css(".clock")) == ["0.8 s"]
+  expect clock(tab) == "0.8 s"
   wait(31s)
 
   // The film ran for 48 seconds, and keeps the last 45.
-  expect tab.texts(css(".clock")) == ["3.0 s"]
+  expect clock(tab) == "3.0 s"
 }
 
 // How far down the chart the probe's curve ends, from 0 to 100.

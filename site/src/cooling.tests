@@ -1,7 +1,10 @@
 // Cooling the wall, as a player meets it.
 import shading { vec2 }
 import test_tabs { BrowserTab, becomes_true, css, wait }
-import ./player { click_at, degrees, hold_at, open_house, point }
+import ./player {
+  click_at, clock, degrees, hint, hold_at, is_chosen, last_shot, open_house, pin_readings, probe,
+  use_few_frames,
+}
 
 with test_tabs
 
@@ -9,10 +12,6 @@ const cooling = "Cooling the wall…"
 const pipe = vec2(50.5, 10.5)
 const hollow = vec2(76.5, 31.5)
 const phone = vec2(56.5, 46.5)
-
-fn hint(tab: BrowserTab) -> Text { tab.texts(css(".hint")).join(" ") }
-
-fn readings(tab: BrowserTab) -> List<Text> { tab.texts(css(".gap span")) }
 
 // A cold wall may still hold a little heat, so a reading may be 0.4 °C and 0.3 s from a new one's.
 fn is_about(reading: Str, gap: F64, side: Str, seconds: F64) -> Bool {
@@ -24,8 +23,6 @@ fn is_about(reading: Str, gap: F64, side: Str, seconds: F64) -> Bool {
     and (found_seconds - seconds).abs() <= 0.3
 }
 
-fn last_shot(tab: BrowserTab) -> Int? { tab.attribute("Rewind", "max")?.to_int() }
-
 fn unavailable(tab: BrowserTab) -> List<Bool> {
   ["Lamp", "Even sweep", "Cool the wall"].map(label => tab.is_disabled(label))
 }
@@ -33,10 +30,9 @@ fn unavailable(tab: BrowserTab) -> List<Bool> {
 // The legend spans at least 2 °C, so its top says nothing of a cold wall. The probe does.
 fn is_cold(tab: BrowserTab) -> Bool {
   tab.click("Thermal")
-  [pipe, hollow, phone, vec2(20.5, 30.5), vec2(8.5, 3.5), vec2(88.5, 14.5)].all(at => {
-    point(tab, at)
-    degrees(tab, ".probe text") <= 18.2
-  })
+  [pipe, hollow, phone, vec2(20.5, 30.5), vec2(8.5, 3.5), vec2(88.5, 14.5)].all(
+    at => probe(tab, at) <= 18.2
+  )
 }
 
 fn pin_the_hallway(tab: BrowserTab) {
@@ -49,14 +45,14 @@ fn pin_the_hallway(tab: BrowserTab) {
 test "after the demonstration and a cooling, a sweep's pins read about as on a new wall" {
   set_time_limit(16m)
   tab = open_house()
-  tab.set_frame_rate(4)
+  use_few_frames(tab)
   wait(17s)
   tab.click("Cool the wall")
   wait(10s)
   tab.click("Even sweep")
   wait(35s)
   pin_the_hallway(tab)
-  found = readings(tab)
+  found = pin_readings(tab)
   expect is_about(found[0], 4.3, "cooler", 3.2)
   expect is_about(found[1], 17.4, "warmer", 2.0)
   expect is_about(found[2], 4.4, "cooler", 3.2)
@@ -67,23 +63,23 @@ test "cooling stops the film, which can still be rewound and read by the pins" {
   set_time_limit(16m)
   tab = open_house()
   tab.click("Even sweep")
-  tab.set_frame_rate(4)
+  use_few_frames(tab)
   wait(10s)
   pin_the_hallway(tab)
-  expect readings(tab)[0] == "4.3 °C cooler at 3.2 s so far" and not is_cold(tab)
-  (last, so_far) = (last_shot(tab), readings(tab))
+  expect pin_readings(tab)[0] == "4.3 °C cooler at 3.2 s so far" and not is_cold(tab)
+  (last, so_far) = (last_shot(tab), pin_readings(tab))
 
   tab.click("Cool the wall")
   for pause in [0s, 10s, 30s] {
     wait(pause)
-    expect readings(tab) == so_far.map(words => words.replace(" so far", ""))
+    expect pin_readings(tab) == so_far.map(words => words.replace(" so far", ""))
     expect last_shot(tab) == last and (pause == 0s or is_cold(tab))
     tab.type("Rewind", "40")
     expect tab.texts(css(".clock, .legend span")) == ["24.1 °C", "46.8 °C", "4.0 s"]
     tab.click("Go live")
   }
 
-  expect tab.attribute("Pin a spot", "aria-pressed") == "true"
+  expect is_chosen(tab, "Pin a spot")
 }
 
 test "cooling during a sweep stops the film at the press, and it can be rewound and replayed at once" {
@@ -95,7 +91,7 @@ test "cooling during a sweep stops the film at the press, and it can be rewound 
   tab.click("Even sweep")
   wait(200ms)
   tab.click("Cool the wall")
-  expect readings(tab)[0] == "4.3 °C cooler at 3.2 s" and last_shot(tab) == 151
+  expect pin_readings(tab)[0] == "4.3 °C cooler at 3.2 s" and last_shot(tab) == 151
 
   // A press on the wall mustn't take the camera off the film either.
   tab.type("Rewind", "40")
@@ -103,17 +99,16 @@ test "cooling during a sweep stops the film at the press, and it can be rewound 
   wait(500ms)
   expect tab.texts(css(".clock, .legend span")) == ["24.1 °C", "46.8 °C", "4.0 s"]
   tab.click("Replay")
-  expect tab.texts(css(".clock")) == ["0.0 s"]
+  expect clock(tab) == "0.0 s"
   wait(1s)
-  expect tab.texts(css(".clock"))[0] is "0.9 s" | "1.0 s"
+  expect clock(tab) is "0.9 s" | "1.0 s"
 
   // The sweep has gone on, and is now on the right of the wall.
   tab.click("Go live")
-  point(tab, vec2(80.5, 50.5))
-  expect degrees(tab, ".probe text") > 45.0
+  expect probe(tab, vec2(80.5, 50.5)) > 45.0
   wait(8s)
   expect hint(tab) != cooling and is_cold(tab)
-  expect readings(tab)[0] == "4.3 °C cooler at 3.2 s" and last_shot(tab) == 151
+  expect pin_readings(tab)[0] == "4.3 °C cooler at 3.2 s" and last_shot(tab) == 151
 }
 
 test "cooling ends the demonstration for good, and a drag then warms nothing until Lamp" {
@@ -127,7 +122,7 @@ test "cooling ends the demonstration for good, and a drag then warms nothing unt
   expect tab.count(lamp_outline) == 0 and hint(tab) == cooling
   last = last_shot(tab)
 
-  tab.set_frame_rate(4)
+  use_few_frames(tab)
   for pause in [10s, 60s] {
     wait(pause)
     expect is_cold(tab)
@@ -155,7 +150,7 @@ test "marks, calls, the stop and the drill in hand all outlast a cooling, which 
     tab.click(label)
   }
 
-  tab.set_frame_rate(4)
+  use_few_frames(tab)
   wait(10s)
   click_at(tab, phone)
   wait(9s)

@@ -3,7 +3,7 @@ import math { pi }
 import random { Rng }
 import shading { Vec2, vec2 }
 import test_tabs { BrowserTab, css, wait }
-import ./player { open_phone, pixel_of, touch }
+import ./player { is_chosen, open_phone, pixel_of, touch, use_few_frames }
 
 with test_tabs
 
@@ -19,7 +19,7 @@ fn slide(tab: BrowserTab, from: Vec2, right: F64, down: F64, finger: Int = 1) {
 
 fn expect_no_hole(tab: BrowserTab, save: Text?) {
   expect not tab.is_visible("Stand back…") and tab.stored(:local, "progress") == save
-  expect tab.attribute("Drill", "aria-pressed") == "true"
+  expect is_chosen(tab, "Drill")
 }
 
 test "a swipe, two fingers or an interrupted touch doesn't drill, and a tap that slips does" {
@@ -52,7 +52,7 @@ test "a swipe, two fingers or an interrupted touch doesn't drill, and a tap that
   slide(tab, phone, 3.0, 0.0)
   tab.finger_up()
   expect tab.is_visible("Stand back…")
-  tab.set_frame_rate(4)
+  use_few_frames(tab)
   wait(9s)
   expect tab.texts(css(".verdict > *")) == ["You found the phone.", "+100"]
 }

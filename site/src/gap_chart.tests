@@ -1,11 +1,9 @@
 import shading { vec2 }
 import test_tabs { BrowserTab, css, wait }
 import ./gaps { Gap }
-import ./player { click_at, drill_at, open_house }
+import ./player { click_at, drill_at, open_house, pin_readings, use_few_frames }
 
 with test_tabs
-
-fn readings(tab: BrowserTab) -> List<Text> { tab.texts(css(".gap span")) }
 
 fn number(tab: BrowserTab, selector: Str, attribute: Str, text: Str = "") -> F64 {
   target = if text.is_empty() { css(selector) } else { css(selector, text: text) }
@@ -25,20 +23,20 @@ test "the hallway's pins are read from a cold wall to the report, wherever the f
   tab = open_house()
   tab.click("Pin a spot")
   click_at(tab, vec2(50.5, 10.5))
-  expect readings(tab) == ["needs the plaster pin"]
+  expect pin_readings(tab) == ["needs the plaster pin"]
   tab.click("Pin plaster")
   click_at(tab, vec2(20.5, 30.5))
-  expect readings(tab) == ["not enough film"]
+  expect pin_readings(tab) == ["not enough film"]
   tab.click("Even sweep")
-  tab.set_frame_rate(4)
+  use_few_frames(tab)
   wait(10s)
-  expect readings(tab) == ["4.3 °C cooler at 3.2 s so far"]
+  expect pin_readings(tab) == ["4.3 °C cooler at 3.2 s so far"]
   wait(25s)
 
   tab.click("Pin a spot")
   for at in [vec2(76.5, 31.5), vec2(56.5, 46.5)] { click_at(tab, at) }
   (hollow, phone) = ("17.4 °C warmer at 2.0 s", "4.4 °C cooler at 3.2 s")
-  expect readings(tab) == ["4.3 °C cooler at 3.2 s", hollow, phone]
+  expect pin_readings(tab) == ["4.3 °C cooler at 3.2 s", hollow, phone]
   expect tab.texts(css(".degrees")) == ["−10 °C", "0 °C", "+10 °C", "+20 °C"]
   expect tab.texts(css(".seconds")) == ["2.5 s", "5 s", "8 s", "15 s", "30 s"]
   for (letter, seconds, degrees) in [("a", 3.2, -4.3), ("b", 2.0, 17.4), ("c", 3.2, -4.4)] {
@@ -51,7 +49,7 @@ test "the hallway's pins are read from a cold wall to the report, wherever the f
 
   curve = tab.attribute(css(".pin-b polyline"), "points")
   tab.type("Rewind", "10")
-  expect readings(tab) == ["4.3 °C cooler at 3.2 s", hollow, phone]
+  expect pin_readings(tab) == ["4.3 °C cooler at 3.2 s", hollow, phone]
   expect tab.attribute(css(".pin-b polyline"), "points") == curve
   click_at(tab, vec2(20.5, 50.5))
   expect tab.texts(css(".gap > *")) == ["A", "no clear gap", "B", hollow, "C", phone]
@@ -62,7 +60,7 @@ test "the hallway's pins are read from a cold wall to the report, wherever the f
 
   drill_at(tab, vec2(56, 46))
   for moment in ["Stand back…", "You found the phone."] {
-    expect tab.is_visible(moment) and readings(tab) == ["no clear gap", hollow, phone]
+    expect tab.is_visible(moment) and pin_readings(tab) == ["no clear gap", hollow, phone]
     expect tab.attribute(css(".pin-b polyline"), "points") == curve and tab.count(css(".pin")) == 4
     wait(8s)
   }
@@ -88,10 +86,10 @@ test "on a phone the chart is readable below the wall, and the drill ends its so
   expect tab.bounding_box(css(".seconds", text: "8 s")).height >= 12.0
   expect not tab.overflows_horizontally(css("html"))
 
-  expect readings(tab) == ["4.3 °C cooler at 3.2 s so far"]
+  expect pin_readings(tab) == ["4.3 °C cooler at 3.2 s so far"]
   drill_at(tab, vec2(56, 46))
   wait(8s)
-  expect readings(tab) == ["4.3 °C cooler at 3.2 s"]
+  expect pin_readings(tab) == ["4.3 °C cooler at 3.2 s"]
   expect tab.bounding_box(css(".verdict")).y >= wall.height
 }
 
@@ -105,13 +103,14 @@ test "a film that has lost its start gives no reading or curve, and the help say
 
   tab.click("Lamp")
   tab.click("Even sweep")
-  tab.set_frame_rate(4)
+  use_few_frames(tab)
   wait(25s)
   click_at(tab, vec2(92, 4))
   wait(19s)
-  expect readings(tab) == ["4.3 °C cooler at 3.2 s so far"] and tab.count(css(".pin-a circle")) == 1
+  expect pin_readings(tab) == ["4.3 °C cooler at 3.2 s so far"]
+    and tab.count(css(".pin-a circle")) == 1
   wait(2s)
-  expect readings(tab) == ["film has lost its start"] and tab.count(css(".pin-a circle")) == 0
+  expect pin_readings(tab) == ["film has lost its start"] and tab.count(css(".pin-a circle")) == 0
   expect tab.attribute(css(".pin-a polyline"), "points") == ""
 
   tab.click("How to read a wall")
@@ -130,7 +129,7 @@ test "a film that's stopped early warns of it, keeps its curves, and the help sa
   tab.click("Cool the wall")
 
   // The pipe's pin was warmest at 1.2 s, and the film's last shot is at 3.9 s.
-  expect readings(tab) == ["4.2 °C cooler at 2.7 s or later", "not enough film"]
+  expect pin_readings(tab) == ["4.2 °C cooler at 2.7 s or later", "not enough film"]
   expect tab.count(css(".pin-a circle")) == 1
   expect tab.attribute(css(".pin-b polyline"), "points") is some(points) and not points.is_empty()
 

@@ -1,7 +1,7 @@
 import json
 import shading { vec2 }
 import test_tabs { BrowserTab, css, wait }
-import ./player { drill_at, middle_of, open_house, open_save }
+import ./player { drill_at, middle_of, open_house, open_save, use_few_frames }
 
 with test_tabs
 
@@ -44,7 +44,7 @@ test "a tab that's been left behind doesn't give the next house's total as its o
 fn first_report(tab: BrowserTab) -> List<Text> {
   expect tab.texts(css("h2, .job")) == ["The hallway", "House 1, room 1 of 6"]
   drill_at(tab, middle_of(:phone))
-  tab.set_frame_rate(4)
+  use_few_frames(tab)
   wait(8s)
   tab.texts(css("dt, dd"))
 }

@@ -1,7 +1,10 @@
 import shading { vec2 }
 import test_tabs { BrowserTab, css, open_tab, wait }
 import ./palettes { Palette }
-import ./player { choose_palette, chosen_palette, click_at, middle_of, open_house, point }
+import ./player {
+  choose_palette, chosen_palette, click_at, clock, hint, is_chosen, middle_of, open_house, point,
+  use_few_frames,
+}
 
 with test_tabs
 
@@ -13,7 +16,7 @@ test "a room can be played from the keyboard" {
   wait(500ms)
   tab.key_up("space")
   wait(200ms)
-  expect tab.attribute("Thermal", "aria-pressed") == "true"
+  expect is_chosen(tab, "Thermal")
 
   // The aim starts at the middle of the wall, and the phone is at (56, 46).
   for _ in 0..4 { tab.press("right") }
@@ -48,7 +51,7 @@ test "a key takes the drill's stop through its depths, and the hint gives it" {
     expect tab.texts(css(".choice [aria-pressed=true]")) == [stop]
   }
 
-  expect tab.texts(css(".hint")) == ["Click where the phone is. Your one hole stops at 10 mm."]
+  expect hint(tab) == "Click where the phone is. Your one hole stops at 10 mm."
 }
 
 test "a key calls the mark at the aim, and no other" {
@@ -76,7 +79,7 @@ test "straight after a palette is chosen, 1 picks up the pipe's marker and R rep
 
   choose_palette(tab, :iron)
   tab.press("r")
-  expect tab.texts(css(".clock")) == ["0.0 s"] and chosen_palette(tab) == Palette.iron
+  expect clock(tab) == "0.0 s" and chosen_palette(tab) == Palette.iron
 }
 
 test "no control keeps the keys from the game while it has the focus" {
@@ -89,7 +92,7 @@ test "no control keeps the keys from the game while it has the focus" {
     tab.press("tab")
     for (key, tool) in [("d", "Drill"), ("1", "Mark a pipe")] {
       tab.press(key)
-      expect tab.attribute(tool, "aria-pressed") == "true"
+      expect is_chosen(tab, tool)
     }
   }
 
@@ -164,7 +167,7 @@ test "the help and the notebook explain a hollow that's cooler than the plaster"
   set_time_limit(8m)
   tab = open_house()
   tab.click("Even sweep")
-  tab.set_frame_rate(4)
+  use_few_frames(tab)
   wait(22s)
   tab.type("Rewind", "210")
   point(tab, vec2(76.5, 31.5))

@@ -1,7 +1,10 @@
 // What's in the player's hand, and what a press on the wall then does to the heat and the film.
 import shading { Vec2, vec2 }
 import test_tabs { BrowserTab, css, wait }
-import ./player { click_at, degrees, drill_at, open_house, pixel_of, point, touch }
+import ./player {
+  click_at, clock, degrees, drill_at, hint, is_chosen, last_shot, open_house, pixel_of, point,
+  probe, touch, use_few_frames, use_usual_frames,
+}
 
 with test_tabs
 
@@ -11,24 +14,13 @@ const warning = "Warming the wall starts a new film."
 // A sweep's film stops after 32 seconds, and this is the number of its last shot.
 const whole_film = 319
 
-fn last_shot(tab: BrowserTab) -> Int? { tab.attribute("Rewind", "max")?.to_int() }
-
-fn is_chosen(tab: BrowserTab, tool: Str) -> Bool { tab.attribute(tool, "aria-pressed") == "true" }
-
-fn hint(tab: BrowserTab) -> Text { tab.texts(css(".hint")).join(" ") }
-
-fn reading(tab: BrowserTab, at: Vec2) -> F64 {
-  point(tab, at)
-  degrees(tab, ".probe text")
-}
-
 fn surveyed_kitchen(tool: Str = "Lamp") -> BrowserTab {
   tab = open_house(rooms_done: 1)
   tab.click(tool)
   tab.click("Even sweep")
-  tab.set_frame_rate(4)
+  use_few_frames(tab)
   wait(35s)
-  tab.set_frame_rate(10)
+  use_usual_frames(tab)
   expect last_shot(tab) == whole_film
   tab
 }
@@ -43,7 +35,7 @@ test "a click on a rewound film only points, until Lamp is chosen again" {
   tab.type("Rewind", "70")
   click_at(tab, patch)
   wait(300ms)
-  expect tab.texts(css(".clock")) == ["7.0 s"] and last_shot(tab) == whole_film
+  expect clock(tab) == "7.0 s" and last_shot(tab) == whole_film
   expect tab.count(css(".probe text")) == 1 and not is_chosen(tab, "Lamp")
   expect hint(tab) == "Point to read a spot, or choose Lamp. {warning}"
 
@@ -150,7 +142,7 @@ test "pins go in by finger and by keys, add no heat, and stay until the next roo
 
   for key in ["p", "space", "space"] { tab.press(key) }
   drill_at(tab, patch)
-  tab.set_frame_rate(4)
+  use_few_frames(tab)
   wait(8s)
   for key in ["a", "space"] { tab.press(key) }
   expect tab.texts(css(".pin")) == ["A", "B"]
@@ -174,9 +166,9 @@ test "a drag adds no heat while a running film is replayed or rewound" {
   }
 
   tab.pointer_up()
-  expect tab.texts(css(".clock"))[0] is "0.9 s" | "1.0 s"
+  expect clock(tab) is "0.9 s" | "1.0 s"
   wait(1s)
-  if is_replay { expect tab.texts(css(".clock"))[0] is "1.9 s" | "2.0 s" }
+  if is_replay { expect clock(tab) is "1.9 s" | "2.0 s" }
   tab.click("Go live")
   expect warmest(tab) < before
 }
@@ -205,8 +197,8 @@ test "two taps within a tick both warm the wall, and not what's between them" {
   }
 
   wait(100ms)
-  expect reading(tab, vec2(48, 30)) == 18.0
-  expect reading(tab, left) > 24.0 and reading(tab, right) > 24.0
+  expect probe(tab, vec2(48, 30)) == 18.0
+  expect probe(tab, left) > 24.0 and probe(tab, right) > 24.0
 }
 
 test "the lamp follows the finger that pressed last, whatever another one does" {
@@ -222,8 +214,8 @@ test "the lamp follows the finger that pressed last, whatever another one does" 
   tab.finger_up(finger: 1)
   wait(500ms)
   tab.finger_up(finger: 2)
-  expect reading(tab, vec2(48, 30)) == 18.0 and reading(tab, vec2(15, 45)) == 18.0
-  expect reading(tab, vec2(15, 15)) > 22.0 and reading(tab, vec2(80, 30)) > 55.0
+  expect probe(tab, vec2(48, 30)) == 18.0 and probe(tab, vec2(15, 45)) == 18.0
+  expect probe(tab, vec2(15, 15)) > 22.0 and probe(tab, vec2(80, 30)) > 55.0
 }
 
 test "a replay that's begun in the middle of a stroke goes on, and the next tap ends it" {
@@ -237,10 +229,10 @@ test "a replay that's begun in the middle of a stroke goes on, and the next tap 
   tab.press("r")
   tab.pointer_up()
   wait(1s)
-  expect tab.texts(css(".clock"))[0] is "0.9 s" | "1.0 s"
+  expect clock(tab) is "0.9 s" | "1.0 s"
 
   tab.click("Lamp")
   tab.tap(css("canvas"))
   wait(300ms)
-  expect tab.texts(css(".clock")) == ["Live"]
+  expect clock(tab) == "Live"
 }

@@ -31,12 +31,18 @@ pub fn open_save(save: Str) -> BrowserTab {
 
 fn load(tab: BrowserTab, save: Str) {
   tab.add_gpu()
-  tab.set_frame_rate(10)
+  use_usual_frames(tab)
   tab.store(:local, "progress", save)
   tab.visit("/")
   tab.set_gpu_drawing(false)
   wait(300ms)
 }
+
+pub fn use_usual_frames(tab: BrowserTab) { tab.set_frame_rate(10) }
+
+// A test has to run every frame, so this makes a long wait cheaper. A frame moves the game on by at
+// most a quarter of a second, so with fewer than four the game would fall behind the test's clock.
+pub fn use_few_frames(tab: BrowserTab) { tab.set_frame_rate(4) }
 
 pub fn look(tab: BrowserTab) {
   tab.set_gpu_drawing(true)
@@ -76,6 +82,24 @@ pub fn degrees(tab: BrowserTab, selector: Str) -> F64 {
   label.replace(" °C", "").to_float() else panic("that's no temperature")
 }
 
+pub fn probe(tab: BrowserTab, at: Vec2) -> F64 {
+  point(tab, at)
+  degrees(tab, ".probe text")
+}
+
+// This is empty if there's no hint.
+pub fn hint(tab: BrowserTab) -> Text { tab.texts(css(".hint")).join(" ") }
+
+pub fn clock(tab: BrowserTab) -> Text { tab.texts(css(".clock")).join(" ") }
+
+pub fn last_shot(tab: BrowserTab) -> Int? { tab.attribute("Rewind", "max")?.to_int() }
+
+pub fn pin_readings(tab: BrowserTab) -> List<Text> { tab.texts(css(".gap span")) }
+
+pub fn is_chosen(tab: BrowserTab, button: Str) -> Bool {
+  tab.attribute(button, "aria-pressed") == "true"
+}
+
 pub fn hold_at(tab: BrowserTab, at: Vec2, time: Duration) {
   point(tab, at)
   tab.pointer_down()
@@ -88,7 +112,7 @@ pub fn click_at(tab: BrowserTab, at: Vec2) { hold_at(tab, at, 0s) }
 pub fn choose_palette(tab: BrowserTab, palette: Palette) { tab.click(palette.label) }
 
 pub fn chosen_palette(tab: BrowserTab) -> Palette? {
-  Palette.all.first_where(palette => tab.attribute(palette.label, "aria-pressed") == "true")
+  Palette.all.first_where(palette => is_chosen(tab, palette.label))
 }
 
 // The middle of the first thing of this kind in a room.

@@ -1,7 +1,7 @@
 import json
 import shading { vec2 }
 import test_tabs { css, wait }
-import ./player { click_at, drill_at, middle_of, open_house }
+import ./player { click_at, clock, drill_at, middle_of, open_house, use_few_frames }
 import ./progress { Progress }
 
 with test_tabs
@@ -11,17 +11,17 @@ test "a burst pipe is −50 on every line, the rest isn't marked, and the clock 
   tab = open_house()
   tab.click("Even sweep")
   wait(3s)
-  expect tab.texts(css(".clock")) == ["Live"]
+  expect clock(tab) == "Live"
   drill_at(tab, vec2(50, 10))
   wait(8s)
   expect tab.texts(css(".line b, dd, .clock"))
     == ["Stopped", "−50", "not marked", "not marked", "not marked", "−50", "−50"]
   tab.type("Rewind", "10")
-  expect tab.texts(css(".clock")) == ["1.0 s"]
+  expect clock(tab) == "1.0 s"
   tab.click("Go live")
-  expect tab.texts(css(".clock")) == ["Stopped"]
+  expect clock(tab) == "Stopped"
   tab.click("Next room")
-  expect tab.texts(css(".clock")) == ["Live"]
+  expect clock(tab) == "Live"
 }
 
 test "wherever the drill goes, each loss has the same sign, and no unmarked thing is called missed" {
@@ -34,7 +34,7 @@ test "wherever the drill goes, each loss has the same sign, and no unmarked thin
 
   tab = open_house()
   drill_at(tab, at)
-  expect tab.texts(css(".clock")) == ["Stopped"]
+  expect clock(tab) == "Stopped"
   wait(8s)
   expect tab.texts(css(".verdict b")).join("") == verdict
   expect tab.texts(css(".finding b")) == ["not marked", "not marked", "not marked"]
@@ -66,7 +66,7 @@ test "the report gives the stop, and what the drill did with it" {
   tab.click("Stop: 20 mm")
   tab.click("Stop: {stop}")
   drill_at(tab, at)
-  tab.set_frame_rate(4)
+  use_few_frames(tab)
   wait(9s)
   setting = if stop == "none" { "The drill had no stop." } else { "The stop was at {stop}." }
   expect tab.texts(css(".verdict span, .stop, dd")) == [said, setting, points, points]
@@ -88,7 +88,7 @@ test "calls show beside their marks, and the report gives each beside the true d
 
   expect tab.texts(css(".call")) == ["20 mm?", "30 mm?"]
   drill_at(tab, vec2(56.5, 46.5))
-  tab.set_frame_rate(4)
+  use_few_frames(tab)
   wait(8s)
   expect tab.texts(css(".verdict span")) == ["You found the phone, without a scratch."]
   expect tab.texts(css(".line b, dd")) == ["+200", "+40", "+5", "+20", "265", "265"]

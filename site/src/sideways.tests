@@ -2,7 +2,7 @@
 // a player can't do, so these only press what a finger has brought into view.
 import shading { vec2 }
 import test_tabs { BoundingBox, BrowserTab, css, wait }
-import ./player { open_phone, touch }
+import ./player { clock, open_phone, touch, use_few_frames }
 
 with test_tabs
 
@@ -64,7 +64,7 @@ test "the kitchen can be played by fingers alone on a screen that's held sideway
   phone.press("Even sweep")
   wait(3s)
   phone.press("Rewind")
-  expect tab.texts(css(".clock"))[0] is "1.4 s" | "1.5 s"
+  expect clock(tab) is "1.4 s" | "1.5 s"
 
   phone.press("How to read a wall")
   for _ in 0..20 {
@@ -81,7 +81,7 @@ test "the kitchen can be played by fingers alone on a screen that's held sideway
   phone.press("Drill")
   touch(tab, vec2(62, 14))
   tab.finger_up()
-  tab.set_frame_rate(4)
+  use_few_frames(tab)
   wait(9s)
   phone.reach(css(".verdict"))
   expect tab.texts(css(".verdict span")) == ["You found the phone."]

@@ -1,13 +1,12 @@
 import shading { Vec2, vec2 }
 import test_tabs { BrowserTab, css, wait }
+import ./places { hallway }
 import ./player {
   choose_palette, clock, color, degrees, hold_at, look, middle_of, open_house, point,
   use_few_frames,
 }
 
 with test_tabs
-
-const bare_place = vec2(20, 30)
 
 fn swept_in_gray() -> BrowserTab {
   tab = open_house()
@@ -21,7 +20,7 @@ test "after a sweep, the hollow is bright, and the pipe and the phone are dark" 
   set_time_limit(8m)
   tab = swept_in_gray()
   look(tab)
-  bare = color(tab, bare_place).g
+  bare = color(tab, hallway.plaster).g
   expect color(tab, middle_of(:hollow)).g > bare + 100
   expect color(tab, middle_of(:pipe)).g < bare - 30
   expect color(tab, middle_of(:phone)).g < bare - 30
@@ -30,7 +29,7 @@ test "after a sweep, the hollow is bright, and the pipe and the phone are dark" 
 test "a spot's color, read against the legend, is the temperature that the probe gives" {
   set_time_limit(8m)
   tab = swept_in_gray()
-  for place in [bare_place, middle_of(:hollow) + vec2(3, 0), middle_of(:phone)] {
+  for place in [hallway.plaster, middle_of(:hollow) + vec2(3, 0), middle_of(:phone)] {
     at = place.map(F32.floor) + 0.5
     point(tab, at)
     look(tab)
@@ -46,7 +45,7 @@ test "a close look spends the whole palette on what's near the pointer" {
   tab = swept_in_gray()
   wide = degrees(tab, ".warmest") - degrees(tab, ".coolest")
   tab.click("Close look")
-  point(tab, bare_place)
+  point(tab, hallway.plaster)
   expect degrees(tab, ".warmest") - degrees(tab, ".coolest") < wide / 5.0
 }
 
@@ -71,7 +70,7 @@ test "when a paused shot drops off the film, the clock moves on with the picture
   set_time_limit(8m)
   tab = open_house()
   use_few_frames(tab)
-  hold_at(tab, bare_place, 18s)
+  hold_at(tab, hallway.plaster, 18s)
   wait(500ms)
   tab.type("Rewind", "8")
   expect clock(tab) == "0.8 s"
@@ -96,7 +95,7 @@ fn red_of(tab: BrowserTab, selector: Str) -> F64 {
 test "the chart follows the spot under the pointer, and the legend runs from dark to light" {
   set_time_limit(8m)
   tab = swept_in_gray()
-  bare = end_of_curve(tab, bare_place)
+  bare = end_of_curve(tab, hallway.plaster)
   expect end_of_curve(tab, middle_of(:hollow)) < bare - 10.0
   expect end_of_curve(tab, middle_of(:pipe)) > bare + 10.0
   expect red_of(tab, ".legend rect:first-child") < 6.0

@@ -3,6 +3,7 @@
 import test_tabs { BrowserTab, TestColor, css, wait }
 import ./grid { Spot, center_of, columns, rows, spot_at, spot_under, spots_near }
 import ./lamp
+import ./places { hallway }
 import ./player {
   choose_palette, chosen_palette, color, degrees, look, middle_of, open_house, point,
 }
@@ -106,7 +107,7 @@ test "a close look's legend says so if its last color also stands for spots beyo
   tab.click("Close look")
 
   // The pipe is cooler than this bare plaster, and the hollow is warmer.
-  point(tab, center_of(spot_at(20, 30)))
+  point(tab, hallway.plaster)
   expect tab.has_text(css(".coolest"), "≤") and tab.has_text(css(".warmest"), "≥")
   point(tab, middle_of(:hollow))
   expect not tab.has_text(css(".warmest"), "≥")

@@ -1,17 +1,15 @@
 // Cooling the wall, as a player meets it.
-import shading { vec2 }
+import shading { Vec2, vec2 }
 import test_tabs { BrowserTab, becomes_true, css, wait }
+import ./places { hallway, kitchen }
 import ./player {
-  click_at, clock, degrees, hint, hold_at, is_chosen, last_shot, open_house, pin_readings, probe,
-  use_few_frames,
+  click_at, clock, degrees, hint, hold_at, is_chosen, last_shot, open_house, pin, pin_readings,
+  probe, use_few_frames,
 }
 
 with test_tabs
 
 const cooling = "Cooling the wall…"
-const pipe = vec2(50.5, 10.5)
-const hollow = vec2(76.5, 31.5)
-const phone = vec2(56.5, 46.5)
 
 // A cold wall may still hold a little heat, so a reading may be 0.4 °C and 0.3 s from a new one's.
 fn is_about(reading: Str, gap: F64, side: Str, seconds: F64) -> Bool {
@@ -30,16 +28,12 @@ fn unavailable(tab: BrowserTab) -> List<Bool> {
 // The legend spans at least 2 °C, so its top says nothing of a cold wall. The probe does.
 fn is_cold(tab: BrowserTab) -> Bool {
   tab.click("Thermal")
-  [pipe, hollow, phone, vec2(20.5, 30.5), vec2(8.5, 3.5), vec2(88.5, 14.5)].all(
-    at => probe(tab, at) <= 18.2
-  )
+  traces: List<Vec2> = [hallway.pipe, hallway.hollow, hallway.phone]
+  (traces + [hallway.plaster, vec2(8.5, 3.5), vec2(88.5, 14.5)]).all(at => probe(tab, at) <= 18.2)
 }
 
 fn pin_the_hallway(tab: BrowserTab) {
-  tab.click("Pin plaster")
-  click_at(tab, vec2(20.5, 30.5))
-  tab.click("Pin a spot")
-  for at in [pipe, hollow, phone] { click_at(tab, at) }
+  pin(tab, hallway.plaster, [hallway.pipe, hallway.hollow, hallway.phone])
 }
 
 test "after the demonstration and a cooling, a sweep's pins read about as on a new wall" {
@@ -128,11 +122,11 @@ test "cooling ends the demonstration for good, and a drag then warms nothing unt
     expect is_cold(tab)
   }
 
-  hold_at(tab, pipe, 1s)
+  hold_at(tab, hallway.pipe, 1s)
   expect is_cold(tab) and last_shot(tab) == last
   expect hint(tab) == "Point to read a spot, or choose Lamp. Warming the wall starts a new film."
   tab.click("Lamp")
-  hold_at(tab, pipe, 500ms)
+  hold_at(tab, hallway.pipe, 500ms)
   expect not is_cold(tab) and last_shot(tab) is some(3..=5)
 }
 
@@ -141,7 +135,7 @@ test "marks, calls, the stop and the drill in hand all outlast a cooling, which 
   tab = open_house()
   tab.click("Even sweep")
   wait(5s)
-  for (kind, at) in [("pipe", pipe), ("hollow", hollow), ("phone", phone)] {
+  for (kind, at) in [("pipe", hallway.pipe), ("hollow", hallway.hollow), ("phone", hallway.phone)] {
     tab.click("Mark a {kind}")
     click_at(tab, at)
   }
@@ -152,7 +146,7 @@ test "marks, calls, the stop and the drill in hand all outlast a cooling, which 
 
   use_few_frames(tab)
   wait(10s)
-  click_at(tab, phone)
+  click_at(tab, hallway.phone)
   wait(9s)
   expect tab.texts(css("dd"))[0] == "265"
 }
@@ -168,7 +162,7 @@ test "the key cools only a wall that has been warmed, and drilling ends the cool
   wait(5s)
   for key in ["k", "d"] { tab.press(key) }
   expect hint(tab) == cooling
-  click_at(tab, vec2(62, 14))
+  click_at(tab, kitchen.phone)
   expect hint(tab) == ""
   wait(9s)
   expect tab.texts(css(".verdict > *")) == ["You found the phone.", "+100"]
@@ -195,7 +189,7 @@ test "Lamp, Even sweep and Cool the wall wait until it's cold, by key too, and t
     // The button that had the focus is disabled now, and mustn't swallow the other keys.
     marks = tab.count(css(".mark"))
     tab.press(marker)
-    click_at(tab, pipe)
+    click_at(tab, kitchen.pipe)
     expect tab.count(css(".mark")) == marks + 1 and hint(tab) == cooling
 
     expect becomes_true(4s, () => hint(tab) != cooling)

@@ -3,13 +3,10 @@ import math { pi }
 import random { Rng }
 import shading { Vec2, vec2 }
 import test_tabs { BrowserTab, css, wait }
+import ./places { kitchen }
 import ./player { is_chosen, open_phone, pixel_of, touch, use_few_frames }
 
 with test_tabs
-
-// These are in the kitchen.
-const pipe = vec2(72, 40)
-const phone = vec2(62, 14)
 
 // Slides a finger to this many pixels from a place on the wall.
 fn slide(tab: BrowserTab, from: Vec2, right: F64, down: F64, finger: Int = 1) {
@@ -29,27 +26,27 @@ test "a swipe, two fingers or an interrupted touch doesn't drill, and a tap that
   save = tab.stored(:local, "progress")
   tab.tap("Drill")
 
-  touch(tab, pipe)
-  slide(tab, pipe, 0.0, -100.0)
+  touch(tab, kitchen.pipe)
+  slide(tab, kitchen.pipe, 0.0, -100.0)
   tab.finger_up()
   expect_no_hole(tab, save)
 
-  touch(tab, pipe)
-  for up in [100.0, 0.0] { slide(tab, pipe, 0.0, -up) }
+  touch(tab, kitchen.pipe)
+  for up in [100.0, 0.0] { slide(tab, kitchen.pipe, 0.0, -up) }
   tab.finger_up()
   expect_no_hole(tab, save)
 
-  touch(tab, pipe, finger: 1)
-  touch(tab, pipe + vec2(6, 0), finger: 2)
+  touch(tab, kitchen.pipe, finger: 1)
+  touch(tab, kitchen.pipe + vec2(6, 0), finger: 2)
   for finger in [1, 2] { tab.finger_up(finger: finger) }
   expect_no_hole(tab, save)
 
-  touch(tab, pipe)
+  touch(tab, kitchen.pipe)
   tab.cancel_touch()
   expect_no_hole(tab, save)
 
-  touch(tab, phone)
-  slide(tab, phone, 3.0, 0.0)
+  touch(tab, kitchen.phone)
+  slide(tab, kitchen.phone, 3.0, 0.0)
   tab.finger_up()
   expect tab.is_visible("Stand back…")
   use_few_frames(tab)

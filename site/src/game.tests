@@ -1,6 +1,7 @@
 import random
 import shading { vec2 }
 import ./grid { Spot, center_of, spot_at }
+import ./places { hallway }
 
 fn new_game() -> Game { Game(Puzzle(1, :hallway)) }
 
@@ -152,7 +153,7 @@ test "pins change no heat, film or score, outlast a new film, and are fixed by t
   for second in 0..36 {
     pinned.pick_up(:spot_pin)
     pinned.toggle_spot_pin(center_of(second * 131))
-    if second == 0 { pinned.toggle_plaster_pin(vec2(20, 30)) }
+    if second == 0 { pinned.toggle_plaster_pin(hallway.plaster) }
     if second is 1 | 35 {
       plain.start_sweep()
       pinned.start_sweep()
@@ -166,7 +167,7 @@ test "pins change no heat, film or score, outlast a new film, and are fixed by t
   expect pinned.film.shots.size == 10
   pins = copy pinned.pins
   expect pins.plaster == spot_at(20, 30) and pins.lettered.size == 3
-  pinned.drill(vec2(56, 46))
+  pinned.drill(hallway.phone)
   pinned.toggle_spot_pin(vec2(5, 5))
   pinned.toggle_plaster_pin(vec2(5, 5))
   expect pinned.pins == pins and pinned.guesses.score(pinned.revealed()) == 100
@@ -219,9 +220,9 @@ test "a cooled wall is soon cold and stays so, and keeps its film until it's nex
   var game = new_game()
   match each("sweep", "held lamp", "flick", "demonstration") {
     "sweep" => game.start_sweep()
-    "held lamp" => game.hold_lamp(vec2(50, 10))
+    "held lamp" => game.hold_lamp(hallway.pipe)
     "flick" => {
-      game.hold_lamp(vec2(50, 10))
+      game.hold_lamp(hallway.pipe)
       run(edit game, 30)
       game.hold_lamp(vec2(80, 30))
       game.put_lamp_down()
@@ -237,13 +238,13 @@ test "a cooled wall is soon cold and stays so, and keeps its film until it's nex
   for _ in 0..10 * ticks_per_second {
     expect game.surface().all(warmth => warmth < 250)
     game.demonstrate()
-    game.hold_lamp(vec2(50, 10))
+    game.hold_lamp(hallway.pipe)
     game.tick()
   }
 
   expect game.film.shots == shots and game.wall.supplied == supplied
   game.pick_up(:lamp)
-  game.hold_lamp(vec2(50, 10))
+  game.hold_lamp(hallway.pipe)
   game.tick()
   expect game.film.shots.size == 1 and game.film.is_running()
 }

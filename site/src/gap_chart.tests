@@ -1,7 +1,7 @@
-import shading { vec2 }
 import test_tabs { BrowserTab, css, wait }
 import ./gaps { Gap }
-import ./player { click_at, drill_at, open_house, pin_readings, use_few_frames }
+import ./places { far_corner, hallway }
+import ./player { click_at, drill_at, open_house, pin, pin_readings, use_few_frames }
 
 with test_tabs
 
@@ -22,10 +22,10 @@ test "the hallway's pins are read from a cold wall to the report, wherever the f
   set_time_limit(16m)
   tab = open_house()
   tab.click("Pin a spot")
-  click_at(tab, vec2(50.5, 10.5))
+  click_at(tab, hallway.pipe)
   expect pin_readings(tab) == ["needs the plaster pin"]
   tab.click("Pin plaster")
-  click_at(tab, vec2(20.5, 30.5))
+  click_at(tab, hallway.plaster)
   expect pin_readings(tab) == ["not enough film"]
   tab.click("Even sweep")
   use_few_frames(tab)
@@ -34,7 +34,7 @@ test "the hallway's pins are read from a cold wall to the report, wherever the f
   wait(25s)
 
   tab.click("Pin a spot")
-  for at in [vec2(76.5, 31.5), vec2(56.5, 46.5)] { click_at(tab, at) }
+  for at in [hallway.hollow, hallway.phone] { click_at(tab, at) }
   (hollow, phone) = ("17.4 °C warmer at 2.0 s", "4.4 °C cooler at 3.2 s")
   expect pin_readings(tab) == ["4.3 °C cooler at 3.2 s", hollow, phone]
   expect tab.texts(css(".degrees")) == ["−10 °C", "0 °C", "+10 °C", "+20 °C"]
@@ -51,14 +51,14 @@ test "the hallway's pins are read from a cold wall to the report, wherever the f
   tab.type("Rewind", "10")
   expect pin_readings(tab) == ["4.3 °C cooler at 3.2 s", hollow, phone]
   expect tab.attribute(css(".pin-b polyline"), "points") == curve
-  click_at(tab, vec2(20.5, 50.5))
+  click_at(tab, hallway.low_plaster)
   expect tab.texts(css(".gap > *")) == ["A", "no clear gap", "B", hollow, "C", phone]
   expect tab.has_text(
     css("figcaption"),
     "before 2.5 s means 10 mm, before 5 s 20 mm, before 8 s 30 mm, and later 40 mm",
   )
 
-  drill_at(tab, vec2(56, 46))
+  drill_at(tab, hallway.phone)
   for moment in ["Stand back…", "You found the phone."] {
     expect tab.is_visible(moment) and pin_readings(tab) == ["no clear gap", hollow, phone]
     expect tab.attribute(css(".pin-b polyline"), "points") == curve and tab.count(css(".pin")) == 4
@@ -74,11 +74,7 @@ test "on a phone the chart is readable below the wall, and the drill ends its so
   tab = open_house()
   tab.resize(390, 800)
   tab.click("Even sweep")
-  for (tool, at) in [("Pin plaster", vec2(20.5, 30.5)), ("Pin a spot", vec2(50.5, 10.5))] {
-    tab.click(tool)
-    click_at(tab, at)
-  }
-
+  pin(tab, hallway.plaster, [hallway.pipe])
   wait(6s)
   tab.hover(css("figcaption"))
   (wall, chart) = (tab.bounding_box(css("canvas")), tab.bounding_box(css("figure")))
@@ -87,7 +83,7 @@ test "on a phone the chart is readable below the wall, and the drill ends its so
   expect not tab.overflows_horizontally(css("html"))
 
   expect pin_readings(tab) == ["4.3 °C cooler at 3.2 s so far"]
-  drill_at(tab, vec2(56, 46))
+  drill_at(tab, hallway.phone)
   wait(8s)
   expect pin_readings(tab) == ["4.3 °C cooler at 3.2 s"]
   expect tab.bounding_box(css(".verdict")).y >= wall.height
@@ -96,16 +92,12 @@ test "on a phone the chart is readable below the wall, and the drill ends its so
 test "a film that has lost its start gives no reading or curve, and the help says why" {
   set_time_limit(16m)
   tab = open_house()
-  for (tool, at) in [("Pin plaster", vec2(20.5, 30.5)), ("Pin a spot", vec2(50.5, 10.5))] {
-    tab.click(tool)
-    click_at(tab, at)
-  }
-
+  pin(tab, hallway.plaster, [hallway.pipe])
   tab.click("Lamp")
   tab.click("Even sweep")
   use_few_frames(tab)
   wait(25s)
-  click_at(tab, vec2(92, 4))
+  click_at(tab, far_corner)
   wait(19s)
   expect pin_readings(tab) == ["4.3 °C cooler at 3.2 s so far"]
     and tab.count(css(".pin-a circle")) == 1
@@ -120,10 +112,7 @@ test "a film that has lost its start gives no reading or curve, and the help say
 test "a film that's stopped early warns of it, keeps its curves, and the help says why" {
   set_time_limit(8m)
   tab = open_house()
-  tab.click("Pin plaster")
-  click_at(tab, vec2(20.5, 30.5))
-  tab.click("Pin a spot")
-  for at in [vec2(50.5, 10.5), vec2(10.5, 50.5)] { click_at(tab, at) }
+  pin(tab, hallway.plaster, [hallway.pipe, hallway.left_plaster])
   tab.click("Even sweep")
   wait(4s)
   tab.click("Cool the wall")

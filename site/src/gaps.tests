@@ -4,6 +4,7 @@ import ./game { Game }
 import ./grid { spot_at, spot_count }
 import ./heat { Warmth }
 import ./lamp
+import ./places { attic, far_corner, floorboards, hallway }
 import ./puzzle { Puzzle }
 import ./rooms { Room }
 import ./things { Kind, Thing, depths, wall_with }
@@ -56,13 +57,13 @@ test stopped_finding {
 
 fn pinned(room: Room, plaster: Vec2, spots: [Vec2]) -> Game {
   var game = Game(Puzzle(1, room))
-  game.toggle_plaster_pin(plaster + 0.5)
-  for at in spots { game.toggle_spot_pin(at + 0.5) }
+  game.toggle_plaster_pin(plaster)
+  for at in spots { game.toggle_spot_pin(at) }
   game
 }
 
 fn pinned_attic() -> Game {
-  pinned(:attic, vec2(91, 45), [vec2(18, 26), vec2(65, 47), vec2(11, 11)])
+  pinned(:attic, attic.plaster, [attic.deep_hollow, attic.phone, attic.deep_cover])
 }
 
 const attic_readings: List<Text> = [
@@ -108,18 +109,18 @@ fn expect_about(game: Game, wanted: [Text]) {
 
 test "the swept hallway's pins read its pipe, its hollow, its phone and bare plaster" {
   set_time_limit(120s)
-  var game = pinned(:hallway, vec2(20, 30), [vec2(50, 10), vec2(76, 31), vec2(56, 46)])
+  var game = pinned(:hallway, hallway.plaster, [hallway.pipe, hallway.hollow, hallway.phone])
   sweep_and_wait(edit game, 35)
   (hollow, phone) = ("17.4 °C warmer at 2.0 s", "4.4 °C cooler at 3.2 s")
   expect readings(game) == ["4.3 °C cooler at 3.2 s", hollow, phone]
-  game.toggle_spot_pin(vec2(20.5, 50.5))
+  game.toggle_spot_pin(hallway.low_plaster)
   expect readings(game) == ["no clear gap", hollow, phone]
 }
 
 test "the swept attic's pins read as deep as the peel shows" {
   set_time_limit(120s)
-  places = [vec2(18, 26), vec2(65, 47), vec2(11, 11)]
-  var game = pinned(:attic, vec2(91, 45), places)
+  places = [attic.deep_hollow, attic.phone, attic.deep_cover]
+  var game = pinned(:attic, attic.plaster, places)
   sweep_and_wait(edit game, 35)
   game.drill(vec2(5, 5))
   expect readings(game)
@@ -151,7 +152,7 @@ test "the attic's pins read about as on a new wall, after two sweeps and a cooli
 
 test "a reading is only so far until the film stops, or the drill stops it" {
   set_time_limit(120s)
-  var game = pinned(:hallway, vec2(20, 30), [vec2(50, 10), vec2(20, 50)])
+  var game = pinned(:hallway, hallway.plaster, [hallway.pipe, hallway.low_plaster])
   expect readings(game) == ["not enough film", "not enough film"]
   sweep_and_wait(edit game, 10)
   expect readings(game) == ["4.3 °C cooler at 3.2 s so far", "no clear gap so far"]
@@ -161,16 +162,15 @@ test "a reading is only so far until the film stops, or the drill stops it" {
 
 test "a click on the floor leaves the attic's film alone, and a drag up from there begins a new one" {
   set_time_limit(4m)
-  floor = vec2(20, 77.5)
   var game = pinned_attic()
   sweep_and_wait(edit game, 25)
   for seconds in [35, 1] {
-    click_with_lamp(edit game, floor)
+    click_with_lamp(edit game, floorboards)
     run(edit game, seconds * 30)
     expect (game.film.first, game.film.last()) == (0, 319) and readings(game) == attic_readings
   }
 
-  game.hold_lamp(floor)
+  game.hold_lamp(floorboards)
   run(edit game, 30)
   game.hold_lamp(vec2(20, 50))
   game.tick()
@@ -181,7 +181,7 @@ test "once a click on the wall has overfilled the attic's film, no pin reads it 
   set_time_limit(4m)
   var game = pinned_attic()
   sweep_and_wait(edit game, 25)
-  click_with_lamp(edit game, vec2(92, 4))
+  click_with_lamp(edit game, far_corner)
   run(edit game, 15 * 30)
   expect readings(game) == attic_readings.map(words => "{words} so far")
   for _ in 0..2 {
@@ -190,9 +190,9 @@ test "once a click on the wall has overfilled the attic's film, no pin reads it 
     expect game.traces().all(trace => trace.gaps.is_empty())
   }
 
-  game.toggle_plaster_pin(vec2(91.5, 45.5))
+  game.toggle_plaster_pin(attic.plaster)
   expect readings(game) == List.filled(3, Text("needs the plaster pin"))
-  game.toggle_plaster_pin(vec2(91.5, 45.5))
+  game.toggle_plaster_pin(attic.plaster)
 
   game.cool()
   while game.is_cooling { game.tick() }
@@ -231,7 +231,7 @@ test "a film of the attic that's stopped early says or later, or that there isn'
 
 test "sound plaster only has no clear gap for good once its gaps reach ten seconds" {
   set_time_limit(4m)
-  var game = pinned(:hallway, vec2(20, 30), [vec2(50, 10), vec2(76, 31), vec2(10, 50)])
+  var game = pinned(:hallway, hallway.plaster, [hallway.pipe, hallway.hollow, hallway.left_plaster])
   sweep_and_wait(edit game, 10)
   expect readings(game)[2] == "no clear gap so far"
   expect readings(stopped(game, "cool"))
@@ -252,7 +252,7 @@ test "wherever a film is stopped, each pin gives the whole film's depth or warns
   var game = if each(true, false) {
     pinned_attic()
   } else {
-    pinned(:hallway, vec2(20, 30), [vec2(50, 10), vec2(76, 31), vec2(10, 50)])
+    pinned(:hallway, hallway.plaster, [hallway.pipe, hallway.hollow, hallway.left_plaster])
   }
 
   var cut_short = List<List<Text>>()

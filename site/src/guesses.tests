@@ -1,4 +1,5 @@
 import shading { vec2 }
+import ./places { kitchen }
 import ./puzzle { Puzzle }
 
 const deep_pipe = Thing { ..Thing.centered(:pipe, 3, vec2(-5, 50)), end: vec2(100, 50) }
@@ -62,11 +63,12 @@ test "a call can be changed or cleared, and a mark that's moved loses it" {
 test "in the kitchen, the second mark on a pipe scores once the first is taken away" {
   set_time_limit(120s)
   things = Puzzle(1, :kitchen).things
-  var guesses = marked([(:pipe, 61.5, 46.5), (:pipe, 72.5, 20.5)])
+  var guesses = Guesses(:kitchen)
+  for at in [kitchen.low_on_pipe, kitchen.high_on_pipe] { guesses.toggle_mark(:pipe, at) }
   guesses.call(1, 1)
   guesses.call(0, 2)
   expect guesses.score(things) == 5
-  guesses.toggle_mark(:pipe, vec2(61.5, 46.5))
+  guesses.toggle_mark(:pipe, kitchen.low_on_pipe)
   expect guesses.score(things) == 20
 }
 

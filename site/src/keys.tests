@@ -1,6 +1,7 @@
 import shading { vec2 }
 import test_tabs { BrowserTab, css, open_tab, wait }
 import ./palettes { Palette }
+import ./places { hallway }
 import ./player {
   choose_palette, chosen_palette, click_at, clock, hint, is_chosen, middle_of, open_house, point,
   use_few_frames,
@@ -74,7 +75,7 @@ test "straight after a palette is chosen, 1 picks up the pipe's marker and R rep
   tab.click("Drill")
   choose_palette(tab, :rainbow)
   tab.press("1")
-  click_at(tab, vec2(50, 10))
+  click_at(tab, hallway.pipe)
   expect tab.count(css(".mark.pipe")) == 1 and not tab.is_visible("Stand back…")
 
   choose_palette(tab, :iron)
@@ -170,7 +171,7 @@ test "the help and the notebook explain a hollow that's cooler than the plaster"
   use_few_frames(tab)
   wait(22s)
   tab.type("Rewind", "210")
-  point(tab, vec2(76.5, 31.5))
+  point(tab, hallway.hollow)
   expect tab.texts(css(".clock, .probe text")) == ["19.9 °C", "21.0 s"]
   point(tab, vec2(76.5, 15.5))
   expect tab.texts(css(".probe text")) == ["20.7 °C"]

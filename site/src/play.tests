@@ -1,6 +1,7 @@
 // What's in the player's hand, and what a press on the wall then does to the heat and the film.
 import shading { Vec2, vec2 }
 import test_tabs { BrowserTab, css, wait }
+import ./places { floorboards }
 import ./player {
   click_at, clock, degrees, drill_at, hint, is_chosen, last_shot, open_house, pixel_of, point,
   probe, touch, use_few_frames, use_usual_frames,
@@ -76,9 +77,8 @@ test "a film that has stopped outlasts a tap and Space, and an Even sweep begins
 test "a film that has stopped outlasts the lamp on the floor, until it's dragged up onto the wall" {
   set_time_limit(8m)
   tab = surveyed_kitchen()
-  floor = vec2(20, 77.5)
   tab.click("Lamp")
-  click_at(tab, floor)
+  click_at(tab, floorboards)
   tab.pointer_down()
   wait(300ms)
   expect last_shot(tab) == whole_film and is_chosen(tab, "Lamp")

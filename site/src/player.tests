@@ -109,6 +109,14 @@ pub fn hold_at(tab: BrowserTab, at: Vec2, time: Duration) {
 
 pub fn click_at(tab: BrowserTab, at: Vec2) { hold_at(tab, at, 0s) }
 
+// This leaves Pin a spot in hand.
+pub fn pin(tab: BrowserTab, plaster: Vec2, spots: [Vec2]) {
+  tab.click("Pin plaster")
+  click_at(tab, plaster)
+  tab.click("Pin a spot")
+  for at in spots { click_at(tab, at) }
+}
+
 pub fn choose_palette(tab: BrowserTab, palette: Palette) { tab.click(palette.label) }
 
 pub fn chosen_palette(tab: BrowserTab) -> Palette? {

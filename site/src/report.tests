@@ -1,6 +1,7 @@
 import json
 import shading { vec2 }
 import test_tabs { css, wait }
+import ./places { hallway, kitchen }
 import ./player { click_at, clock, drill_at, middle_of, open_house, use_few_frames }
 import ./progress { Progress }
 
@@ -12,7 +13,7 @@ test "a burst pipe is −50 on every line, the rest isn't marked, and the clock 
   tab.click("Even sweep")
   wait(3s)
   expect clock(tab) == "Live"
-  drill_at(tab, vec2(50, 10))
+  drill_at(tab, hallway.pipe)
   wait(8s)
   expect tab.texts(css(".line b, dd, .clock"))
     == ["Stopped", "−50", "not marked", "not marked", "not marked", "−50", "−50"]
@@ -53,13 +54,12 @@ test "wherever the drill goes, each loss has the same sign, and no unmarked thin
 
 test "the report gives the stop, and what the drill did with it" {
   set_time_limit(8m)
-  (phone, bare) = (vec2(56.5, 46.5), vec2(20.5, 30.5))
   (stop, at, said, points) = each(
-    ("10 mm", phone, "You stopped in plain plaster.", "0"),
-    ("30 mm", phone, "You drilled through the phone.", "50"),
-    ("none", phone, "You found the phone.", "100"),
-    ("40 mm", bare, "You stopped in plain plaster.", "0"),
-    ("none", bare, "You hit nothing but brick.", "0"),
+    ("10 mm", hallway.phone, "You stopped in plain plaster.", "0"),
+    ("30 mm", hallway.phone, "You drilled through the phone.", "50"),
+    ("none", hallway.phone, "You found the phone.", "100"),
+    ("40 mm", hallway.plaster, "You stopped in plain plaster.", "0"),
+    ("none", hallway.plaster, "You hit nothing but brick.", "0"),
   )
 
   tab = open_house()
@@ -76,9 +76,9 @@ test "the report gives the stop, and what the drill did with it" {
 test "calls show beside their marks, and the report gives each beside the true depth" {
   set_time_limit(8m)
   tab = open_house()
-  for (kind, at) in [("pipe", vec2(50, 10)), ("hollow", vec2(76, 31)), ("phone", vec2(56, 46))] {
+  for (kind, at) in [("pipe", hallway.pipe), ("hollow", hallway.hollow), ("phone", hallway.phone)] {
     tab.click("Mark a {kind}")
-    click_at(tab, at + 0.5)
+    click_at(tab, at)
     tab.click("Call {kind}: 40 mm")
   }
 
@@ -87,7 +87,7 @@ test "calls show beside their marks, and the report gives each beside the true d
   }
 
   expect tab.texts(css(".call")) == ["20 mm?", "30 mm?"]
-  drill_at(tab, vec2(56.5, 46.5))
+  drill_at(tab, hallway.phone)
   use_few_frames(tab)
   wait(8s)
   expect tab.texts(css(".verdict span")) == ["You found the phone, without a scratch."]
@@ -98,7 +98,7 @@ test "calls show beside their marks, and the report gives each beside the true d
   tab.click("Next room")
   expect tab.texts(css(".choice [aria-pressed=true], .call")) == ["None"]
   tab.click("Mark a pipe")
-  for at in [vec2(61.5, 46.5), vec2(72.5, 20.5)] { click_at(tab, at) }
+  for at in [kitchen.low_on_pipe, kitchen.high_on_pipe] { click_at(tab, at) }
   tab.click("Mark a hollow")
   click_at(tab, vec2(90, 50))
   for choice in ["Call pipe 2: 10 mm", "Call pipe 1: 20 mm", "Call hollow: 40 mm"] {
@@ -106,7 +106,7 @@ test "calls show beside their marks, and the report gives each beside the true d
   }
 
   expect tab.texts(css(".beside")) == ["1", "20 mm?", "2", "10 mm?", "40 mm?"]
-  drill_at(tab, vec2(88, 30))
+  drill_at(tab, kitchen.plaster)
   wait(9s)
   expect tab.texts(css(".finding small")) == ["Called 20 mm: halved", "Called 10 mm: a later mark"]
   expect tab.has_text(css(".stray"), "No hollow at this mark")

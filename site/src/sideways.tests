@@ -1,7 +1,7 @@
 // Reaching the controls on a touch screen. A test's own steps scroll to whatever they press, which
 // a player can't do, so these only press what a finger has brought into view.
-import shading { vec2 }
 import test_tabs { BoundingBox, BrowserTab, css, wait }
+import ./places { kitchen }
 import ./player { clock, open_phone, touch, use_few_frames }
 
 with test_tabs
@@ -79,7 +79,7 @@ test "the kitchen can be played by fingers alone on a screen that's held sideway
   tab.tap("Back to the wall")
 
   phone.press("Drill")
-  touch(tab, vec2(62, 14))
+  touch(tab, kitchen.phone)
   tab.finger_up()
   use_few_frames(tab)
   wait(9s)

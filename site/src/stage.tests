@@ -1,8 +1,12 @@
 import shading { direction, vec2 }
 import test_tabs { wait }
+import ./places { hallway }
 import ./player { any_color_near, brightness, color, drill_at, look, middle_of, open_house }
 
 with test_tabs
+
+// From a hole in a pipe to a place in its spray.
+const spray = vec2(-3, -2)
 
 test "the plaster peels outward from the hole, and uncovers each thing where it was hidden" {
   set_time_limit(8m)
@@ -29,14 +33,14 @@ test "the plaster peels outward from the hole, and uncovers each thing where it 
 test "the drill is drawn at the hole, and a pipe that it strikes sprays water" {
   set_time_limit(8m)
   tab = open_house()
-  drill_at(tab, vec2(50, 10))
+  drill_at(tab, hallway.pipe)
   wait(300ms)
   look(tab)
-  body = color(tab, vec2(66, 15.5))
+  body = color(tab, hallway.pipe + vec2(16, 5.5))
   expect body.g > body.r + 60
   wait(4s)
   look(tab)
-  expect any_color_near(tab, vec2(47, 8), 2, seen => seen.b > seen.r + 40)
+  expect any_color_near(tab, hallway.pipe + spray, 2, seen => seen.b > seen.r + 40)
 }
 
 test "a phone that's struck sends out green rings" {
@@ -70,15 +74,15 @@ test "no water comes from a pipe that's beyond the stop" {
   set_time_limit(8m)
   tab = open_house()
   tab.click("Stop: 10 mm")
-  drill_at(tab, vec2(50, 10))
+  drill_at(tab, hallway.pipe)
   wait(4500ms)
   look(tab)
-  expect not any_color_near(tab, vec2(47, 8), 2, seen => seen.b > seen.r + 40)
+  expect not any_color_near(tab, hallway.pipe + spray, 2, seen => seen.b > seen.r + 40)
 
   // Once the flakes have gone by, the pipe shows where the hole was.
   wait(3s)
   look(tab)
-  expect color(tab, vec2(50, 10)).r > 140
+  expect color(tab, hallway.pipe).r > 140
 }
 
 test "moths fly out of a hollow that's struck" {

@@ -1,7 +1,10 @@
 import json
 import shading { vec2 }
 import test_tabs { BrowserTab, css, wait }
-import ./player { drill_at, middle_of, open_house, open_save, use_few_frames }
+import ./places { hallway, kitchen }
+import ./player {
+  click_at, drill_at, hint, is_chosen, middle_of, open_house, open_save, use_few_frames,
+}
 
 with test_tabs
 
@@ -67,4 +70,50 @@ test "after the millionth house comes the first, and the best is kept" {
   set_time_limit(8m)
   tab = open_save(`{"house":1000000,"scores":[10,10,10,10,10,10],"best":60}`)
   expect first_report(tab) == ["This room", "100", "This house", "100", "Best house", "60"]
+}
+
+test "the next room keeps the palette, and nothing else that was chosen" {
+  set_time_limit(8m)
+  tab = open_house()
+  use_few_frames(tab)
+  tab.click("Even sweep")
+  wait(5s)
+  for label in ["Gray", "Close look", "Stop: 10 mm"] { tab.click(label) }
+  drill_at(tab, hallway.hollow)
+  wait(8s)
+  expect tab.texts(css(".verdict span, dd")) == ["You found only moths.", "0", "0"]
+  expect hint(tab) == "Replay the film to see what each thing did."
+
+  tab.click("Next room")
+  expect ["Gray", "Eye", "Lamp", "Stop: none"].all(label => is_chosen(tab, label))
+  expect not is_chosen(tab, "Close look")
+}
+
+test "a reload before the drill gives the same room, cold and unmarked" {
+  set_time_limit(8m)
+  tab = open_house(rooms_done: 1)
+  tab.click("Even sweep")
+  wait(2s)
+  tab.click("Mark a phone")
+  click_at(tab, kitchen.phone)
+  for label in ["Call phone: 20 mm", "Stop: 20 mm", "Pin plaster"] { tab.click(label) }
+  click_at(tab, kitchen.plaster)
+  expect tab.count(css(".mark, .call, .pin")) == 3
+
+  tab.reload()
+  tab.set_gpu_drawing(false)
+  wait(300ms)
+  expect tab.texts(css("h2, .legend span")) == ["18.0 °C", "20.0 °C", "The kitchen"]
+  expect tab.is_disabled("Rewind") and tab.count(css(".mark, .call, .pin")) == 0
+  expect is_chosen(tab, "Stop: none") and is_chosen(tab, "Lamp")
+  expect hint(tab) == "Drag across the plaster to warm it."
+}
+
+test "there's no demonstration after house 1's hallway" {
+  set_time_limit(8m)
+  (house, rooms_done) = each((1, 1), (2, 0))
+  tab = open_house(rooms_done: rooms_done, house: house)
+  use_few_frames(tab)
+  wait(10s)
+  expect tab.is_disabled("Rewind") and hint(tab) == "Drag across the plaster to warm it."
 }

@@ -184,3 +184,17 @@ test "the help and the notebook explain a hollow that's cooler than the plaster"
     }
   }
 }
+
+test "the arrow keys keep the aim a cell inside the wall's edges" {
+  set_time_limit(8m)
+  tab = open_house(rooms_done: 1)
+  tab.focus(css("canvas"))
+  for (across, along, corner) in [("right", "down", "95 59"), ("left", "up", "1 1")] {
+    for _ in 0..50 {
+      tab.press(across)
+      tab.press(along)
+    }
+
+    expect tab.attribute(css(".probe"), "transform") == "translate({corner})"
+  }
+}

@@ -18,6 +18,7 @@ pub data Kitchen {
   high_on_pipe: Vec2 = vec2(72.5, 20.5),
   low_on_pipe: Vec2 = vec2(61.5, 46.5),
   phone: Vec2 = vec2(62.5, 14.5),
+  cover: Vec2 = vec2(10.5, 45.5),
   plaster: Vec2 = vec2(88.5, 30.5),
 }
 

@@ -236,3 +236,20 @@ test "a replay that's begun in the middle of a stroke goes on, and the next tap 
   wait(300ms)
   expect clock(tab) == "Live"
 }
+
+test "a lamp that's held on the floor as the film stops is put away, and warms nothing after" {
+  set_time_limit(8m)
+  tab = open_house(rooms_done: 1)
+  tab.click("Even sweep")
+  use_few_frames(tab)
+  wait(30s)
+  point(tab, floorboards)
+  tab.pointer_down()
+  expect is_chosen(tab, "Lamp")
+  wait(5s)
+  expect not is_chosen(tab, "Lamp")
+
+  before = probe(tab, patch)
+  wait(1s)
+  expect 19.5 < probe(tab, patch) <= before < 20.5 and last_shot(tab) == whole_film
+}

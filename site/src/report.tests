@@ -112,3 +112,18 @@ test "calls show beside their marks, and the report gives each beside the true d
   expect tab.has_text(css(".stray"), "No hollow at this mark")
   expect tab.texts(css(".stray small, dd")) == ["Called 40 mm", "5", "270"]
 }
+
+test "the right button drills nothing, and steel earns nothing" {
+  set_time_limit(8m)
+  tab = open_house(rooms_done: 1)
+  save = tab.stored(:local, "progress")
+  tab.click("Drill")
+  tab.right_click(css("canvas"))
+  expect not tab.is_visible("Stand back…") and tab.stored(:local, "progress") == save
+
+  click_at(tab, kitchen.cover)
+  use_few_frames(tab)
+  wait(9s)
+  expect tab.texts(css(".verdict span, dd")) == ["You blunted the bit on steel.", "0", "10"]
+  expect tab.count(css(".hint")) == 0
+}

@@ -68,7 +68,7 @@ task make_way_for_the_drill {
 
 // There's nothing to see on a wall that has gone cold, so the camera waits for the lamp again.
 task rest_when_cold {
-  run while play.game?.has_gone_cold() == true
+  run while play.peel is none and play.game?.has_gone_cold() == true
 
   if @shot_number is none { (@is_up, @is_waiting) = (false, true) }
 }

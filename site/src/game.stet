@@ -51,15 +51,15 @@ pub type Game {
 }
   // The wall that's played is the one that was checked, and the marks are those of its room.
   claim @wall.materials == wall_with(@puzzle.things).materials and @guesses.room == @puzzle.room
-  claim if @guesses.hole is not none { @lamp is :off }
+  claim if @guesses.hole is not none { @lamp is :off and not @film.is_running() }
   claim every method { identical(@puzzle, old @puzzle) }
   // Drilling ends the game: there's no second hole, no late mark and no more heat.
   claim every pub method {
     if old @guesses.hole is not none { identical(self, old self) }
   }
-  // Only time changes the wall or the film, except that cooling stops the film.
+  // Only time changes the wall or the film, except that cooling or the drill stops the film.
   claim every pub method except [tick] { identical(@wall, old @wall) }
-  claim every pub method except [tick, cool] { identical(@film, old @film) }
+  claim every pub method except [tick, cool, drill] { identical(@film, old @film) }
   // Pins stay where they're put, even through a new film.
   claim every pub method except [toggle_plaster_pin, toggle_spot_pin] {
     identical(@pins, old @pins)
@@ -69,7 +69,7 @@ pub type Game {
     if old @lamp is :sweeping(_) and @guesses.hole is none { identical(@lamp, old @lamp) }
   }
   // A film is safe from the moment that it stops, until the player chooses the lamp or a sweep.
-  claim every pub method {
+  claim every pub method except [drill] {
     if @film.has_stopped() and not old @film.has_stopped() { @keeps_its_film() }
   }
   claim every pub method except [pick_up, start_sweep] {
@@ -141,20 +141,15 @@ pub fn Game.traces(self) -> List<Trace> {
     any trace in result { trace.letter == pin.letter }
   }
 
-  claim every trace in result {
-    trace.is_true_of(@pins, @film, @film.is_running() and @guesses.hole is none)
-  }
+  claim every trace in result { trace.is_true_of(@pins, @film) }
 
   // No pin gives a time, or a curve to read one from, unless the film still has its first shot.
   claim every trace in result {
     if trace.finding is :widest(_, _) or not trace.gaps.is_empty() { @film.readings(0) is not none }
   }
 
-  gaps.traces(@pins, @film, @is_filming())
+  gaps.traces(@pins, @film)
 }
-
-// The drill stops a film wherever it has got to.
-pub fn Game.is_filming(self) -> Bool { @film.is_running() and not @is_drilled() }
 
 pub fn Game.has_been_warmed(self) -> Bool { @wall.supplied > 0 }
 
@@ -246,8 +241,14 @@ pub fn Game.drill(edit self, at: Vec2) {
     identical(@guesses.hole, some(at))
   }
 
+  // A hole stops the film wherever it has got to, and changes no shot.
+  claim identical(@film.shots, old @film.shots) and @film.first == old @film.first
+  claim if @guesses.hole is none { identical(self, old self) }
+
   @guesses.drill(at)
-  if @guesses.hole is not none { (@lamp, @is_cooling) = (:off, false) }
+  if @guesses.hole is none { return }
+  (@lamp, @is_cooling) = (:off, false)
+  @film.stop()
 }
 
 pub fn Game.is_drilled(self) -> Bool { @guesses.hole is not none }

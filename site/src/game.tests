@@ -101,7 +101,8 @@ test "whatever the lamp does out of the wall's reach, the film is as it would be
     if rng.chance(0.2) { stray.put_lamp_down() }
     plain.tick()
     stray.tick()
-    expect stray.film.last() == plain.film.last() and stray.is_filming() == plain.is_filming()
+    expect stray.film.last() == plain.film.last()
+      and stray.film.is_running() == plain.film.is_running()
   }
 
   expect stray.film == plain.film and plain.film.has_stopped()
@@ -134,7 +135,7 @@ test "a sweep stays even if it's asked for again, or the wall is clicked, as it 
   expect disturbed.wall == even.wall
 }
 
-test "drilling puts the lamp out for good" {
+test "drilling puts the lamp out and stops the film, for good" {
   var game = new_game()
   game.start_sweep()
   run(edit game, 20)
@@ -144,6 +145,7 @@ test "drilling puts the lamp out for good" {
   game.start_sweep()
   run(edit game, 5)
   expect game == drilled and game.lamp == :off
+  expect game.film.has_stopped() and game.film.shots.size == 7
 }
 
 test "pins change no heat, film or score, outlast a new film, and are fixed by the drill" {

@@ -46,14 +46,13 @@ fn signed_degrees(warmth: Int) -> Text {
 
 pub view GapChart() {
   live traces = play.game?.traces() else []
-  live is_filming = play.game?.is_filming() == true
 
   <figure aria-label="Gaps from the plaster pin">
     <Plot traces={@traces}/>
     for trace in @traces key trace.letter {
       <p class="gap">
         <b style.background-color={trace.letter.color}>{trace.letter.label}</b>
-        <span>{trace.finding.words(@is_filming)}</span>
+        <span>{trace.finding.words()}</span>
       </p>
     }
     <figcaption>

@@ -130,7 +130,7 @@ type Difference = Int where -60_000 <= it <= 60_000
 
 test "the axis takes in every gap, in a few steps" (warmths: List<Difference>) {
   gaps = warmths.map(warmth => Gap { delay: 20, warmth })
-  axis = Axis.fitting([Trace { letter: :a, gaps, finding: :no_clear_gap }])
+  axis = Axis.fitting([Trace { letter: :a, gaps, finding: :no_clear_gap(:settled) }])
   expect warmths.all(warmth => axis.low * axis.step <= warmth <= axis.high * axis.step)
   expect axis.low < 0 < axis.high <= axis.low + 5
 }

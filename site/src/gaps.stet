@@ -14,24 +14,31 @@ const settling_delay = 10 * shots_per_second
 // How much warmer a spot is than the plaster, `delay` shots after each was at its warmest.
 pub data Gap { delay: Int, warmth: Int }
 
-// A gap `may_be_later` if the film stopped before it had begun to close.
+// A finding holds `so_far` while the film runs, and is for that time `or_later` if the film stopped
+// before its gap had begun to close.
+pub table Standing | ending: Str {
+  settled          | ""
+  so_far           | " so far"
+  or_later         | " or later"
+}
+
 pub type Finding =
   | no_plaster_pin
   | lost_start
   | too_little_film
-  | no_clear_gap
-  | widest(gap: Gap, may_be_later: Bool)
+  | no_clear_gap(standing: Standing)
+  | widest(gap: Gap, standing: Standing)
 
 pub data Trace { letter: Letter, gaps: List<Gap>, finding: Finding }
 
 // There's one for each lettered pin, from A to C.
-pub fn traces(pins: Pins, film: Film, is_filming: Bool) -> List<Trace> {
+pub fn traces(pins: Pins, film: Film) -> List<Trace> {
   claim result.size == pins.lettered.size
   claim every pin in pins.lettered {
     any trace in result { trace.letter == pin.letter }
   }
 
-  claim every trace in result { trace.is_true_of(pins, film, is_filming) }
+  claim every trace in result { trace.is_true_of(pins, film) }
 
   pins.lettered.sorted_by(pin => Int(pin.letter)).map(pin => {
     plaster = pins.plaster
@@ -41,17 +48,17 @@ pub fn traces(pins: Pins, film: Film, is_filming: Bool) -> List<Trace> {
     }
 
     gaps = gaps_between(film.shots, pin.spot, plaster)
-    Trace { letter: pin.letter, gaps, finding: finding_in(gaps, is_filming) }
+    Trace { letter: pin.letter, gaps, finding: finding_in(gaps, film.is_running()) }
   })
 }
 
-pub spec fn Trace.is_true_of(self, pins: Pins, film: Film, is_filming: Bool) -> Bool {
+pub spec fn Trace.is_true_of(self, pins: Pins, film: Film) -> Bool {
   any pin in pins.lettered {
     pin.letter == @letter
       and if pins.plaster is some(plaster) {
         if film.first == 0 {
           are_gaps_between(@gaps, film.shots, pin.spot, plaster)
-            and @finding.is_found_in(@gaps, is_filming)
+            and @finding.is_found_in(@gaps, film.is_running())
         } else {
           @gaps.is_empty() and @finding is :lost_start
         }
@@ -115,10 +122,13 @@ fn finding_in(gaps: [Gap], is_filming: Bool) -> Finding {
 
   widest = gaps.min_by(gap => -gap.warmth.abs()) else return :too_little_film
   last = gaps[gaps.size - 1]
-  if widest.warmth.abs() >= least_clear_gap {
-    :widest(widest, may_be_later: not is_filming and last.warmth.abs() == widest.warmth.abs())
-  } else if is_filming or last.delay >= settling_delay {
-    :no_clear_gap
+  is_clear = widest.warmth.abs() >= least_clear_gap
+  if is_filming {
+    if is_clear { :widest(widest, :so_far) } else { :no_clear_gap(:so_far) }
+  } else if is_clear {
+    :widest(widest, if last.warmth.abs() == widest.warmth.abs() { :or_later } else { :settled })
+  } else if last.delay >= settling_delay {
+    :no_clear_gap(:settled)
   } else {
     :too_little_film
   }
@@ -130,31 +140,31 @@ spec fn Finding.is_found_in(self, gaps: [Gap], is_filming: Bool) -> Bool {
   match self {
     :no_plaster_pin | :lost_start => false
     :too_little_film => are_faint and not are_enough
-    :no_clear_gap => are_faint and are_enough
-    :widest(widest, may_be_later) => widest.warmth.abs() >= 500
+    :no_clear_gap(standing) =>
+      are_faint and are_enough and (standing == :so_far) == is_filming and standing != :or_later
+    :widest(widest, standing) => widest.warmth.abs() >= 500
       and (every gap in gaps { gap.warmth.abs() <= widest.warmth.abs() })
       and (any at in 0..gaps.size {
         gaps[at] == widest
           and every earlier in 0..at { gaps[earlier].warmth.abs() < widest.warmth.abs() }
       })
-      and may_be_later
+      and (standing == :so_far) == is_filming
+      and (standing == :or_later)
         == (not is_filming and gaps[gaps.size - 1].warmth.abs() >= widest.warmth.abs())
   }
 }
 
-pub fn Finding.words(self, is_filming: Bool) -> Text {
-  so_far = if is_filming { " so far" } else { "" }
+pub fn Finding.words(self) -> Text {
   match self {
     :no_plaster_pin => "needs the plaster pin"
     :lost_start => "film has lost its start"
     :too_little_film => "not enough film"
-    :no_clear_gap => "no clear gap{so_far}"
-    :widest(gap, may_be_later) => {
+    :no_clear_gap(standing) => "no clear gap{standing.ending}"
+    :widest(gap, standing) => {
       degrees = (F64(gap.warmth.abs()) / F64(degree)).to_fixed(1)
       seconds = (F64(gap.delay) / F64(shots_per_second)).to_fixed(1)
       side = if gap.warmth > 0 { "warmer" } else { "cooler" }
-      ending = if may_be_later { " or later" } else { so_far }
-      "{degrees} °C {side} at {seconds} s{ending}"
+      "{degrees} °C {side} at {seconds} s{standing.ending}"
     }
   }
 }

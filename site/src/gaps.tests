@@ -19,7 +19,7 @@ fn words_for(size: Size, plaster: [(Int, Int)], spot: [(Int, Int)], is_filming: 
     Shot { surface: Frozen.of(surface), average: 0 }
   })
 
-  finding_in(gaps_between(shots, 1, 0), is_filming).words(is_filming)
+  finding_in(gaps_between(shots, 1, 0), is_filming).words()
 }
 
 fn running_finding(plaster: [(Int, Int)], spot: [(Int, Int)]) -> Text {
@@ -87,9 +87,7 @@ fn click_with_lamp(edit game: Game, at: Vec2) {
   game.put_lamp_down()
 }
 
-fn readings(game: Game) -> List<Text> {
-  game.traces().map(trace => trace.finding.words(game.is_filming()))
-}
+fn readings(game: Game) -> List<Text> { game.traces().map(trace => trace.finding.words()) }
 
 // The words are the same, and the figures are within 0.2 °C and 0.3 s.
 fn is_about(reading: Str, wanted: Str) -> Bool {
@@ -145,7 +143,7 @@ test "the attic's pins read about as on a new wall, after two sweeps and a cooli
   sweep_and_wait(edit game, 35)
   traces = game.traces()
   for index, (warmth, delay) in [(1500, 96), (-1000, 101), (-2200, 63)] {
-    :widest(gap, false) = traces[index].finding else panic("there's no clear gap")
+    :widest(gap, :settled) = traces[index].finding else panic("there's no clear gap")
     expect (gap.warmth - warmth).abs() <= 400 and (gap.delay - delay).abs() <= 3
   }
 }
@@ -174,7 +172,7 @@ test "a click on the floor leaves the attic's film alone, and a drag up from the
   run(edit game, 30)
   game.hold_lamp(vec2(20, 50))
   game.tick()
-  expect game.film.shots.size == 1 and game.is_filming()
+  expect game.film.shots.size == 1 and game.film.is_running()
 }
 
 test "once a click on the wall has overfilled the attic's film, no pin reads it until a new one" {
@@ -303,7 +301,7 @@ test "the guide gives the depth of a thing that's alone in a wall" {
     film.record(wall, tick < 60)
   }
 
-  :widest(gap, false) = finding_in(
+  :widest(gap, :settled) = finding_in(
     gaps_between(film.shots, spot_at(70, 27), spot_at(20, 30)),
     false,
   ) else panic("there's no clear gap")

@@ -14,6 +14,8 @@ import ./rooms { Room }
 import ./things { Depth, Kind, Thing, wall_with }
 import ./wall { Surface, Wall, ticks_per_second }
 
+part game_proofs
+
 // The probe is an empty hand. It does nothing to the wall, so that a finger can just point.
 pub type Tool = lamp | probe | marker(Kind) | plaster_pin | spot_pin | drill
 
@@ -51,59 +53,66 @@ pub type Game {
 }
   // The wall that's played is the one that was checked, and the marks are those of its room.
   claim @wall.materials == wall_with(@puzzle.things).materials and @guesses.room == @puzzle.room
-  claim if @guesses.hole is not none { @lamp is :off and not @film.is_running() }
   claim every method { identical(@puzzle, old @puzzle) }
-  // Drilling ends the game: there's no second hole, no late mark and no more heat.
+  // Only time changes it.
+  claim every pub method except [tick] { identical(@wall, old @wall) }
+
+  // The hole ends the game: there's no second one, no late mark and no more heat.
+  claim if @guesses.hole is not none { @lamp is :off }
   claim every pub method {
     if old @guesses.hole is not none { identical(self, old self) }
   }
-  // Only time changes the wall or the film, except that cooling or the drill stops the film.
-  claim every pub method except [tick] { identical(@wall, old @wall) }
-  claim every pub method except [tick, cool, drill] { identical(@film, old @film) }
-  // Pins stay where they're put, even through a new film.
+
+  // The pins stay where they're put, even through a new film.
   claim every pub method except [toggle_plaster_pin, toggle_spot_pin] {
     identical(@pins, old @pins)
   }
-  // A sweep is only even if it runs once from end to end, so nothing but the drill disturbs one.
+
+  // The lamp's sweep is only even if it runs once from end to end, so only the drill disturbs one.
   claim every pub method except [tick] {
     if old @lamp is :sweeping(_) and @guesses.hole is none { identical(@lamp, old @lamp) }
-  }
-  // A film is safe from the moment that it stops, until the player chooses the lamp or a sweep.
-  claim every pub method except [drill] {
-    if @film.has_stopped() and not old @film.has_stopped() { @keeps_its_film() }
-  }
-  claim every pub method except [pick_up, start_sweep] {
-    if (old self).keeps_its_film() { @keeps_its_film() and identical(@film, old @film) }
-  }
-  // Nothing but a sweep, or heat that reaches the wall, begins, lengthens or replaces a film.
-  claim every pub method {
-    old @lamp is :sweeping(_)
-      or @wall.supplied > old @wall.supplied
-      or @film.only_runs_out(old @film)
-  }
-  // Only the player begins a cooling, and nothing ends it but a cold wall or the drill.
-  claim every pub method except [cool] {
-    if @is_cooling { old @is_cooling }
-  }
-  claim every pub method {
-    if old @is_cooling and not @is_cooling { @is_drilled() or (@wall.is_cold() and @lamp is :off) }
-  }
-  // While it lasts the lamp is away, and only a sweep that was under way may still be lit.
-  claim if @is_cooling {
-    @tool != :lamp and @lamp is :off | :sweeping(_) and @has_been_warmed() and not @is_drilled()
-  }
-  // The film has stopped from the press on, and a lamp that has gone out stays out.
-  claim if @is_cooling { not @film.is_running() }
-  claim every pub method {
-    if old @is_cooling {
-      identical(@film, old @film) and (@lamp is :off or old @lamp is not :off)
-    }
   }
   // A wall that has been warmed is never taken for a new one, so its demonstration can't come back.
   claim every pub method {
     if (old self).has_been_warmed() {
       @has_been_warmed() and (@lamp is not :demonstrating(_) or old @lamp is :demonstrating(_))
     }
+  }
+
+  // The film is only changed by time, except that cooling or the drill stops it.
+  claim every pub method except [tick, cool, drill] { identical(@film, old @film) }
+  // Nothing but a sweep, or heat that reaches the wall, begins, lengthens or replaces it.
+  claim every pub method {
+    old @lamp is :sweeping(_)
+      or @wall.supplied > old @wall.supplied
+      or @film.only_runs_out(old @film)
+  }
+  // It's safe from the moment that it stops, until the player chooses the lamp or a sweep.
+  claim every pub method except [drill] {
+    if @film.has_stopped() and not old @film.has_stopped() { @keeps_its_film() }
+  }
+  claim every pub method except [pick_up, start_sweep] {
+    if (old self).keeps_its_film() { @keeps_its_film() and identical(@film, old @film) }
+  }
+  // It doesn't run once there's a hole or during a cooling, and a cooling leaves it just as it is.
+  claim if @is_cooling or @guesses.hole is not none { not @film.is_running() }
+  claim every pub method {
+    if old @is_cooling { identical(@film, old @film) }
+  }
+
+  // A cooling is only begun by the player, and nothing ends it but a cold wall or the drill.
+  claim every pub method except [cool] {
+    if @is_cooling { old @is_cooling }
+  }
+  claim every pub method {
+    if old @is_cooling and not @is_cooling { @is_drilled() or (@wall.is_cold() and @lamp is :off) }
+  }
+  // While it lasts the lamp is away, and none is lit but a sweep that was under way.
+  claim if @is_cooling {
+    @tool != :lamp and @lamp is :off | :sweeping(_) and @has_been_warmed() and not @is_drilled()
+  }
+  claim every pub method {
+    if old @is_cooling and old @lamp is :off { @lamp is :off }
   }
 
 spec fn Game.keeps_its_film(self) -> Bool {
@@ -194,7 +203,6 @@ pub fn Game.can_be_cooled(self) -> Bool {
   @has_been_warmed() and not @is_cooling and not @is_drilled()
 }
 
-// Only the drill may stop a sweep, so one that's under way is shone to its end first, unfilmed.
 pub fn Game.cool(edit self) {
   claim @is_cooling == (@wall.supplied > 0 and @guesses.hole is none)
   claim if not @is_cooling or old @is_cooling { identical(self, old self) }
@@ -206,9 +214,8 @@ pub fn Game.cool(edit self) {
   claim identical(@film.shots, old @film.shots) and @film.first == old @film.first
 
   if not @can_be_cooled() { return }
-  @put_lamp_away()
-  if @lamp is not :sweeping(_) { @lamp = :off }
   @film.stop()
+  @protect_film()
   @is_cooling = true
 }
 
@@ -289,56 +296,39 @@ pub fn Game.tick(edit self) {
   }
 
   if @is_drilled() { return }
-  if @is_cooling and @lamp == :off {
+  if @is_cooling { @tick_cooling() } else { @tick_filming() }
+}
+
+// A sweep that was under way is shone to its end first, unfilmed.
+fn Game.tick_cooling(edit self) {
+  proved require @is_cooling
+
+  if @lamp == :off {
     @wall.chill()
     @is_cooling = not @wall.is_cold()
-    return
+  } else {
+    @shine()
+    @wall.tick()
   }
+}
 
-  // A sweep starts and ends out of the wall's reach, and is filmed from end to end all the same.
+fn Game.tick_filming(edit self) {
+  proved require not @is_cooling and not @is_drilled()
+
   (is_sweeping, supplied, was_filming) = (@lamp is :sweeping(_), @wall.supplied, @film.is_running())
   @shine()
   @wall.tick()
-  if @is_cooling { return }
+
+  // A sweep starts and ends out of the wall's reach, and is filmed from end to end all the same.
   @film.record(@wall, is_sweeping or @wall.supplied > supplied)
-  if was_filming and @film.has_stopped() {
-    @lamp = :off
-    if @tool == :lamp { @tool = :probe }
-  }
+  if was_filming and @film.has_stopped() { @protect_film() }
 }
 
-spec fn ticked(game: Game) -> Game {
-  var later = game
-  later.tick()
-  later
-}
-
-pub proof fn pins_change_no_heat_or_film(game: Game, pins: Pins) {
-  claim identical(ticked(Game { ..game, pins }), Game { ..ticked(game), pins })
-}
-
-// This is a copy of the tick from before there was any cooling. Only a proof uses it.
-fn ticked_as_before(game: Game) -> Game? {
-  require not game.is_cooling
-
-  var later = copy game
-  if later.is_drilled() { return later }
-  (is_lit, was_filming) = (later.lamp != :off, later.film.is_running())
-  later.shine()
-  later.wall.tick()
-  later.film.record(later.wall, is_lit)
-  if was_filming and later.film.has_stopped() and later.tool == :lamp { later.tool = :probe }
-  later
-}
-
-pub proof fn an_uncooled_game_ticks_as_before(game: Game) {
-  claim game.is_cooling or ticked_as_before(game)?.wall == ticked(game).wall
-
-  // The old tick also filmed a hand lamp that warmed nothing.
-  claim if not game.is_cooling
-      and (game.lamp is :off | :sweeping(_) or ticked(game).wall.supplied > game.wall.supplied) {
-    identical(some(ticked(game)), ticked_as_before(game))
-  }
+// As a film stops, the lamp goes out and is put away, so that a stray press can't begin a new one.
+// Only the drill may stop a sweep.
+fn Game.protect_film(edit self) {
+  @put_lamp_away()
+  if @lamp is not :sweeping(_) { @lamp = :off }
 }
 
 fn Game.shine(edit self) {

@@ -66,9 +66,10 @@ task make_way_for_the_drill {
   set_up(false)
 }
 
-// There's nothing to see on a wall that has gone cold, so the camera waits for the lamp again.
-task rest_when_cold {
-  run while play.peel is none and play.game?.has_gone_cold() == true
+// There's nothing to see on a wall whose face has gone cold, so the camera waits for the lamp
+// again.
+task rest_when_faded {
+  run while play.peel is none and play.game?.has_faded() == true
 
   if @shot_number is none { (@is_up, @is_waiting) = (false, true) }
 }

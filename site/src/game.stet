@@ -5,9 +5,9 @@ import ./film { Film }
 import ./gaps { Trace }
 import ./grid { spot_count, spot_under }
 import ./guesses { Guesses }
-import ./heat { Heat, degree }
+import ./heat { Heat }
 import ./lamp
-import ./laws { conducts_and_cools, only_front_gains }
+import ./laws { conducts_and_loses, only_front_gains }
 import ./pins { Pins }
 import ./puzzle { Puzzle }
 import ./rooms { Room }
@@ -80,7 +80,7 @@ pub type Game {
   }
 
   // The film is only changed by time, except that cooling or the drill stops it.
-  claim every pub method except [tick, cool, drill] { identical(@film, old @film) }
+  claim every pub method except [tick, start_cooling, drill] { identical(@film, old @film) }
   // Nothing but a sweep, or heat that reaches the wall, begins, lengthens or replaces it.
   claim every pub method {
     old @lamp is :sweeping(_)
@@ -101,11 +101,13 @@ pub type Game {
   }
 
   // A cooling is only begun by the player, and nothing ends it but a cold wall or the drill.
-  claim every pub method except [cool] {
+  claim every pub method except [start_cooling] {
     if @is_cooling { old @is_cooling }
   }
   claim every pub method {
-    if old @is_cooling and not @is_cooling { @is_drilled() or (@wall.is_cold() and @lamp is :off) }
+    if old @is_cooling and not @is_cooling {
+      @is_drilled() or (@wall.is_cold_throughout() and @lamp is :off)
+    }
   }
   // While it lasts the lamp is away, and none is lit but a sweep that was under way.
   claim if @is_cooling {
@@ -203,7 +205,7 @@ pub fn Game.can_be_cooled(self) -> Bool {
   @has_been_warmed() and not @is_cooling and not @is_drilled()
 }
 
-pub fn Game.cool(edit self) {
+pub fn Game.start_cooling(edit self) {
   claim @is_cooling == (@wall.supplied > 0 and @guesses.hole is none)
   claim if not @is_cooling or old @is_cooling { identical(self, old self) }
   claim if @is_cooling { @lamp is :off or old @lamp is :sweeping(_) }
@@ -260,10 +262,9 @@ pub fn Game.drill(edit self, at: Vec2) {
 
 pub fn Game.is_drilled(self) -> Bool { @guesses.hole is not none }
 
-pub fn Game.has_gone_cold(self) -> Bool {
-  @has_been_warmed()
-    and not @film.is_running()
-    and @wall.surface().all(warmth => warmth < degree / 4)
+// The camera has nothing left to show, though there may still be heat inside the wall.
+pub fn Game.has_faded(self) -> Bool {
+  @has_been_warmed() and not @film.is_running() and @wall.is_cold_on_its_face()
 }
 
 // Drilling ends the survey, and the wall's heat stays as it was then.
@@ -273,18 +274,18 @@ pub fn Game.tick(edit self) {
   // Whatever the player does, a lamp only adds heat to the front, and the laws do the rest.
   claim @is_drilled() or any warmed: List<Heat> {
     only_front_gains(old @wall.heat, warmed)
-      and conducts_and_cools(@wall.materials, warmed, @wall.heat)
+      and conducts_and_loses(@wall.materials, warmed, @wall.heat)
   }
 
   claim if old @lamp is :off { @lamp is :off and @wall.supplied == old @wall.supplied }
 
   // With no lamp, every spot of a cold wall stays under a quarter of a degree above the room.
-  claim if old @lamp is :off and old @wall.is_cold() {
-    @wall.is_cold() and every spot in 0..spot_count { @surface()[spot] < 250 }
+  claim if old @lamp is :off and old @wall.is_cold_throughout() {
+    @wall.is_cold_throughout() and every spot in 0..spot_count { @surface()[spot] < 250 }
   }
 
   // Cooling goes on no longer than it has to.
-  claim if old @lamp is :off and @wall.is_cold() { not @is_cooling }
+  claim if old @lamp is :off and @wall.is_cold_throughout() { not @is_cooling }
 
   // Nothing gets onto the film but this wall's own face.
   claim @film.only_adds(old @film, @wall.surface())
@@ -304,8 +305,8 @@ fn Game.tick_cooling(edit self) {
   proved require @is_cooling
 
   if @lamp == :off {
-    @wall.chill()
-    @is_cooling = not @wall.is_cold()
+    @wall.tick_cooling()
+    @is_cooling = not @wall.is_cold_throughout()
   } else {
     @shine()
     @wall.tick()

@@ -1,6 +1,7 @@
 import random
 import shading { vec2 }
 import ./grid { Spot, center_of, spot_at }
+import ./heat { degree }
 import ./places { hallway }
 
 fn new_game() -> Game { Game(Puzzle(1, :hallway)) }
@@ -234,7 +235,7 @@ test "a cooled wall is soon cold and stays so, and keeps its film until it's nex
 
   if game.lamp is not :lifted(_) { run(edit game, 90) }
   (shots, supplied) = (copy game.film.shots, game.wall.supplied)
-  game.cool()
+  game.start_cooling()
   expect game.lamp == :off and game.tool == :probe and game.film.has_stopped()
   expect 0 < finish_cooling(edit game) <= 3 * ticks_per_second
   for _ in 0..10 * ticks_per_second {
@@ -254,23 +255,23 @@ test "a cooled wall is soon cold and stays so, and keeps its film until it's nex
 test "there's no lamp or sweep while the wall cools, and no cooling before warmth or after a hole" {
   var game = new_game()
   untouched = copy game
-  game.cool()
+  game.start_cooling()
   expect game == untouched
 
   game.start_sweep()
   run(edit game, 70)
   game.pick_up(:marker(:pipe))
-  game.cool()
+  game.start_cooling()
   run(edit game, 5)
   cooling = copy game
   game.pick_up(:lamp)
   game.start_sweep()
-  game.cool()
+  game.start_cooling()
   expect game == cooling and game.is_cooling and game.tool == :marker(:pipe)
 
   game.drill(vec2(5, 5))
   drilled = copy game
-  game.cool()
+  game.start_cooling()
   run(edit game, 5)
   expect game == drilled and not game.is_cooling and game.wall == cooling.wall
 }
@@ -282,7 +283,7 @@ test "a sweep that's under way is shone to its end but not filmed, and then the 
   done = each(5, 30, 59)
   run(edit plain, done)
   var cooled = copy plain
-  cooled.cool()
+  cooled.start_cooling()
   expect cooled.is_cooling and cooled.tool == :probe and cooled.film.has_stopped()
 
   shots = copy plain.film.shots
@@ -290,7 +291,7 @@ test "a sweep that's under way is shone to its end but not filmed, and then the 
   run(edit cooled, 60 - done)
   expect cooled.wall == plain.wall and cooled.film.has_stopped()
   expect finish_cooling(edit cooled) <= 3 * ticks_per_second
-  expect cooled.film.shots == shots and cooled.wall.is_cold()
+  expect cooled.film.shots == shots and cooled.wall.is_cold_throughout()
 }
 
 test "a full film loses no shot to a sweep that's finishing after Cool the wall" {
@@ -301,7 +302,7 @@ test "a full film loses no shot to a sweep that's finishing after Cool the wall"
     run(edit game, ticks)
   }
 
-  game.cool()
+  game.start_cooling()
   film = copy game.film
   expect (film.first, film.last()) == (2, 451)
   expect finish_cooling(edit game) <= 10 * ticks_per_second

@@ -133,7 +133,7 @@ test "the attic's pins read about as on a new wall, after two sweeps and a cooli
   set_time_limit(120s)
   var game = pinned_attic()
   for _ in 0..2 { sweep_and_wait(edit game, 8) }
-  game.cool()
+  game.start_cooling()
   if each(true, false) {
     for _ in 0..10 * 30 { game.tick() }
   } else {
@@ -192,7 +192,7 @@ test "once a click on the wall has overfilled the attic's film, no pin reads it 
   expect readings(game) == List.filled(3, Text("needs the plaster pin"))
   game.toggle_plaster_pin(attic.plaster)
 
-  game.cool()
+  game.start_cooling()
   while game.is_cooling { game.tick() }
   sweep_and_wait(edit game, 35)
   expect_about(game, attic_readings)
@@ -200,7 +200,7 @@ test "once a click on the wall has overfilled the attic's film, no pin reads it 
 
 fn stopped(game: Game, how: Str) -> Game {
   var later = copy game
-  if how == "drill" { later.drill(vec2(5, 5)) } else { later.cool() }
+  if how == "drill" { later.drill(vec2(5, 5)) } else { later.start_cooling() }
   later
 }
 
@@ -292,7 +292,7 @@ test "the guide gives the depth of a thing that's alone in a wall" {
       wall.tick()
     }
 
-    while not wall.is_cold() { wall.chill() }
+    while not wall.is_cold_throughout() { wall.tick_cooling() }
   }
 
   for tick in 0..33 * 30 {

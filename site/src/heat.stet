@@ -28,9 +28,9 @@ pub table Material | capacity: Capacity | pace: Share {
 }
 
 // The heat that passes in one tick from a cell of material `a` to its neighbor of material `b`.
-// It's negative if it goes the other way. The slower material sets the pace, unless the wall is
-// being chilled, when the two go all the way to level.
-pub fn flow(heat_a: Heat, a: Material, heat_b: Heat, b: Material, is_chilled: Bool = false) -> Int {
+// It's negative if it goes the other way. The slower material sets the pace, except during
+// Cool the wall, when the two go all the way to level.
+pub fn flow(heat_a: Heat, a: Material, heat_b: Heat, b: Material, is_cooling: Bool = false) -> Int {
   // Heat only goes from the warmer cell to the cooler, and never so much that they change places.
   spec lead_before = heat_a * b.capacity - heat_b * a.capacity
   spec lead_after = (heat_a - result) * b.capacity - (heat_b + result) * a.capacity
@@ -41,7 +41,7 @@ pub fn flow(heat_a: Heat, a: Material, heat_b: Heat, b: Material, is_chilled: Bo
   claim if lead_before.abs() >= degree / 5 * a.capacity * b.capacity { result != 0 }
 
   to_level = (heat_a * b.capacity - heat_b * a.capacity) / (a.capacity + b.capacity)
-  if is_chilled { to_level } else { to_level * min(a.pace, b.pace) / whole }
+  if is_cooling { to_level } else { to_level * min(a.pace, b.pace) / whole }
 }
 
 test flow {
@@ -52,4 +52,4 @@ test flow {
   8000, :plaster, 64_000, :copper => 0
 }
 
-expect flow(8000, :plaster, 0, :plaster, is_chilled: true) == 4000
+expect flow(8000, :plaster, 0, :plaster, is_cooling: true) == 4000

@@ -42,7 +42,7 @@ pub fn press(event: KeyEvent) {
   match order {
     :pick_up(tool) => play.pick_up(tool)
     :sweep => play.sweep()
-    :cool => play.cool()
+    :cool => play.start_cooling()
     :switch_view => camera.set_up(not camera.is_up)
     :look_closely => camera.toggle_close()
     :replay => camera.replay()

@@ -70,7 +70,7 @@ pub spec fn only_front_gains(before: [Int], after: [Int]) -> Bool {
 }
 
 // All that may happen to a wall in a tick without the lamp.
-pub spec fn conducts_and_cools(materials: [Material], before: [Int], after: [Int]) -> Bool {
+pub spec fn conducts_and_loses(materials: [Material], before: [Int], after: [Int]) -> Bool {
   any conducted: List<Heat> {
     only_conducts(materials, before, conducted) and only_faces_lose(conducted, after)
   }

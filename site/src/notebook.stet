@@ -55,7 +55,7 @@ view Tools(room: Room, guesses: Guesses) {
         <Icon name={icons.move_right}/>"Even sweep"
       </button>
     </div>
-    <button disabled={not play.can_cool} on.click={play.cool()}>
+    <button disabled={not play.can_cool} on.click={play.start_cooling()}>
       <Icon name={icons.snowflake}/>"Cool the wall"
     </button>
   </section>

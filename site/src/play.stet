@@ -77,8 +77,8 @@ pub fn sweep() {
   if edit @game is some(game) { game.start_sweep() }
 }
 
-pub fn cool() {
-  if edit @game is some(game) { game.cool() }
+pub fn start_cooling() {
+  if edit @game is some(game) { game.start_cooling() }
 }
 
 pub fn demonstrate() {

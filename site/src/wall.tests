@@ -55,7 +55,7 @@ test "an evenly warmed wall cools evenly, since its edges lose nothing" {
 test "both faces lose heat" {
   before = after_a_touch(0, 90)
   var wall = copy before
-  wall.cool_faces(is_chilled: false)
+  wall.lose_at_faces(is_cooling: false)
   expect wall.heat[0] < before.heat[0]
   expect wall.heat[first_back_cell] < before.heat[first_back_cell]
 }
@@ -111,19 +111,19 @@ test "a wall isn't cold while any cell is a quarter of a degree above the room" 
   for (warmth, is_cold) in [(249, true), (250, false)] {
     var heat: List<Heat> = List.filled(cell_count, 0)
     heat[cell] = warmth * 8
-    expect Wall { ..plain_wall(), heat, supplied: warmth * 8 }.is_cold() == is_cold
+    expect Wall { ..plain_wall(), heat, supplied: warmth * 8 }.is_cold_throughout() == is_cold
   }
 }
 
 // Every cell begins as hot as the lamp, which is more than any player could manage. The walls are
 // scattered as a puzzle's are, but skip its slow survey.
-test "any room's wall is chilled within five seconds, however hot it is" (room: Room, seed: u32) {
+test "any room's wall is cooled within five seconds, however hot it is" (room: Room, seed: u32) {
   set_time_limit(120s)
   var rng = random.new(seed)
   things = layout.scatter(room, rng.between(room.shallowest, room.deepest), edit rng) else return
   materials = wall_with(things).materials
   heat: List<Heat> = materials.map(material => material.capacity * lamp_warmth)
   var wall = Wall { materials, supplied: heat.sum(), heat }
-  for _ in 0..5 * ticks_per_second { wall.chill() }
-  expect wall.is_cold()
+  for _ in 0..5 * ticks_per_second { wall.tick_cooling() }
+  expect wall.is_cold_throughout()
 }

@@ -1,13 +1,12 @@
 // The player's marks and their one hole, and what they earn.
 import shading { Vec2 }
+import ./clicks { is_within_a_click }
 import ./grid { spot_under }
 import ./rooms { Room }
 import ./things { Depth, Kind, Thing }
 
-// These are in cells: how far off a mark may be, how near a click takes one away, and the drill's
-// radius.
+// These are in cells: how far off a mark may be, and the drill's radius.
 const mark_slack: F32 = 2
-const mark_radius: F32 = 2.5
 pub const bit_radius: F32 = 0.8
 
 pub const points_per_layer = 10
@@ -26,8 +25,6 @@ pub table Outcome   | points: Int {
 
 // `call` is how deep the player says that the thing is.
 pub data Mark { kind: Kind, at: Vec2, call: Depth? = none }
-
-pub fn is_within_a_click(place: Vec2, at: Vec2) -> Bool { (place - at).length() < mark_radius }
 
 // The marks are in order of age, and the oldest is first.
 pub type Guesses {

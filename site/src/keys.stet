@@ -3,8 +3,8 @@ import icons { Icon }
 import widgets/dialog
 import widgets/shortcuts { Command }
 import ./camera
+import ./clicks { is_within_a_click }
 import ./game { Tool }
-import ./guesses { is_within_a_click }
 import ./play
 import ./things { Depth }
 

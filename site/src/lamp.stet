@@ -16,19 +16,19 @@ pub const demonstration_ticks = 5 * ticks_per_second
 const hand_power: F32 = 36
 const tube_power: F32 = 44
 
-// A quick stroke is shone in stops that are no further apart than this, so that it has no gaps.
-const stop_spacing: F32 = 6
+// A quick stroke is shone in steps that are no further apart than this, so that it has no gaps.
+const step_spacing: F32 = 6
 
 // Shines the hand lamp for one tick, in which it has moved in a straight line.
 pub fn shine(edit wall: Wall, from: Vec2, to: Vec2) {
   claim wall.materials == old wall.materials and only_front_gains(old wall.heat, wall.heat)
 
-  stops = ((to - from).length() / stop_spacing).ceil().to_int_clamped(1, 12)
-  for stop in 1..=stops {
-    center = from.mix(to, F32(stop) / F32(stops))
+  steps = ((to - from).length() / step_spacing).ceil().to_int_clamped(1, 12)
+  for step in 1..=steps {
+    center = from.mix(to, F32(step) / F32(steps))
     for spot in spots_near(center, hand_reach) {
       distance = (center_of(spot) - center).length()
-      wall.warm(spot, share_at(distance, hand_reach, hand_power / F32(stops)))
+      wall.warm(spot, share_at(distance, hand_reach, hand_power / F32(steps)))
     }
   }
 }

@@ -90,7 +90,7 @@ view Tools(room: Room, guesses: Guesses) {
       <small>"Pin a spot, to chart its gap from the plaster."</small>
     }
   </section>
-  if not guesses.marks.is_empty() { <Calls guesses={guesses}/> }
+  if not guesses.marks.is_empty() { <CallChoices guesses={guesses}/> }
   <section>
     <h3>"Drill once, for the phone"</h3>
     <DepthChoice label="Stop" chosen={guesses.stop} on.choose={play.set_stop(value)}>
@@ -100,7 +100,7 @@ view Tools(room: Room, guesses: Guesses) {
   </section>
 }
 
-view Calls(guesses: Guesses) {
+view CallChoices(guesses: Guesses) {
   <section>
     <h3>"Call each mark's depth"</h3>
     for index, mark in guesses.marks key index {

@@ -28,7 +28,7 @@ pub view Overlay() {
         }
       </g>
     }
-    if play.game is some(game) { <Calls guesses={game.guesses}/> }
+    if play.game is some(game) { <MarkCaptions guesses={game.guesses}/> }
     if play.pins.plaster is some(spot) { <Pin spot={spot} label="P" color="white"/> }
     for pin in play.pins.lettered key pin.letter {
       <Pin spot={pin.spot} label={pin.letter.label} color={pin.letter.color}/>
@@ -46,7 +46,7 @@ pub view Overlay() {
 }
 
 // A mark has its call on one side, and on the other its number in the notebook.
-view Calls(guesses: Guesses) {
+view MarkCaptions(guesses: Guesses) {
   for index, mark in guesses.marks key index {
     is_flipped = is_called_on_the_left(mark)
     side: F32 = if is_flipped { -2.9 } else { 2.9 }

@@ -1,7 +1,7 @@
 // The pins that the player reads depth with: one for sound plaster, and three with letters.
 import shading { Vec2 }
+import ./clicks { is_within_a_click }
 import ./grid { Spot, center_of, spot_under }
-import ./guesses { is_within_a_click }
 
 pub table Letter | label: Str | color: Literal {
   a              | "A"        | "#ff9ecb"

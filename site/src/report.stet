@@ -37,7 +37,7 @@ pub view Report(guesses: Guesses, things: List<Thing>) {
         <Badge kind={thing.kind}/>
         <span>
           "{thing.kind.label}, {millimeters(thing.depth)} deep"
-          <Calls marks={guesses.marks_for(thing, things)} thing={thing}/>
+          <CallResults marks={guesses.marks_for(thing, things)} thing={thing}/>
         </span>
         <Points points={guesses.points_for(thing, things)} zero="not marked"/>
       </p>
@@ -58,7 +58,7 @@ pub view Report(guesses: Guesses, things: List<Thing>) {
   </section>
 }
 
-view Calls(marks: List<Mark>, thing: Thing) {
+view CallResults(marks: List<Mark>, thing: Thing) {
   for age, mark in marks key age {
     call = mark.call else continue
     effect = if age > 0 {

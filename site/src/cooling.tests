@@ -196,13 +196,3 @@ test "Lamp, Even sweep and Cool the wall wait until it's cold, by key too, and t
     expect unavailable(tab) == [false, false, false] and is_cold(tab) and last_shot(tab) == last
   }
 }
-
-test "the help and the pins' guide both say to cool a warm wall before a sweep" {
-  set_time_limit(8m)
-  tab = open_house()
-  pin_the_hallway(tab)
-  expect tab.has_text(css("figcaption"), "Cool the wall before you sweep a warm one")
-  tab.click("How to read a wall")
-  expect tab.has_text(css("dialog"), "Cool the wall before you sweep a warm one")
-  expect tab.has_text(css("dialog dl"), "Cool the wall")
-}

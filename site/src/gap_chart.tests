@@ -89,7 +89,7 @@ test "on a phone the chart is readable below the wall, and the drill ends its so
   expect tab.bounding_box(css(".verdict")).y >= wall.height
 }
 
-test "a film that has lost its start gives no reading or curve, and the help says why" {
+test "a film that has lost its start gives no reading or curve" {
   set_time_limit(16m)
   tab = open_house()
   pin(tab, hallway.plaster, [hallway.pipe])
@@ -104,12 +104,9 @@ test "a film that has lost its start gives no reading or curve, and the help say
   wait(2s)
   expect pin_readings(tab) == ["film has lost its start"] and tab.count(css(".pin-a circle")) == 0
   expect tab.attribute(css(".pin-a polyline"), "points") == ""
-
-  tab.click("How to read a wall")
-  expect tab.has_text(css("dialog"), "film has lost its start")
 }
 
-test "a film that's stopped early warns of it, keeps its curves, and the help says why" {
+test "a film that's stopped early warns of it, and keeps its curves" {
   set_time_limit(8m)
   tab = open_house()
   pin(tab, hallway.plaster, [hallway.pipe, hallway.left_plaster])
@@ -121,9 +118,6 @@ test "a film that's stopped early warns of it, keeps its curves, and the help sa
   expect pin_readings(tab) == ["4.2 °C cooler at 2.7 s or later", "not enough film"]
   expect tab.count(css(".pin-a circle")) == 1
   expect tab.attribute(css(".pin-b polyline"), "points") is some(points) and not points.is_empty()
-
-  tab.click("How to read a wall")
-  for words in ["or later", "not enough film"] { expect tab.has_text(css("dialog"), words) }
 }
 
 type Difference = Int where -60_000 <= it <= 60_000

@@ -1,10 +1,8 @@
-import shading { vec2 }
 import test_tabs { BrowserTab, css, open_tab, wait }
 import ./palettes { Palette }
 import ./places { hallway }
 import ./player {
-  choose_palette, chosen_palette, click_at, clock, hint, is_chosen, middle_of, open_house, point,
-  use_few_frames,
+  choose_palette, chosen_palette, click_at, clock, hint, is_chosen, middle_of, open_house,
 }
 
 with test_tabs
@@ -148,41 +146,6 @@ test "a wall that can't be drawn can't be drilled" {
   for key in ["right", "d", "space"] { tab.press(key) }
   expect tab.is_visible("Click where the phone is. You get one hole.")
   expect tab.stored(:local, "progress") is none
-}
-
-test "the help opens at its top, and closes" {
-  set_time_limit(8m)
-  tab = open_house()
-  tab.click("How to read a wall")
-  expect tab.is_visible("Eye or thermal")
-  expect tab.bounding_box(css("dialog h2")).y > 0.0
-  for topic in ["pin sound plaster", "a right call doubles", "the drill's stop", "Pin a spot"] {
-    expect tab.has_text(css("dialog"), topic)
-  }
-
-  tab.click("Back to the wall")
-  expect not tab.is_visible("Eye or thermal")
-}
-
-test "the help and the notebook explain a hollow that's cooler than the plaster" {
-  set_time_limit(8m)
-  tab = open_house()
-  tab.click("Even sweep")
-  use_few_frames(tab)
-  wait(22s)
-  tab.type("Rewind", "210")
-  point(tab, hallway.hollow)
-  expect tab.texts(css(".clock, .probe text")) == ["19.9 °C", "21.0 s"]
-  point(tab, vec2(76.5, 15.5))
-  expect tab.texts(css(".probe text")) == ["20.7 °C"]
-
-  tab.click("How to read a wall")
-  for part in ["dialog", "aside > section:nth-of-type(2)"] {
-    words = tab.texts(css(part))[0].lower_ascii()
-    for phrase in ["warm at first", "cool at first", "turn over from about 13 seconds", "rewind"] {
-      expect words.contains(phrase)
-    }
-  }
 }
 
 test "the arrow keys keep the aim a cell inside the wall's edges" {

@@ -4,8 +4,8 @@ import ./badges { Badge }
 import ./game { Tool }
 import ./gap_chart { GapChart }
 import ./guesses { Guesses }
+import ./help { Help }
 import ./house
-import ./keys { Help }
 import ./play
 import ./report { Report }
 import ./rooms { Room, story }

@@ -1,10 +1,15 @@
-// The keyboard's shortcuts.
+// The keyboard: its shortcuts, which work anywhere, and the arrows and Space, on the wall.
+import shading { Vec2, vec2 }
 import widgets/shortcuts { Command }
+import ./aim
 import ./camera
 import ./clicks { is_within_a_click }
 import ./game { Tool }
+import ./grid { wall_size }
 import ./play
 import ./things { Depth }
+
+const cells_per_key: F32 = 2
 
 type Order =
   | pick_up(Tool)
@@ -35,7 +40,7 @@ pub const commands: List<Command<Order>> = [
 
 var listener = shortcuts.Listener()
 
-pub fn press(event: KeyEvent) {
+pub fn run_shortcut(event: KeyEvent) {
   order = @listener.press(event, commands) else return
   match order {
     :pick_up(tool) => play.pick_up(tool)
@@ -51,10 +56,33 @@ pub fn press(event: KeyEvent) {
 
 fn call_at_the_aim() {
   marks = play.game?.guesses.marks else return
-  aim = play.pointer else return
-  index = marks.find_last_where(mark => is_within_a_click(mark.at, aim)) else return
+  at = play.pointer else return
+  index = marks.find_last_where(mark => is_within_a_click(mark.at, at)) else return
   play.call(index, after(marks[index].call))
 }
 
 // A key goes through the depths, and then back to none.
 fn after(depth: Depth?) -> Depth? { Depth.of((depth else 0) + 1) }
+
+table heading_of(key: Str) -> Vec2? {
+  "ArrowLeft"  => vec2(-1, 0)
+  "ArrowRight" => vec2(1, 0)
+  "ArrowUp"    => vec2(0, -1)
+  "ArrowDown"  => vec2(0, 1)
+  else         => none
+}
+
+pub fn steer(event: KeyEvent) {
+  at = play.pointer else (wall_size / 2)
+  if heading_of(event.key) is some(heading) {
+    event.prevent_default()
+    play.move_to((at + heading * cells_per_key).max(vec2(1, 1)).min(wall_size - 1))
+  } else if event.key == " " {
+    event.prevent_default()
+    if not event.repeat { aim.use_tool(at) }
+  }
+}
+
+pub fn lift_key(event: KeyEvent) {
+  if event.key == " " { play.release() }
+}

@@ -1,8 +1,8 @@
 // These read the picture against the legend, as a player would, and compare that with a wall that's
 // warmed here in the test.
 import test_tabs { BrowserTab, TestColor, css, wait }
+import ./bench { run_from_sweep }
 import ./grid { Spot, center_of, columns, rows, spot_at, spot_under, spots_near }
-import ./lamp
 import ./places { hallway }
 import ./player {
   choose_palette, chosen_palette, color, degrees, look, middle_of, open_house, point,
@@ -15,10 +15,7 @@ with test_tabs
 // The hallway's face in degrees, in this shot of the film of an even sweep.
 fn true_degrees(shot: Int) -> List<F64> {
   var wall = wall_with(Puzzle(1, :hallway).things)
-  for tick in 0..=shot * 3 {
-    if tick < 60 { lamp.sweep(edit wall, tick) }
-    wall.tick()
-  }
+  run_from_sweep(edit wall, shot * 3 + 1)
 
   // A degree takes 8,000 units of heat in plaster.
   wall.heat[..columns * rows].map(units => 18.0 + F64(units) / 8000.0)

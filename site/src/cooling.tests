@@ -1,6 +1,7 @@
 // Cooling the wall, as a player meets it.
 import shading { Vec2, vec2 }
 import test_tabs { BrowserTab, becomes_true, css, wait }
+import ./bench { is_about }
 import ./places { hallway, kitchen }
 import ./player {
   click_at, clock, degrees, hint, hold_at, is_chosen, last_shot, open_house, pin, pin_readings,
@@ -10,16 +11,6 @@ import ./player {
 with test_tabs
 
 const cooling = "Cooling the wall…"
-
-// A cold wall may still hold a little heat, so a reading may be 0.4 °C and 0.3 s from a new one's.
-fn is_about(reading: Str, gap: F64, side: Str, seconds: F64) -> Bool {
-  [size, "°C", found_side, "at", time, "s"] = reading.words().list() else return false
-  found_side == side
-    and size.to_float() is some(found_gap)
-    and time.to_float() is some(found_seconds)
-    and (found_gap - gap).abs() <= 0.4
-    and (found_seconds - seconds).abs() <= 0.3
-}
 
 fn unavailable(tab: BrowserTab) -> List<Bool> {
   ["Lamp", "Even sweep", "Cool the wall"].map(label => tab.is_disabled(label))
@@ -47,9 +38,9 @@ test "after the demonstration and a cooling, a sweep's pins read about as on a n
   wait(35s)
   pin_the_hallway(tab)
   found = pin_readings(tab)
-  expect is_about(found[0], 4.3, "cooler", 3.2)
-  expect is_about(found[1], 17.4, "warmer", 2.0)
-  expect is_about(found[2], 4.4, "cooler", 3.2)
+  expect is_about(found[0], "4.3 °C cooler at 3.2 s")
+  expect is_about(found[1], "17.4 °C warmer at 2.0 s")
+  expect is_about(found[2], "4.4 °C cooler at 3.2 s")
   expect tab.attribute("Rewind", "min") == "0" and last_shot(tab) == 319
 }
 

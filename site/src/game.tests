@@ -1,14 +1,11 @@
 import random
 import shading { vec2 }
+import ./bench { finish_cooling, run, run_from_sweep }
 import ./grid { Spot, center_of, spot_at }
 import ./heat { degree }
 import ./places { hallway }
 
 fn new_game() -> Game { Game(Puzzle(1, :hallway)) }
-
-fn run(edit game: Game, ticks: Int) {
-  for _ in 0..ticks { game.tick() }
-}
 
 test "the lamp warms all of its stroke, until it's put down" {
   var game = new_game()
@@ -113,12 +110,8 @@ test "the player's sweep is the standard one that the wall was checked with" {
   var game = new_game(), wall = wall_with(game.puzzle.things)
   game.start_sweep()
   game.put_lamp_down()
-  for tick in 0..lamp.sweep_ticks {
-    lamp.sweep(edit wall, tick)
-    wall.tick()
-    game.tick()
-  }
-
+  run(edit game, lamp.sweep_ticks)
+  run_from_sweep(edit wall, lamp.sweep_ticks)
   expect game.wall == wall and game.lamp == :off
 }
 
@@ -205,17 +198,6 @@ test "a wall that's never cooled has the heat and the film that it always had" {
   }
 
   expect found == [513_412_249, 817_622_588, 183_321_089, 764_401_877]
-}
-
-// Returns the number of ticks that it took.
-fn finish_cooling(edit game: Game) -> Int {
-  var ticks = 0
-  while game.is_cooling {
-    game.tick()
-    ticks += 1
-  }
-
-  ticks
 }
 
 test "a cooled wall is soon cold and stays so, and keeps its film until it's next warmed" {

@@ -1,9 +1,9 @@
 import shading { Vec2, vec2 }
+import ./bench { finish_cooling, is_about, run, run_from_sweep, tick_from_sweep, upright_pipe }
 import ./film { Film }
 import ./game { Game }
 import ./grid { spot_at, spot_count }
 import ./heat { Warmth }
-import ./lamp
 import ./places { attic, far_corner, floorboards, hallway }
 import ./puzzle { Puzzle }
 import ./rooms { Room }
@@ -72,10 +72,6 @@ const attic_readings: List<Text> = [
   "2.2 °C cooler at 6.3 s",
 ]
 
-fn run(edit game: Game, ticks: Int) {
-  for _ in 0..ticks { game.tick() }
-}
-
 fn sweep_and_wait(edit game: Game, seconds: Int) {
   game.start_sweep()
   run(edit game, seconds * 30)
@@ -89,20 +85,10 @@ fn click_with_lamp(edit game: Game, at: Vec2) {
 
 fn readings(game: Game) -> List<Text> { game.traces().map(trace => trace.finding.words()) }
 
-// The words are the same, and the figures are within 0.2 °C and 0.3 s.
-fn is_about(reading: Str, wanted: Str) -> Bool {
-  (words, wanted_words) = (reading.words().list(), wanted.words().list())
-  words.size == wanted_words.size and every index, word in wanted_words {
-    if word.to_float() is some(figure) and words[index].to_float() is some(found) {
-      (found - figure).abs() < if index == 0 { 0.21 } else { 0.31 }
-    } else {
-      words[index] == word
-    }
-  }
-}
-
 fn expect_about(game: Game, wanted: [Text]) {
-  for index, reading in readings(game) { expect is_about(reading, wanted[index]) }
+  found = readings(game)
+  expect found.size == wanted.size
+  for index, reading in found { expect is_about(reading, wanted[index]) }
 }
 
 test "the swept hallway's pins read its pipe, its hollow, its phone and bare plaster" {
@@ -134,18 +120,9 @@ test "the attic's pins read about as on a new wall, after two sweeps and a cooli
   var game = pinned_attic()
   for _ in 0..2 { sweep_and_wait(edit game, 8) }
   game.start_cooling()
-  if each(true, false) {
-    for _ in 0..10 * 30 { game.tick() }
-  } else {
-    while game.is_cooling { game.tick() }
-  }
-
+  if each(true, false) { run(edit game, 10 * 30) } else { _ = finish_cooling(edit game) }
   sweep_and_wait(edit game, 35)
-  traces = game.traces()
-  for index, (warmth, delay) in [(1500, 96), (-1000, 101), (-2200, 63)] {
-    :widest(gap, :settled) = traces[index].finding else panic("there's no clear gap")
-    expect (gap.warmth - warmth).abs() <= 400 and (gap.delay - delay).abs() <= 3
-  }
+  expect_about(game, attic_readings)
 }
 
 test "a reading is only so far until the film stops, or the drill stops it" {
@@ -193,7 +170,7 @@ test "once a click on the wall has overfilled the attic's film, no pin reads it 
   game.toggle_plaster_pin(attic.plaster)
 
   game.start_cooling()
-  while game.is_cooling { game.tick() }
+  _ = finish_cooling(edit game)
   sweep_and_wait(edit game, 35)
   expect_about(game, attic_readings)
 }
@@ -272,13 +249,13 @@ test "wherever a film is stopped, each pin gives the whole film's depth or warns
   }
 }
 
-// The guide is the ticket's, so this checks that it suits the heat. The thing is on the right, and
-// the sweep reaches it about a second after the plaster.
+// This checks that the guide under the chart suits the heat, with its own copy of the guide's
+// times. The thing is on the right, and the sweep reaches it about a second after the plaster.
 test "the guide gives the depth of a thing that's alone in a wall" {
   set_time_limit(8m)
   (kind, depth) = (Kind.all[each(0..4)], depths[each(0..4)])
   thing = if kind == :pipe {
-    Thing { ..Thing.centered(kind, depth, vec2(70, -5)), end: vec2(70, 65) }
+    upright_pipe(depth, 70)
   } else {
     Thing.centered(kind, depth, vec2(70, 27))
   }
@@ -287,17 +264,12 @@ test "the guide gives the depth of a thing that's alone in a wall" {
 
   // The wall is new, or has been swept and then cooled for no longer than it takes.
   if each(false, true) {
-    for tick in 0..10 * 30 {
-      if tick < 60 { lamp.sweep(edit wall, tick) }
-      wall.tick()
-    }
-
+    run_from_sweep(edit wall, 10 * 30)
     while not wall.is_cold_throughout() { wall.tick_cooling() }
   }
 
   for tick in 0..33 * 30 {
-    if tick < 60 { lamp.sweep(edit wall, tick) }
-    wall.tick()
+    tick_from_sweep(edit wall, tick)
     film.record(wall, tick < 60)
   }
 

@@ -1,9 +1,10 @@
 import shading { vec2 }
+import ./bench { straight_pipe, upright_pipe }
 import ./places { kitchen }
 import ./puzzle { Puzzle }
 
-const deep_pipe = Thing { ..Thing.centered(:pipe, 3, vec2(-5, 50)), end: vec2(100, 50) }
-const shallow_pipe = Thing { ..Thing.centered(:pipe, 1, vec2(20, -5)), end: vec2(20, 65) }
+const deep_pipe = straight_pipe(3, vec2(-5, 50), vec2(100, 50))
+const shallow_pipe = upright_pipe(1, 20)
 
 const hidden = [
   deep_pipe,

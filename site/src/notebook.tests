@@ -1,7 +1,7 @@
 import shading { Vec2, vec2 }
 import test_tabs { css, wait }
+import ./bench { tick_from_sweep }
 import ./grid { spot_at }
-import ./lamp
 import ./player { click_at, drill_at, middle_of, open_house, pixel_of }
 import ./things { Depth, Thing, wall_with }
 
@@ -89,8 +89,7 @@ fn cooling_over(things: [Thing]) -> List<Int> {
   var wall = wall_with(things), readings = List<Int>()
   for tick in 0..32 * 30 {
     if tick % 30 == 0 { readings.push(wall.surface()[spot_at(48, 27)]) }
-    if tick < 60 { lamp.sweep(edit wall, tick) }
-    wall.tick()
+    tick_from_sweep(edit wall, tick)
   }
 
   readings

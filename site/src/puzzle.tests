@@ -1,6 +1,6 @@
+import ./bench { tick_from_sweep }
 import ./grid { cell_at, center_of, spot_count, spot_under }
 import ./guesses { Guesses, Mark }
-import ./lamp
 import ./things { Kind, wall_with }
 import ./wall { ticks_per_second }
 
@@ -68,13 +68,8 @@ test "under the standard sweep, each hollow shows warm, and each pipe and phone 
   targets = things.filter(thing => thing.kind.is_target)
   var wall = wall_with(things), bare = wall_with([]), ticks_seen = List.filled(targets.size, 0)
   for tick in 0..15 * ticks_per_second {
-    if tick < lamp.sweep_ticks {
-      lamp.sweep(edit wall, tick)
-      lamp.sweep(edit bare, tick)
-    }
-
-    wall.tick()
-    bare.tick()
+    tick_from_sweep(edit wall, tick)
+    tick_from_sweep(edit bare, tick)
     (face, bare_face) = (wall.surface(), bare.surface())
     for index, target in targets {
       spot = spot_under(target.middle()) else panic("a target is off the wall")

@@ -1,4 +1,5 @@
 import shading { vec2 }
+import ./bench { upright_pipe }
 import ./grid { spot_count }
 import ./things { Depth, Kind }
 
@@ -7,10 +8,7 @@ test "a phone or a hollow shows by itself, even at the greatest depth" {
 }
 
 test "a deep phone behind a stack of pipes doesn't show" {
-  pipes = [45, 48, 51].map(x => {
-    Thing { ..Thing.centered(:pipe, 1, vec2(F32(x), -5)), end: vec2(F32(x), 65) }
-  })
-
+  pipes = [45, 48, 51].map(x => upright_pipe(1, F32(x)))
   expect every_target_shows(pipes)
   expect not every_target_shows(pipes + [Thing.centered(:phone, 4, vec2(48, 30))])
 }
@@ -23,7 +21,7 @@ test "a target that's off the wall doesn't show, and a cover needn't" {
 }
 
 test "a deep pipe behind a row of covers doesn't show, wherever it comes among the things" {
-  pipe = Thing { ..Thing.centered(:pipe, 4, vec2(48, -5)), end: vec2(48, 65) }
+  pipe = upright_pipe(4, 48)
   covers = List.filled_by(13, row => Thing.centered(:cover, 1, vec2(48, F32(row * 5))))
   others = covers + [Thing.centered(:hollow, 1, vec2(15, 30))]
   expect every_target_shows([pipe]) and every_target_shows(others)

@@ -1,13 +1,10 @@
+import ./bench { upright_pipe }
 import ./grid { layers, spot_at }
 import ./heat { whole }
 import ./wall { ticks_per_second }
 
 fn core_sample(wall: Wall, column: Int, row: Int) -> List<Material> {
   List.filled_by(layers, layer => wall.materials[cell_at(spot_at(column, row), layer)])
-}
-
-fn upright_pipe(depth: Depth) -> Thing {
-  Thing { ..Thing.centered(:pipe, depth, vec2(48, -5)), end: vec2(48, 65) }
 }
 
 test "a thing is set into the wall at its depth, and turned by its angle" {
@@ -41,13 +38,13 @@ test "at first a hollow keeps the plaster warm, and metal drains it" {
   expect peak_of(Thing.centered(:hollow, 1, vec2(48, 27))).over > 3000
   expect peak_of(Thing.centered(:phone, 1, vec2(48, 27))).over < -3000
   expect peak_of(Thing.centered(:cover, 1, vec2(48, 27))).over < -3000
-  expect peak_of(upright_pipe(1)).over < -3000
+  expect peak_of(upright_pipe(1, 48)).over < -3000
 }
 
 test "a deeper thing shows later, fainter and blurrier" {
   kind = Kind.all[each(0..Kind.all.size)]
   peaks = match kind {
-    :pipe => [1, 2, 3, 4].map(depth => peak_of(upright_pipe(depth)))
+    :pipe => [1, 2, 3, 4].map(depth => peak_of(upright_pipe(depth, 48)))
     else => [1, 2, 3, 4].map(depth => peak_of(Thing.centered(kind, depth, vec2(48, 27))))
   }
 

@@ -1,9 +1,9 @@
 import shading { Vec2, vec2 }
-import test_tabs { BrowserTab, css, wait }
+import test_tabs { BrowserTab, TestColor, css, wait }
 import ./places { hallway }
 import ./player {
-  choose_palette, clock, color, degrees, hold_at, look, middle_of, open_house, point,
-  use_few_frames,
+  brightness, choose_palette, clock, color, degrees, hold_at, is_chosen, look, middle_of,
+  open_house, point, use_few_frames,
 }
 
 with test_tabs
@@ -100,4 +100,40 @@ test "the chart follows the spot under the pointer, and the legend runs from dar
   expect end_of_curve(tab, middle_of(:pipe)) > bare + 10.0
   expect red_of(tab, ".legend rect:first-child") < 6.0
   expect red_of(tab, ".legend rect:last-child") > 254.0
+}
+
+test "a cold wall's thermal view is all one color, whatever is hidden in it" {
+  set_time_limit(8m)
+  tab = open_house()
+  tab.click("Thermal")
+  wait(1s)
+  look(tab)
+  for x in 1..96 by 7 {
+    for y in 1..60 by 8 {
+      expect color(tab, vec2(F32(x), F32(y))) == TestColor { r: 0x06, g: 0x05, b: 0x1c, a: 255 }
+    }
+  }
+
+  expect tab.texts(css(".legend span")) == ["18.0 °C", "20.0 °C"]
+}
+
+test "the camera comes up when the lamp is put down, and shows a warm patch that fades" {
+  set_time_limit(32m)
+  tab = open_house()
+  hold_at(tab, vec2(72, 15), 1s)
+  wait(1s)
+  look(tab)
+  expect brightness(tab, vec2(72, 15)) > 350
+  expect brightness(tab, vec2(72, 45)) < 50 and brightness(tab, vec2(24, 15)) < 50
+
+  // The camera on the floor shows the same.
+  expect brightness(tab, vec2(90.4, 67.3)) > 350 and brightness(tab, vec2(83.6, 67.3)) < 50
+
+  // Once the wall is cold the camera goes down, though it can still be raised.
+  wait(100s)
+  expect is_chosen(tab, "Eye")
+  tab.click("Thermal")
+  wait(1s)
+  look(tab)
+  expect brightness(tab, vec2(72, 15)) < 100
 }

@@ -3,7 +3,8 @@ import shading { vec2 }
 import test_tabs { BrowserTab, css, wait }
 import ./places { hallway, kitchen }
 import ./player {
-  click_at, drill_at, hint, is_chosen, middle_of, open_house, open_save, use_few_frames,
+  brightness, click_at, drill_at, hint, is_chosen, look, middle_of, open_house, open_save,
+  use_few_frames,
 }
 
 with test_tabs
@@ -109,6 +110,16 @@ test "a reload before the drill gives the same room, cold and unmarked" {
   expect hint(tab) == "Drag across the plaster to warm it."
 }
 
+test "a newcomer who waits is shown how to warm the wall" {
+  set_time_limit(8m)
+  tab = open_house()
+  expect hint(tab) == "Drag across the plaster to warm it."
+  wait(9s)
+  look(tab)
+  expect hint(tab) == "Watch it cool. Deeper things come later."
+  expect brightness(tab, middle_of(:hollow)) > 600
+}
+
 test "there's no demonstration after house 1's hallway" {
   set_time_limit(8m)
   (house, rooms_done) = each((1, 1), (2, 0))
@@ -116,4 +127,22 @@ test "there's no demonstration after house 1's hallway" {
   use_few_frames(tab)
   wait(10s)
   expect tab.is_disabled("Rewind") and hint(tab) == "Drag across the plaster to warm it."
+}
+
+test "reloading gives no second try at a wall" {
+  set_time_limit(8m)
+  tab = open_house()
+  drill_at(tab, vec2(5, 5))
+  tab.reload()
+  expect tab.texts(css("h2")) == ["The kitchen"]
+}
+
+test "the attic ends a house, and the next one begins in its hallway" {
+  set_time_limit(8m)
+  tab = open_house(rooms_done: 5, house: 3)
+  drill_at(tab, middle_of(:phone, room: :attic, house: 3))
+  wait(9s)
+  expect tab.texts(css("dd")) == ["100", "150", "150"]
+  tab.click("Next house")
+  expect tab.texts(css("h2, .job")) == ["The hallway", "House 4, room 1 of 6"]
 }

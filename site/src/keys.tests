@@ -1,9 +1,7 @@
-import test_tabs { BrowserTab, css, open_tab, wait }
+import test_tabs { BrowserTab, css, wait }
 import ./palettes { Palette }
 import ./places { hallway }
-import ./player {
-  choose_palette, chosen_palette, click_at, clock, hint, is_chosen, middle_of, open_house,
-}
+import ./player { choose_palette, chosen_palette, click_at, clock, hint, is_chosen, open_house }
 
 with test_tabs
 
@@ -23,22 +21,6 @@ test "a room can be played from the keyboard" {
   for key in ["3", "space", "d", "space"] { tab.press(key) }
   wait(8s)
   expect tab.texts(css(".line b")) == ["+100", "not marked", "not marked", "+20"]
-}
-
-test "with no aim on the wall, Space shows one before it marks or drills" {
-  set_time_limit(8m)
-  tab = open_house()
-  tab.click("Mark a phone")
-  click_at(tab, middle_of(:phone))
-  mark = tab.attribute(css(".mark"), "transform")
-  tab.hover("Drill")
-  expect tab.count(css(".aim")) == 0
-
-  for key in [each("d", "3"), "space"] { tab.press(key) }
-  expect not tab.is_visible("Stand back…") and tab.attribute(css(".mark"), "transform") == mark
-  expect tab.count(css(".aim")) == 1
-  for key in ["d", "space"] { tab.press(key) }
-  expect tab.is_visible("Stand back…")
 }
 
 test "a key takes the drill's stop through its depths, and the hint gives it" {
@@ -135,17 +117,6 @@ test "straight after a palette is chosen, each key does just what it does on the
     wait(200ms)
     expect chosen_palette(tab) == palette and state_of(tab) == state_of(plain)
   }
-}
-
-test "a wall that can't be drawn can't be drilled" {
-  set_time_limit(8m)
-  tab = open_tab("/")
-  wait(1s)
-  expect tab.is_visible("This page needs WebGPU.")
-  tab.focus(css("canvas"))
-  for key in ["right", "d", "space"] { tab.press(key) }
-  expect tab.is_visible("Click where the phone is. You get one hole.")
-  expect tab.stored(:local, "progress") is none
 }
 
 test "the arrow keys keep the aim a cell inside the wall's edges" {

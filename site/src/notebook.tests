@@ -1,8 +1,8 @@
-import shading { Vec2, vec2 }
+import shading { vec2 }
 import test_tabs { css, wait }
 import ./bench { tick_from_sweep }
 import ./grid { spot_at }
-import ./player { click_at, drill_at, middle_of, open_house, pixel_of }
+import ./player { click_at, open_house, pixel_of }
 import ./things { Depth, Thing, wall_with }
 
 with test_tabs
@@ -22,31 +22,6 @@ test "a mark goes where the wall is clicked, is counted, and is taken away by an
   expect tab.count(css(".mark")) == 0
 }
 
-test "the report scores the marks and the hole, and leads on to the next room" {
-  set_time_limit(8m)
-  tab = open_house()
-  tab.click("Mark a pipe")
-  click_at(tab, middle_of(:pipe))
-  tab.click("Mark a hollow")
-  click_at(tab, middle_of(:phone))
-  expect tab.count(css(".wrong, .depth")) == 0
-  drill_at(tab, middle_of(:phone))
-  wait(8s)
-  expect tab.texts(css(".line span"))
-    == ["You found the phone.", "Pipe, 20 mm deep", "Hollow, 10 mm deep", "Phone, 20 mm deep"]
-  expect tab.texts(css(".line b")) == ["+100", "+20", "not marked", "not marked"]
-  expect tab.texts(css(".depth")) == ["20 mm", "10 mm", "20 mm"]
-  expect tab.count(css(".hollow .wrong")) == 1 and tab.count(css(".pipe .wrong")) == 0
-
-  tab.click("Next room")
-  expect tab.texts(css("h2, .job")) == ["The kitchen", "House 1, room 2 of 6"]
-  expect tab.texts(css(".count")) == ["0 of 2", "0 of 1", "0 of 1", "1 to ignore"]
-  drill_at(tab, middle_of(:pipe, room: :kitchen))
-  wait(9s)
-  expect tab.texts(css(".verdict > *")) == ["You burst a pipe.", "−50"]
-  expect tab.texts(css("dd")) == ["−50", "70"]
-}
-
 test "Stop is above Drill, and Lamp, Even sweep and Cool the wall can be read and pressed" {
   set_time_limit(8m)
   tab = open_house(rooms_done: 1)
@@ -64,24 +39,6 @@ test "Stop is above Drill, and Lamp, Even sweep and Cool the wall can be read an
   }
 
   expect tab.is_visible("Cooling the wall…") and not tab.overflows_horizontally(css("html"))
-}
-
-test "reloading gives no second try at a wall" {
-  set_time_limit(8m)
-  tab = open_house()
-  drill_at(tab, vec2(5, 5))
-  tab.reload()
-  expect tab.texts(css("h2")) == ["The kitchen"]
-}
-
-test "the attic ends a house, and the next one begins in its hallway" {
-  set_time_limit(8m)
-  tab = open_house(rooms_done: 5, house: 3)
-  drill_at(tab, middle_of(:phone, room: :attic, house: 3))
-  wait(9s)
-  expect tab.texts(css("dd")) == ["100", "150", "150"]
-  tab.click("Next house")
-  expect tab.texts(css("h2, .job")) == ["The hallway", "House 4, room 1 of 6"]
 }
 
 // The warmth of one spot in each second of an even sweep's film.

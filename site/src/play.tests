@@ -1,30 +1,15 @@
 // What's in the player's hand, and what a press on the wall then does to the heat and the film.
-import shading { Vec2, vec2 }
+import shading { vec2 }
 import test_tabs { BrowserTab, css, wait }
 import ./places { floorboards }
 import ./player {
-  click_at, clock, degrees, drill_at, hint, is_chosen, last_shot, open_house, pixel_of, point,
-  probe, touch, use_few_frames, use_usual_frames,
+  click_at, clock, degrees, drill_at, hint, is_chosen, last_shot, new_film_warning, open_house,
+  point, probe, surveyed_kitchen, touch, use_few_frames, whole_film,
 }
 
 with test_tabs
 
 const patch = vec2(40, 30)
-const warning = "Warming the wall starts a new film."
-
-// A sweep's film stops after 32 seconds, and this is the number of its last shot.
-const whole_film = 319
-
-fn surveyed_kitchen(tool: Str = "Lamp") -> BrowserTab {
-  tab = open_house(rooms_done: 1)
-  tab.click(tool)
-  tab.click("Even sweep")
-  use_few_frames(tab)
-  wait(35s)
-  use_usual_frames(tab)
-  expect last_shot(tab) == whole_film
-  tab
-}
 
 // No spot is hotter than this, so a touch of the lamp would raise it by several degrees.
 fn warmest(tab: BrowserTab) -> F64 { degrees(tab, ".warmest") }
@@ -38,12 +23,12 @@ test "a click on a rewound film only points, until Lamp is chosen again" {
   wait(300ms)
   expect clock(tab) == "7.0 s" and last_shot(tab) == whole_film
   expect tab.count(css(".probe text")) == 1 and not is_chosen(tab, "Lamp")
-  expect hint(tab) == "Point to read a spot, or choose Lamp. {warning}"
+  expect hint(tab) == "Point to read a spot, or choose Lamp. {new_film_warning}"
 
   tab.click("Go live")
   expect warmest(tab) <= before
   tab.click("Close look")
-  expect hint(tab) == "Point at the wall to bring out faint things. {warning}"
+  expect hint(tab) == "Point at the wall to bring out faint things. {new_film_warning}"
   tab.click("Close look")
   click_at(tab, patch)
   wait(300ms)
@@ -52,7 +37,7 @@ test "a click on a rewound film only points, until Lamp is chosen again" {
   tab.click("Lamp")
   wait(300ms)
   expect last_shot(tab) == whole_film and is_chosen(tab, "Lamp")
-  expect hint(tab) == "Rewind, or drag across the plaster. {warning}"
+  expect hint(tab) == "Rewind, or drag across the plaster. {new_film_warning}"
   click_at(tab, patch)
   wait(300ms)
   expect last_shot(tab) is some(1..=3) and degrees(tab, ".probe text") > before + 2.0
@@ -93,7 +78,7 @@ test "a marker or the drill stays in hand when the film stops, or is rewound or 
   tab = surveyed_kitchen(tool: "Mark a pipe")
   click_at(tab, patch)
   expect tab.count(css(".mark.pipe")) == 1
-  expect hint(tab) == "Click where you think a pipe is. {warning}"
+  expect hint(tab) == "Click where you think a pipe is. {new_film_warning}"
   tab.type("Rewind", "70")
   click_at(tab, vec2(70, 30))
   expect tab.count(css(".mark.pipe")) == 2
@@ -101,27 +86,6 @@ test "a marker or the drill stays in hand when the film stops, or is rewound or 
   tab.click("Drill")
   tab.click("Replay")
   expect is_chosen(tab, "Drill")
-}
-
-test "the longest hints keep clear of the wall and the camera on the floor, in any window" {
-  set_time_limit(8m)
-  tab = surveyed_kitchen()
-  tab.click("Stop: 20 mm")
-  for tool in ["Close look", "Drill"] {
-    tab.click(tool)
-    for (width, height) in [
-      (320, 640), (390, 800), (740, 360), (850, 460), (960, 600), (1280, 720),
-    ] {
-      tab.resize(width, height)
-      (stage, box) = (tab.bounding_box(css("canvas")), tab.bounding_box(css(".hint")))
-
-      // The camera's body begins at 78.8, and the wall ends at 60.
-      (camera, foot) = pixel_of(tab, vec2(78.8, 60))
-      expect hint(tab).ends_with(warning)
-      expect box.x >= stage.x and box.x + box.width <= stage.x + camera
-      expect box.y >= stage.y + foot
-    }
-  }
 }
 
 test "pins go in by finger and by keys, add no heat, and stay until the next room" {
@@ -181,41 +145,6 @@ test "a new room has the lamp in hand, and it stays there if there's no film to 
   tab.click("Next room")
   tab.press("r")
   expect is_chosen(tab, "Lamp")
-}
-
-test "two taps within a tick both warm the wall, and not what's between them" {
-  set_time_limit(8m)
-  tab = open_house()
-  tab.click("Thermal")
-  (left, right) = (vec2(15, 30), vec2(80, 30))
-  if each("mouse", "fingers") == "mouse" {
-    for at in [left, right] { click_at(tab, at) }
-  } else {
-    touch(tab, left, finger: 1)
-    touch(tab, right, finger: 2)
-    for finger in [1, 2] { tab.finger_up(finger: finger) }
-  }
-
-  wait(100ms)
-  expect probe(tab, vec2(48, 30)) == 18.0
-  expect probe(tab, left) > 24.0 and probe(tab, right) > 24.0
-}
-
-test "the lamp follows the finger that pressed last, whatever another one does" {
-  set_time_limit(8m)
-  tab = open_house(rooms_done: 1)
-  tab.click("Thermal")
-  touch(tab, vec2(15, 15), finger: 1)
-  if each(true, false) { wait(100ms) }
-  touch(tab, vec2(80, 30), finger: 2)
-  (x, y) = pixel_of(tab, vec2(15, 45))
-  tab.finger_move(css("canvas"), x, y, finger: 1)
-  wait(100ms)
-  tab.finger_up(finger: 1)
-  wait(500ms)
-  tab.finger_up(finger: 2)
-  expect probe(tab, vec2(48, 30)) == 18.0 and probe(tab, vec2(15, 45)) == 18.0
-  expect probe(tab, vec2(15, 15)) > 22.0 and probe(tab, vec2(80, 30)) > 55.0
 }
 
 test "a replay that's begun in the middle of a stroke goes on, and the next tap ends it" {

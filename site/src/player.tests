@@ -8,9 +8,26 @@ import ./puzzle { Puzzle }
 import ./rooms { Room }
 import ./things { Kind }
 
+pub const new_film_warning = "Warming the wall starts a new film."
+
+// A sweep's film stops after 32 seconds, and this is the number of its last shot.
+pub const whole_film = 319
+
 // Each room that's done has earned 10 points.
 pub fn open_house(rooms_done: Int = 0, house: Int = 1) -> BrowserTab {
   open_save(json.encode(Progress { house, scores: List.filled(rooms_done, 10) }))
+}
+
+// The kitchen, once a sweep's film has stopped by itself.
+pub fn surveyed_kitchen(tool: Str = "Lamp") -> BrowserTab {
+  tab = open_house(rooms_done: 1)
+  tab.click(tool)
+  tab.click("Even sweep")
+  use_few_frames(tab)
+  wait(35s)
+  use_usual_frames(tab)
+  expect last_shot(tab) == whole_film
+  tab
 }
 
 // The kitchen, on a touch screen of this size.

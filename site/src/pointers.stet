@@ -44,19 +44,19 @@ pub fn land(event: PointerEvent) {
   if event.button != 0 { return }
   (at, is_tap) = (place_of(event), play.tool == :drill and (event.touch or event.pen))
   play.release()
-  tap = if is_tap { some(Tap { at, pixel: pixel_of(event) }) } else { none }
+  tap = if is_tap { some(Tap { at, pixel: window_pixel_of(event) }) } else { none }
   @press = Press { id: event.id, tap }
   play.move_to(at)
   if not is_tap { aim.use_tool(at) }
 }
 
 pub fn move(event: PointerEvent) {
-  check_tap(event.id, :moves_to(pixel_of(event)))
+  check_tap(event.id, :moves_to(window_pixel_of(event)))
   if is_followed(event) { play.move_to(place_of(event)) }
 }
 
 pub fn lift(event: PointerEvent) {
-  check_tap(event.id, :moves_to(pixel_of(event)))
+  check_tap(event.id, :moves_to(window_pixel_of(event)))
   if is_followed(event) and @press?.tap is some(tap) and play.tool == :drill {
     play.move_to(tap.at)
     aim.use_tool(tap.at)
@@ -79,4 +79,4 @@ fn place_of(event: PointerEvent) -> Vec2 {
   framing.place_of(vec2(F32(event.x), F32(event.y)), vec2(F32(event.width), F32(event.height)))
 }
 
-fn pixel_of(event: PointerEvent) -> Vec2 { vec2(F32(event.client_x), F32(event.client_y)) }
+fn window_pixel_of(event: PointerEvent) -> Vec2 { vec2(F32(event.client_x), F32(event.client_y)) }

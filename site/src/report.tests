@@ -7,6 +7,31 @@ import ./progress { Progress }
 
 with test_tabs
 
+test "the report scores the marks and the hole, and leads on to the next room" {
+  set_time_limit(8m)
+  tab = open_house()
+  tab.click("Mark a pipe")
+  click_at(tab, middle_of(:pipe))
+  tab.click("Mark a hollow")
+  click_at(tab, middle_of(:phone))
+  expect tab.count(css(".wrong, .depth")) == 0
+  drill_at(tab, middle_of(:phone))
+  wait(8s)
+  expect tab.texts(css(".line span"))
+    == ["You found the phone.", "Pipe, 20 mm deep", "Hollow, 10 mm deep", "Phone, 20 mm deep"]
+  expect tab.texts(css(".line b")) == ["+100", "+20", "not marked", "not marked"]
+  expect tab.texts(css(".depth")) == ["20 mm", "10 mm", "20 mm"]
+  expect tab.count(css(".hollow .wrong")) == 1 and tab.count(css(".pipe .wrong")) == 0
+
+  tab.click("Next room")
+  expect tab.texts(css("h2, .job")) == ["The kitchen", "House 1, room 2 of 6"]
+  expect tab.texts(css(".count")) == ["0 of 2", "0 of 1", "0 of 1", "1 to ignore"]
+  drill_at(tab, middle_of(:pipe, room: :kitchen))
+  wait(9s)
+  expect tab.texts(css(".verdict > *")) == ["You burst a pipe.", "−50"]
+  expect tab.texts(css("dd")) == ["−50", "70"]
+}
+
 test "a burst pipe is −50 on every line, the rest isn't marked, and the clock has stopped" {
   set_time_limit(8m)
   tab = open_house()
@@ -113,15 +138,10 @@ test "calls show beside their marks, and the report gives each beside the true d
   expect tab.texts(css(".stray small, dd")) == ["Called 40 mm", "5", "270"]
 }
 
-test "the right button drills nothing, and steel earns nothing" {
+test "steel earns nothing, and a wall that was never warmed has no film to hint at" {
   set_time_limit(8m)
   tab = open_house(rooms_done: 1)
-  save = tab.stored(:local, "progress")
-  tab.click("Drill")
-  tab.right_click(css("canvas"))
-  expect not tab.is_visible("Stand back…") and tab.stored(:local, "progress") == save
-
-  click_at(tab, kitchen.cover)
+  drill_at(tab, kitchen.cover)
   use_few_frames(tab)
   wait(9s)
   expect tab.texts(css(".verdict span, dd")) == ["You blunted the bit on steel.", "0", "10"]

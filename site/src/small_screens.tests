@@ -2,7 +2,7 @@
 // a player can't do, so these only press what a finger has brought into view.
 import test_tabs { BoundingBox, BrowserTab, css, wait }
 import ./places { kitchen }
-import ./player { clock, open_phone, touch, use_few_frames }
+import ./player { clock, open_house, open_phone, touch, use_few_frames }
 
 with test_tabs
 
@@ -110,4 +110,12 @@ test "on any screen, either way up, fingers reach every control with the whole w
       }
     }
   }
+}
+
+test "the page fits a phone" {
+  set_time_limit(8m)
+  tab = open_house()
+  tab.resize(360, 740)
+  expect not tab.overflows_horizontally(css("html"))
+  expect tab.bounding_box(css("canvas")).width > 340.0
 }

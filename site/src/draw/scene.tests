@@ -1,12 +1,47 @@
+// What's in the picture: the room, the lamps, the drill, the peel and what it uncovers.
 import shading { direction, vec2 }
 import test_tabs { wait }
-import ./places { hallway }
-import ./player { any_color_near, brightness, color, drill_at, look, middle_of, open_house }
+import ../places { hallway }
+import ../player { any_color_near, brightness, color, drill_at, look, middle_of, open_house, point }
 
 with test_tabs
 
 // From a hole in a pipe to a place in its spray.
 const spray = vec2(-3, -2)
+
+test "the room has plaster, tape, paper and a floor" {
+  set_time_limit(8m)
+  tab = open_house()
+  look(tab)
+  (plaster, tape) = (color(tab, vec2(70, 30)), color(tab, vec2(70, -0.6)))
+  expect plaster.r > 140 and plaster.r > plaster.g > 110
+  expect tape.b > tape.r + 50
+  (paper, boards) = (color(tab, vec2(70, -5.6)), color(tab, vec2(52, 76)))
+  expect paper.g > paper.r
+  expect boards.r > boards.b + 15
+}
+
+test "the lamp is drawn where it's held, and lights the plaster around it" {
+  set_time_limit(8m)
+  tab = open_house()
+  point(tab, vec2(70, 20))
+  tab.pointer_down()
+  wait(500ms)
+  look(tab)
+  shade = color(tab, vec2(73.4, 20))
+  expect shade.r > 2 * shade.g
+  expect color(tab, vec2(78, 20)).r > color(tab, vec2(78, 55)).r + 50
+}
+
+test "the tube lamp is drawn halfway across the wall, halfway through its sweep" {
+  set_time_limit(8m)
+  tab = open_house()
+  tab.click("Even sweep")
+  wait(800ms)
+  look(tab)
+  expect any_color_near(tab, vec2(48, 30), 4, seen => seen.r > 2 * seen.g)
+  expect color(tab, vec2(54, 57)).r > color(tab, vec2(80, 57)).r + 50
+}
 
 test "the plaster peels outward from the hole, and uncovers each thing where it was hidden" {
   set_time_limit(8m)

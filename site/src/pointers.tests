@@ -1,10 +1,10 @@
-// What a finger does with the drill in hand.
 import math { pi }
 import random { Rng }
-import shading { Vec2, vec2 }
 import test_tabs { BrowserTab, css, wait }
 import ./places { kitchen }
-import ./player { is_chosen, open_phone, pixel_of, touch, use_few_frames }
+import ./player {
+  click_at, is_chosen, open_house, open_phone, pixel_of, probe, touch, use_few_frames,
+}
 
 with test_tabs
 
@@ -101,5 +101,51 @@ test "whatever fingers do, only a lone one that keeps within 10 pixels drills, w
   slide(tab, edge, -9.5, 0.0)
   expect_no_hole(tab, save)
   tab.finger_up()
+  expect tab.is_visible("Stand back…")
+}
+
+test "two taps within a tick both warm the wall, and not what's between them" {
+  set_time_limit(8m)
+  tab = open_house()
+  tab.click("Thermal")
+  (left, right) = (vec2(15, 30), vec2(80, 30))
+  if each("mouse", "fingers") == "mouse" {
+    for at in [left, right] { click_at(tab, at) }
+  } else {
+    touch(tab, left, finger: 1)
+    touch(tab, right, finger: 2)
+    for finger in [1, 2] { tab.finger_up(finger: finger) }
+  }
+
+  wait(100ms)
+  expect probe(tab, vec2(48, 30)) == 18.0
+  expect probe(tab, left) > 24.0 and probe(tab, right) > 24.0
+}
+
+test "the lamp follows the finger that pressed last, whatever another one does" {
+  set_time_limit(8m)
+  tab = open_house(rooms_done: 1)
+  tab.click("Thermal")
+  touch(tab, vec2(15, 15), finger: 1)
+  if each(true, false) { wait(100ms) }
+  touch(tab, vec2(80, 30), finger: 2)
+  (x, y) = pixel_of(tab, vec2(15, 45))
+  tab.finger_move(css("canvas"), x, y, finger: 1)
+  wait(100ms)
+  tab.finger_up(finger: 1)
+  wait(500ms)
+  tab.finger_up(finger: 2)
+  expect probe(tab, vec2(48, 30)) == 18.0 and probe(tab, vec2(15, 45)) == 18.0
+  expect probe(tab, vec2(15, 15)) > 22.0 and probe(tab, vec2(80, 30)) > 55.0
+}
+
+test "only the mouse's main button drills" {
+  set_time_limit(8m)
+  tab = open_house(rooms_done: 1)
+  save = tab.stored(:local, "progress")
+  tab.click("Drill")
+  tab.right_click(css("canvas"))
+  expect_no_hole(tab, save)
+  click_at(tab, kitchen.cover)
   expect tab.is_visible("Stand back…")
 }

@@ -1,6 +1,8 @@
 // The badge that stands for each kind of thing, on the wall and in the notebook.
 import ./things { Kind }
 
+pub const badge_radius: F32 = 10
+
 pub table color_of(kind: Kind) -> Literal {
   :pipe   => "#6fd6ff"
   :hollow => "#ffd866"
@@ -15,10 +17,10 @@ table outline_of(kind: Kind) -> Literal {
   :cover  => "M0-5a5 5 0 0 0 0 10a5 5 0 0 0 0-10M-2 0h.1M2 0h.1"
 }
 
-// This is for use inside an svg. It's centered on the origin, and has a radius of 10.
+// This is for use inside an svg. It's centered on the origin.
 pub view BadgeShape(kind: Kind) {
   <g stroke={color_of(kind)} stroke-width="1.4" stroke-linecap="round" stroke-linejoin="round">
-    <circle r="10" fill="#15110e"/>
+    <circle r={badge_radius} fill="#15110e"/>
     <path d={outline_of(kind)} fill="none"/>
   </g>
 }

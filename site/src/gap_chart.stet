@@ -3,6 +3,7 @@ import ./film { most_shots, shots_per_second }
 import ./gaps { Gap, Trace, first_delay }
 import ./heat { degree }
 import ./play
+import ./things { depths, millimeters }
 
 // These are the edges of the plot, inside the labels.
 const left = 46.0
@@ -10,8 +11,11 @@ const right = 274.0
 const top = 10.0
 const bottom = 116.0
 
-// The guide's three times, and two more to read the rest by.
-const marked_delays = [25, 50, 80, 150, 300]
+// A gap that's widest before the first of these delays means the first depth, and so on.
+const guide_delays: List<Int> = [25, 50, 80]
+
+// The time axis has the guide's delays, and two more to read the rest by.
+const marked_delays = guide_delays + [150, 300]
 const steps = [degree / 2, degree, 2 * degree, 5 * degree, 10 * degree, 20 * degree]
 
 // The gaps that the chart has room for. It runs from `low` steps to `high` steps.
@@ -44,6 +48,18 @@ fn signed_degrees(warmth: Int) -> Text {
   "{sign}{F64(warmth.abs()) / F64(degree)} °C"
 }
 
+fn seconds(delay: Int) -> Text { "{F64(delay) / F64(shots_per_second)} s" }
+
+fn guide() -> Text {
+  var words = "After one Even sweep on a cold wall, widest "
+  for index, delay in guide_delays {
+    means = if index == 0 { " means" } else { "" }
+    words.add("before {seconds(delay)}{means} {millimeters(depths[index])}, ")
+  }
+
+  "{words}and later {millimeters(depths[guide_delays.size])}."
+}
+
 pub view GapChart() {
   live traces = play.game?.traces() else []
 
@@ -55,10 +71,7 @@ pub view GapChart() {
         <span>{trace.finding.words()}</span>
       </p>
     }
-    <figcaption>
-      "After one Even sweep on a cold wall, widest before 2.5 s means 10 mm, before 5 s 20 mm, "
-      "before 8 s 30 mm, and later 40 mm. Press Cool the wall before you sweep a warm one."
-    </figcaption>
+    <figcaption>"{guide()} Press Cool the wall before you sweep a warm one."</figcaption>
   </figure>
 }
 
@@ -74,7 +87,7 @@ view Plot(traces: List<Trace>) {
     for delay in marked_delays {
       x = x_of(delay)
       <line x1={x} x2={x} y1={top} y2={bottom + 3.0}/>
-      <text class="seconds" x={x} y={bottom + 11.0}>"{F64(delay) / F64(shots_per_second)} s"</text>
+      <text class="seconds" x={x} y={bottom + 11.0}>{seconds(delay)}</text>
     }
     <text x={(left + right) / 2.0} y={bottom + 25.0}>"Time since each pin was warmest"</text>
     for trace in traces key trace.letter {

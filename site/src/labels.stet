@@ -1,12 +1,10 @@
-// Where each thing's depth is written, once the plaster is off. Places and sizes are in cells, and
-// allow for a phone's screen, where the writing is at its largest.
+// Where each thing's depth is written, once the plaster is off. Places and sizes are in cells.
 import shading { Vec2, vec2 }
 import ./grid { center_of, wall_size }
-import ./guesses { Guesses, Mark }
+import ./guesses { Guesses }
+import ./overlay_sizes { Area, call_area, label_half_size, mark_area, pin_area }
 import ./pins { Pins }
 import ./things { Thing }
-
-const label_half_size = vec2(6, 1.6)
 
 // A pipe's elbows and a hollow's ragged edge are drawn a little beyond their outlines.
 const clearance: F32 = 0.6
@@ -17,16 +15,6 @@ const search_reach = 30
 
 // `tip` is the end of a line that leads from the label to its thing.
 pub data Label { center: Vec2, tip: Vec2 }
-
-data Area { center: Vec2, half_size: Vec2 }
-
-fn Area.overlaps(self, other: Area) -> Bool {
-  apart = (@center - other.center).abs() - @half_size - other.half_size
-  apart.x < 0 and apart.y < 0
-}
-
-// A call is written to the right of its mark, unless it would run off the picture.
-pub fn is_called_on_the_left(mark: Mark) -> Bool { mark.at.x > 80 }
 
 // There's one for each thing, in the clear place that's nearest to its middle. It only goes on the
 // thing if there's none.
@@ -59,16 +47,13 @@ fn areas_used_by(guesses: Guesses, pins: Pins) -> List<Area> {
   var areas = List<Area>()
   if guesses.hole is some(hole) { areas.push(Area { center: hole, half_size: vec2(1, 1) }) }
   for mark in guesses.marks {
-    areas.push(Area { center: mark.at, half_size: vec2(5, 2) })
-    if mark.call is none { continue }
-    side: F32 = if is_called_on_the_left(mark) { -1 } else { 1 }
-    areas.push(Area { center: mark.at + vec2(side * 9.9, 0), half_size: vec2(7, 1.6) })
+    areas.push(mark_area(mark))
+    if mark.call is not none { areas.push(call_area(mark)) }
   }
 
   var spots = pins.lettered.map(pin => pin.spot)
   if pins.plaster is some(spot) { spots.push(spot) }
-  areas
-    + spots.map(spot => Area { center: center_of(spot) + vec2(-1, 1), half_size: vec2(3.5, 3.5) })
+  areas + spots.map(spot => pin_area(center_of(spot)))
 }
 
 fn is_clear(center: Vec2, things: [Thing], taken: [Area]) -> Bool {

@@ -1,16 +1,22 @@
 // What the player puts over the picture. It's kept out of the canvas, so that the thermal view has
 // only temperatures in it.
-import shading { Vec2, vec2 }
-import ./badges { BadgeShape, color_of }
+import shading { Vec2 }
+import ./badges { BadgeShape, badge_radius, color_of }
 import ./camera
 import ./framing { always_seen }
 import ./grid { Spot, center_of }
 import ./guesses { Guesses, bit_radius }
-import ./labels { is_called_on_the_left, labels_for }
+import ./labels { labels_for }
 import ./lamp { hand_reach }
+import ./overlay_sizes {
+  caption_offset, is_called_on_the_left, mark_radius, pin_letter_offset, pin_radius,
+  usual_label_half_size,
+}
 import ./play
 import ./scale { celsius }
 import ./things { Thing, millimeters }
+
+const mark_scale = mark_radius / badge_radius
 
 live things = play.game?.revealed() else []
 
@@ -21,7 +27,10 @@ pub view Overlay() {
 
   <svg viewBox="{corner.x} {corner.y} {size.x} {size.y}" aria-hidden="true">
     for index, mark in @marks key index {
-      <g class="mark {mark.kind.name}" transform="translate({mark.at.x} {mark.at.y}) scale(0.19)">
+      <g
+        class="mark {mark.kind.name}"
+        transform="translate({mark.at.x} {mark.at.y}) scale({mark_scale})"
+      >
         <BadgeShape kind={mark.kind}/>
         if play.is_uncovered and mark.points_to(@things) is none {
           <path class="wrong" d="M-10-10l20 20m0-20l-20 20"/>
@@ -49,7 +58,7 @@ pub view Overlay() {
 view MarkCaptions(guesses: Guesses) {
   for index, mark in guesses.marks key index {
     is_flipped = is_called_on_the_left(mark)
-    side: F32 = if is_flipped { -2.9 } else { 2.9 }
+    side = if is_flipped { -caption_offset } else { caption_offset }
     <g transform="translate({mark.at.x} {mark.at.y})" fill={color_of(mark.kind)}>
       if guesses.room.count(mark.kind) > 1 {
         <text class="beside" class.left={not is_flipped} x={-side}>
@@ -68,10 +77,10 @@ view Pin(spot: Spot, label: Str, color: Literal) {
   at = center_of(spot)
 
   <g class="pin" transform="translate({at.x} {at.y})" fill={color}>
-    <circle class="edge" r="2.3"/>
-    <circle r="2.3" style.stroke={color}/>
+    <circle class="edge" r={pin_radius}/>
+    <circle r={pin_radius} style.stroke={color}/>
     <circle class="point" r="0.4"/>
-    <text x="-2.9" y="3">{label}</text>
+    <text x={pin_letter_offset.x} y={pin_letter_offset.y}>{label}</text>
   </g>
 }
 
@@ -80,7 +89,7 @@ view Depths(things: List<Thing>, guesses: Guesses) {
 
   for index, label in @labels key index {
     (at, tip) = (label.center, label.tip)
-    start = tip.max(at - vec2(3.6, 1.3)).min(at + vec2(3.6, 1.3))
+    start = tip.max(at - usual_label_half_size).min(at + usual_label_half_size)
     <line x1={start.x} y1={start.y} x2={tip.x} y2={tip.y}/>
     <text class="depth" x={at.x} y={at.y}>{millimeters(things[index].depth)}</text>
   }

@@ -1,3 +1,4 @@
+import shading { vec2 }
 import test_tabs { css }
 import ./player { click_at, open_house }
 

@@ -1,9 +1,3 @@
 .camera { grid-area: camera; display: grid; gap: 0.5rem; padding: 0.7rem 1rem; border-top: 1px solid var(--border); font-variant-numeric: tabular-nums; }
 .legend { display: flex; flex: 1 1 14rem; align-items: center; gap: 0.6rem; white-space: nowrap; }
 .legend svg { flex: 1; width: 0; height: 0.8rem; border-radius: 0.4rem; }
-
-/* Beside the wall, smaller buttons leave room for the top of the notebook. */
-@media ((width < 52rem) or (height < 28rem)) and (orientation: landscape) {
-  .camera { font-size: 0.875rem; }
-  .row button { padding-inline: 0.5rem; font-size: inherit; }
-}

@@ -11,13 +11,3 @@ input::-webkit-slider-runnable-track { height: 100%; background: none; }
 input::-webkit-slider-thumb { appearance: none; width: 6px; height: 3rem; margin: 0; border: 0; border-radius: 3px; background: white; }
 input::-moz-range-thumb { width: 6px; height: 3rem; border: 0; border-radius: 3px; background: white; }
 input:disabled { opacity: 0; cursor: default; }
-
-@media (width < 40rem) {
-  small { display: none; }
-}
-
-/* Beside the wall, the slider needs a line of its own to be wide enough for a finger. */
-@media ((width < 52rem) or (height < 28rem)) and (orientation: landscape) {
-  .timeline { flex-wrap: wrap; justify-content: space-between; }
-  .reel { flex-basis: 100%; order: 1; }
-}

@@ -31,13 +31,13 @@ The proofs say nothing of code that stops on an error, except for saves. Those a
 
 ### Heat moves in whole units, and is lost only through the wall's faces
 
-It's proved that every unit from the lamp is in the wall or is counted as lost. In each tick, even during Cool the wall, a lamp may warm the front layer, then cells trade, and then the two faces may lose heat. Nothing else happens. A trade goes from a warmer cell to a cooler one that touches it, and never makes them change places. No cell gets hotter than the lamp, and without the lamp none gets warmer than the warmest was.
+It's proved that every unit from a lamp is in the wall or is counted as lost. In each tick, even during Cool the wall, a lamp may warm the front layer, then cells trade, and then the two faces may lose heat. Nothing else happens. A trade goes from a warmer cell to a cooler one that touches it, and never makes them change places. No cell gets hotter than the lamp, and without the lamp none gets warmer than the warmest was.
 
 A wall that did nothing would pass those proofs. So it's only tested that heat does spread evenly and leave, where the lamps shine, and how each kind of thing shows at each depth. A test also compares a minute's heat and film with figures that were written down.
 
 ### Every target leaves a visible trace under the Even sweep
 
-Each new wall is swept, and so is the same wall without each pipe, hollow or phone in turn. Half of the spots over that target have to differ by 0.5 °C and a twelfth of the color scale, at three looks in a row, half a second apart, within 15 seconds. A wall that fails is thrown away. Steel covers are decoys, and aren't checked.
+Each new wall is swept, and so is the same wall without each pipe, hollow or phone in turn. Half of the spots over that target have to differ by 0.5 °C and a twelfth of the color scale, at three looks in a row, half a second apart, within 15 seconds of the sweep's start. A wall that fails is thrown away. Steel covers are decoys, and aren't checked.
 
 It's proved that the check passes just the walls that meet this rule, and that no other wall can be played. Your Even sweep is the one that was checked, nothing restarts it, and only the drill can stop it. A wall has just the things that its room lists. Its phone is at one of the room's depths, and in house 1 at the greatest.
 
@@ -55,14 +55,15 @@ It's proved that the wall's face is all plaster, and that a game lists nothing i
 
 ### The film is true, and only you can replace it
 
-The film takes ten shots a second, and keeps 45 seconds. It stops 30 seconds after the last warming, or at once if you cool the wall or drill. Those times are only tested. These are proved:
+The film takes ten shots a second, and keeps 45 seconds. It stops by itself 30 seconds after the last warming. Those times are only tested, and these rules are proved:
 
+- Cooling the wall or drilling stops the film at once.
 - The film gets only the readings of the wall that's being played, and never changes a shot. It drops shots only when it's full, or when a new film begins.
 - Only a sweep, or heat that reaches the wall, begins, lengthens or replaces a film.
 - When a film stops before the drill, the lamp is put away, and nothing changes that film until the game is told to pick up the lamp or to sweep.
 - Rewinding or replaying a film puts the lamp away too, and leaves any other tool in hand. A close look never picks the lamp up.
 
-It's only tested that no controls but Lamp and Even sweep ask for those, that a press with no tool only points, and that the hint warns of a new film.
+It's only tested that nothing but Lamp or a new room picks the lamp up again, that nothing but Even sweep asks for a sweep, that a press with no tool only points, and that the hint warns of a new film.
 
 ### Pins only read the film, and warn when it's too short
 
@@ -86,13 +87,13 @@ It's proved that nothing in a game changes once you've drilled. A press marks, p
 
 A finger drills where it landed, as it lifts, if it stayed within 10 pixels, wasn't interrupted, and was the only one on the page. That's only tested, and no test has a pen. It's also only tested that the aim is drawn, and that Space first shows one if there's none.
 
-### Marks and the hole score as the help says
+### Only the oldest mark scores, and the bit never passes its stop
 
 It's proved that you never have more marks of a kind than the room has things of that kind. Only the oldest mark on a target scores, and it earns a point for each millimeter of depth. A right call doubles that, and a wrong one halves it. A call changes nothing else, and a new or moved mark has none.
 
 It's proved that the bit strikes the front thing under it, unless that's deeper than the stop. A game begins with no stop, and the phone then earns 100 and a pipe costs 50. A hole only costs points if a pipe is within its reach, and earns 200 just when the phone is struck at the stop's own depth.
 
-It's only tested which thing a mark counts for, and what else a hole with a stop earns, such as 50 for the phone if the stop is too deep. So are the room's total when there's a call or a stop, the controls for calls, and the report.
+It's only tested where a thing's outline lies, which thing a mark counts for, and what else a hole with a stop earns, such as 50 for the phone if the stop is too deep. So are the room's total when there's a call or a stop, the controls for calls, and the report.
 
 ### A room is scored once, and no save can break the game
 
